@@ -1,0 +1,104 @@
+import ./samples { vdsl }
+
+// With this profile, the first bit of a `tone(db)` needs `db` dB more than a microwatt.
+fn round_profile(total_limit_dbm: F64) -> Profile {
+  Profile { ..vdsl(), tone_spacing_hz: 1000.0, gap_db: 4.0, margin_db: 6.0, total_limit_dbm }
+}
+
+fn tone(db: F64, limit_dbm_per_hz: F64 = 0.0) -> Tone {
+  Tone { loss_db: 50.0 + db, noise_dbm_per_hz: -120.0, limit_dbm_per_hz }
+}
+
+test "a loading that was worked out by hand" {
+  // Of 100 microwatts, the tones take 1 + 2 + 4 + 8 + 16 + 32, and 10 + 20.
+  loaded = load([tone(0.0), tone(10.0), tone(20.0)], round_profile(-10.0))
+  expect loaded.bits == [6, 2, 0]
+  expect loaded.femtowatts.map(power => power / 1_000_000_000) == [63, 30, 0]
+  expect loaded.total_bits == 8
+  expect loaded.bits_per_second == 32_000
+}
+
+test "a tone's limit is for each hertz of its width" {
+  // -50 dBm/Hz is 10 microwatts, which pays for 1 + 2 + 4.
+  expect load([tone(0.0, -50.0)], round_profile(20.0)).bits == [3]
+}
+
+test "a limit that's a hair too low isn't rounded up" {
+  expect load([tone(0.0, -60.000_000_001)], round_profile(20.0)).bits == [0]
+  expect load([tone(0.0, -59.999_999)], round_profile(20.0)).bits == [1]
+  expect load([tone(0.0)], round_profile(-30.000_000_001)).bits == [0]
+  expect load([tone(0.0)], round_profile(-29.999_999)).bits == [1]
+}
+
+test "a forbidden tone carries nothing, whatever its numbers are" {
+  forbidden = Tone { ..tone(each(0.0, F64.nan(), -F64.infinity())), is_forbidden: true }
+  loaded = load([forbidden, tone(0.0)], round_profile(-10.0))
+  expect loaded.bits == [0, 6]
+  expect loaded.femtowatts[0] == 0
+}
+
+expect load([], vdsl()).bits_per_second == 0
+
+test "the ends of every range can be loaded" {
+  best = Tone { loss_db: -500.0, noise_dbm_per_hz: -500.0, limit_dbm_per_hz: 500.0 }
+  worst = Tone { loss_db: 500.0, noise_dbm_per_hz: 500.0, limit_dbm_per_hz: 500.0 }
+  profile = Profile {
+    ..vdsl(),
+    tone_spacing_hz: each(1.0, 1e6),
+    gap_db: each(-500.0, 500.0),
+    margin_db: -500.0,
+    total_limit_dbm: 40.0,
+  }
+
+  expect load([best], profile).bits == [15]
+  expect load([worst], Profile { ..profile, gap_db: 500.0, margin_db: 500.0 }).bits == [0]
+  expect load([best], Profile { ..profile, total_limit_dbm: -500.0 }).bits == [0]
+}
+
+test "a tone with a bad number is refused by its position" {
+  bad = each(F64.nan(), F64.infinity(), -500.1, 500.1)
+  good = tone(0.0)
+  expect load([good, Tone { ..good, loss_db: bad }], vdsl()) fails :bad_tone(1)
+  expect load([good, Tone { ..good, noise_dbm_per_hz: bad }], vdsl()) fails :bad_tone(1)
+  expect load([Tone { ..good, limit_dbm_per_hz: bad }, good], vdsl()) fails :bad_tone(0)
+}
+
+test "a bad profile is refused" {
+  expect load([], Profile { ..vdsl(), tone_spacing_hz: 0.0 }) fails :bad_tone_spacing
+  expect load([], Profile { ..vdsl(), tone_spacing_hz: 2e6 }) fails :bad_tone_spacing
+  expect load([], Profile { ..vdsl(), symbols_per_second: 0 }) fails :bad_symbol_rate
+  expect load([], Profile { ..vdsl(), symbols_per_second: 1_000_001 }) fails :bad_symbol_rate
+  expect load([], Profile { ..vdsl(), allowed_bits: [] }) fails :bad_allowed_bits
+  expect load([], Profile { ..vdsl(), allowed_bits: [2, 16] }) fails :bad_allowed_bits
+  expect load([], Profile { ..vdsl(), allowed_bits: [-1] }) fails :bad_allowed_bits
+  expect load([], Profile { ..vdsl(), gap_db: F64.nan() }) fails :bad_gap
+  expect load([], Profile { ..vdsl(), margin_db: F64.nan() }) fails :bad_margin
+  expect load([], Profile { ..vdsl(), total_limit_dbm: 40.1 }) fails :bad_total_limit
+}
+
+expect describe(:bad_tone(7)) == "tone 7 needs a loss, noise and limit from -500 to 500 dB"
+
+type Tenths = Int where 0 <= it <= 1000
+
+// This works in decibels throughout, and the library works in femtowatts.
+test "each tone's power carries its bits, and is within the limits in decibels" (
+  readings: List<(Tenths, Tenths, Tenths)>,
+  total: Tenths,
+) {
+  profile = Profile { ..vdsl(), total_limit_dbm: F64(total) / 10.0 - 60.0 }
+  tones = readings.map(((loss, noise, limit)) => Tone {
+    loss_db: F64(loss) / 10.0,
+    noise_dbm_per_hz: F64(noise) / 10.0 - 170.0,
+    limit_dbm_per_hz: F64(limit) / 10.0 - 100.0,
+  })
+
+  loaded = load(tones, profile)
+  expect 10.0 * F64(loaded.total_femtowatts).log10() - 120.0 <= profile.total_limit_dbm
+  for i, each in tones {
+    if loaded.bits[i] == 0 { continue }
+    sent = 10.0 * (F64(loaded.femtowatts[i]) / 4312.5).log10() - 120.0
+    expect sent <= each.limit_dbm_per_hz
+    expect sent - each.loss_db - each.noise_dbm_per_hz
+      >= 12.75 + 10.0 * F64(2.pow(loaded.bits[i]) - 1).log10()
+  }
+}

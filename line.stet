@@ -1,0 +1,84 @@
+// What the caller says about a line, and the check that it makes sense.
+
+import ./allocation { max_bits }
+
+// One narrow band of frequencies. A line's tones are listed in order from 0 Hz, with none left out.
+pub data Tone {
+  // The signal that's lost between the two ends.
+  loss_db: F64,
+  // The noise at the receiver.
+  noise_dbm_per_hz: F64,
+  // The most power that may be sent on this tone.
+  limit_dbm_per_hz: F64,
+  // Set this if the tone mustn't be used, or wasn't measured. Its numbers are then ignored.
+  is_forbidden: Bool = false,
+}
+
+// The rules of the service that runs on the line.
+pub data Profile {
+  tone_spacing_hz: F64,
+  symbols_per_second: Int,
+  // The numbers of bits that a tone may carry, in any order. It may always carry none.
+  allowed_bits: List<Int>,
+  // How much more signal the modem needs than a perfect one would, after its coding gain.
+  gap_db: F64,
+  // How far the noise may rise before the line makes errors.
+  margin_db: F64,
+  // The most power that may be sent on all the tones together.
+  total_limit_dbm: F64,
+}
+
+pub type Problem =
+  | bad_tone(Size)
+  | bad_tone_spacing
+  | bad_symbol_rate
+  | bad_allowed_bits
+  | bad_gap
+  | bad_margin
+  | bad_total_limit
+
+// No instrument reads this far from 0, so such a number is a mistake or a code for "unknown".
+const max_db = 500.0
+
+// This is allocation.max_femtowatts.
+const max_total_dbm = 40.0
+
+// G.fast, the widest DSL, has tones that are 51.75 kHz apart and sends 48,000 symbols a second.
+const max_tone_spacing_hz = 1_000_000.0
+const max_symbols_per_second = 1_000_000
+
+pub Problem is Shown {
+  fn text(self) -> Text {
+    match self {
+      :bad_tone(index) => "tone {index} needs a loss, noise and limit from -{max_db} to {max_db} dB"
+      :bad_tone_spacing => "the tone spacing must be from 1 to {max_tone_spacing_hz} Hz"
+      :bad_symbol_rate => "the symbols per second must be from 1 to {max_symbols_per_second}"
+      :bad_allowed_bits => "the allowed bits must be one or more numbers from 0 to {max_bits}"
+      :bad_gap => "the gap must be from -{max_db} to {max_db} dB"
+      :bad_margin => "the margin must be from -{max_db} to {max_db} dB"
+      :bad_total_limit => "the total power limit must be from -{max_db} to {max_total_dbm} dBm"
+    }
+  }
+}
+
+// Returns the first thing that's wrong with the input, if anything is. A NaN is in no range.
+pub fn find_problem(tones: [Tone], profile: Profile) -> Problem? {
+  if not 1.0 <= profile.tone_spacing_hz <= max_tone_spacing_hz { return :bad_tone_spacing }
+  if not 1 <= profile.symbols_per_second <= max_symbols_per_second { return :bad_symbol_rate }
+  if profile.allowed_bits.is_empty()
+      or profile.allowed_bits.any(bits => not 0 <= bits <= max_bits) {
+    return :bad_allowed_bits
+  }
+
+  if not is_level(profile.gap_db) { return :bad_gap }
+  if not is_level(profile.margin_db) { return :bad_margin }
+  if not -max_db <= profile.total_limit_dbm <= max_total_dbm { return :bad_total_limit }
+  :bad_tone(try tones.find_where(tone => not tone.is_valid()))
+}
+
+fn Tone.is_valid(self) -> Bool {
+  @is_forbidden
+    or (is_level(@loss_db) and is_level(@noise_dbm_per_hz) and is_level(@limit_dbm_per_hz))
+}
+
+fn is_level(db: F64) -> Bool { -max_db <= db <= max_db }

@@ -1,0 +1,46 @@
+// Loads a line with bits, and reports the power and the rate that follow from them.
+
+import ./allocation { Bits, Femtowatts }
+import ./line { Profile, Tone }
+import ./power
+
+// The two lists have an item for each tone. A milliwatt is 10^12 femtowatts.
+pub data Loading {
+  bits: List<Bits>,
+  femtowatts: List<Femtowatts>,
+  total_bits: Int,
+  total_femtowatts: Int,
+  bits_per_second: Int,
+}
+
+// The input must have passed line.find_problem.
+pub fn load(tones: [Tone], profile: Profile) -> Loading {
+  claim keeps_rules(result, tones, profile)
+
+  channels = tones.map(tone => power.channel(tone, profile))
+  bits = allocation.allocate(channels, profile.allowed_bits, power.total_limit(profile))
+  femtowatts = List.filled_by(bits.size, tone => Femtowatts(channels[tone].power(bits[tone])))
+  total_bits = bits.sum()
+  Loading {
+    bits,
+    femtowatts,
+    total_bits,
+    total_femtowatts: femtowatts.sum(),
+    bits_per_second: total_bits * profile.symbols_per_second,
+  }
+}
+
+// These are the first four rules in NOTES.md.
+pub spec fn keeps_rules(loading: Loading, tones: [Tone], profile: Profile) -> Bool {
+  loading.bits.size == tones.size
+    and loading.femtowatts.size == tones.size
+    and every bits in loading.bits { bits == 0 or profile.allowed_bits.has(bits) }
+    and loading.total_bits == loading.bits.sum()
+    and loading.bits_per_second == loading.bits.sum() * profile.symbols_per_second
+    and every i, tone in tones {
+      if tone.is_forbidden { loading.bits[i] == 0 and loading.femtowatts[i] == 0 }
+    }
+    and every i, tone in tones { loading.femtowatts[i] <= power.tone_limit(tone, profile) }
+    and loading.total_femtowatts == loading.femtowatts.sum()
+    and loading.total_femtowatts <= power.total_limit(profile)
+}

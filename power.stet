@@ -1,0 +1,47 @@
+// Turns decibels into whole femtowatts. Limits round down and needs round up, so that rounding
+// never favors a loading.
+
+import ./allocation { Channel, Femtowatts, max_femtowatts }
+import ./line { Profile, Tone }
+
+const femtowatts_per_milliwatt = 1e12
+
+// Floats are moved this share toward the safe side, which is far more than their rounding errors.
+const float_allowance = 1e-12
+
+// Returns what a tone needs and may be given. A forbidden one may be given nothing.
+pub fn channel(tone: Tone, profile: Profile) -> Channel {
+  claim result.limit <= tone_limit(tone, profile)
+
+  unusable = Channel { first_bit: 1, limit: 0 }
+  if tone.is_forbidden { return unusable }
+  Channel {
+    first_bit: first_bit(tone, profile) else return unusable,
+    limit: tone_limit(tone, profile),
+  }
+}
+
+pub fn tone_limit(tone: Tone, profile: Profile) -> Femtowatts {
+  claim if tone.is_forbidden { result == 0 }
+
+  if tone.is_forbidden { return 0 }
+  limit(femtowatts(tone.limit_dbm_per_hz) * profile.tone_spacing_hz)
+}
+
+pub fn total_limit(profile: Profile) -> Femtowatts { limit(femtowatts(profile.total_limit_dbm)) }
+
+// The first bit has to arrive above the noise by the gap and the margin. Returns none if that takes
+// more power than any line may have.
+fn first_bit(tone: Tone, profile: Profile) -> Femtowatts? {
+  dbm_per_hz = tone.noise_dbm_per_hz + tone.loss_db + profile.gap_db + profile.margin_db
+  needed = femtowatts(dbm_per_hz) * profile.tone_spacing_hz * (1.0 + float_allowance)
+  try needed.ceil().to_int(1, max_femtowatts)
+}
+
+// A tone's limit may be above max_femtowatts, but the total limit never is, so capping it changes
+// no loading.
+fn limit(exact: F64) -> Femtowatts {
+  (exact * (1.0 - float_allowance)).floor().to_int_clamped(0, max_femtowatts)
+}
+
+fn femtowatts(dbm: F64) -> F64 { F64(10).pow(dbm / 10.0) * femtowatts_per_milliwatt }
