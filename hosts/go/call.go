@@ -1,0 +1,136 @@
+package copperline
+
+// #cgo LDFLAGS: ${SRCDIR}/lib/libcopperline.a
+// #include <stdlib.h>
+// #include "lib/copperline.h"
+//
+// // Go sees a C union as plain bytes, so C finds its members.
+// static copperline_Loading *loaded(copperline_LoadingOrProblem *r) { return &r->ok; }
+// static copperline_Problem *load_problem(copperline_LoadingOrProblem *r) { return &r->failed; }
+// static int64_t bad_tone(copperline_Problem *p) { return p->bad_tone; }
+import "C"
+
+import (
+	_ "embed"
+	"errors"
+	"runtime"
+	"unsafe"
+)
+
+// Go's cache doesn't look at an archive in LDFLAGS. Embedding it makes Go notice each new build.
+//
+//go:embed lib/libcopperline.a
+var _ string
+
+// A call holds the memory for one use of the library. Results are copied out before it ends.
+type call struct {
+	heap   *C.copperline_Heap
+	blocks []unsafe.Pointer
+}
+
+func startCall() *call {
+	// The reason that a call stopped is kept by its thread.
+	runtime.LockOSThread()
+	c := &call{}
+	c.heap = allocate[C.copperline_Heap](c, 1)
+	return c
+}
+
+func (c *call) end() {
+	C.copperline_free_heap(c.heap)
+	for _, block := range c.blocks {
+		C.free(block)
+	}
+	runtime.UnlockOSThread()
+}
+
+// allocate returns zeroed C memory for count values, which lasts until the call ends.
+func allocate[T any](c *call, count int) *T {
+	size := max(count, 1) * int(unsafe.Sizeof(*new(T)))
+	block := C.malloc(C.size_t(size))
+	c.blocks = append(c.blocks, block)
+	clear(unsafe.Slice((*byte)(block), size))
+	return (*T)(block)
+}
+
+func toC[From, To any](c *call, items []From, convert func(From) To) (*To, C.size_t) {
+	data := allocate[To](c, len(items))
+	converted := unsafe.Slice(data, len(items))
+	for i, item := range items {
+		converted[i] = convert(item)
+	}
+	return data, C.size_t(len(items))
+}
+
+func fromC[From, To any](data *From, size C.size_t, convert func(From) To) []To {
+	converted := make([]To, size)
+	for i, item := range unsafe.Slice(data, size) {
+		converted[i] = convert(item)
+	}
+	return converted
+}
+
+func (c *call) load(tones []Tone, profile Profile) (Loading, error) {
+	result := allocate[C.copperline_LoadingOrProblem](c, 1)
+	if C.copperline_try_load(c.heap, c.tones(tones), c.profile(profile), result) != C.copperline_RETURNED {
+		return Loading{}, stopped()
+	}
+	if result.kind != C.copperline_LoadingOrProblem_ok {
+		return Loading{}, c.inputError(C.load_problem(result))
+	}
+	return loadingFromC(*C.loaded(result)), nil
+}
+
+func (c *call) tones(tones []Tone) C.copperline_ToneSlice {
+	data, size := toC(c, tones, func(tone Tone) C.copperline_Tone {
+		return C.copperline_Tone{
+			loss_db:          C.double(tone.LossDB),
+			noise_dbm_per_hz: C.double(tone.NoiseDBmPerHz),
+			limit_dbm_per_hz: C.double(tone.LimitDBmPerHz),
+			is_forbidden:     C.bool(tone.Forbidden),
+		}
+	})
+	return C.copperline_ToneSlice{data: data, size: size}
+}
+
+func (c *call) profile(profile Profile) *C.copperline_Profile {
+	data, size := toC(c, profile.AllowedBits, func(bits int) C.int64_t { return C.int64_t(bits) })
+	return &C.copperline_Profile{
+		tone_spacing_hz:    C.double(profile.ToneSpacingHz),
+		symbols_per_second: C.int64_t(profile.SymbolsPerSecond),
+		allowed_bits:       C.copperline_IntList{data: data, size: size},
+		gap_db:             C.double(profile.GapDB),
+		margin_db:          C.double(profile.MarginDB),
+		total_limit_dbm:    C.double(profile.TotalLimitDBm),
+	}
+}
+
+func loadingFromC(loading C.copperline_Loading) Loading {
+	return Loading{
+		Bits:            integersFromC[int](loading.bits),
+		Femtowatts:      integersFromC[int64](loading.femtowatts),
+		TotalBits:       int64(loading.total_bits),
+		TotalFemtowatts: int64(loading.total_femtowatts),
+		BitsPerSecond:   int64(loading.bits_per_second),
+	}
+}
+
+func integersFromC[T int | int64](list C.copperline_IntList) []T {
+	return fromC(list.data, list.size, func(n C.int64_t) T { return T(n) })
+}
+
+func (c *call) inputError(problem *C.copperline_Problem) error {
+	text := allocate[C.copperline_Text](c, 1)
+	if C.copperline_try_describe(c.heap, problem, text) != C.copperline_RETURNED {
+		return stopped()
+	}
+	err := &InputError{Tone: -1, Message: C.GoStringN(text.data, C.int(text.size))}
+	if problem.kind == C.copperline_Problem_bad_tone {
+		err.Tone = int(C.bad_tone(problem))
+	}
+	return err
+}
+
+func stopped() error {
+	return errors.New("copperline stopped: " + C.GoString(C.copperline_stopped()))
+}

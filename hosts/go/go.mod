@@ -1,0 +1,3 @@
+module copperline
+
+go 1.24

@@ -1,0 +1,2 @@
+#include "lib/copperline_rt.c"
+#include "lib/copperline_try.c"
