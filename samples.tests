@@ -1,5 +1,7 @@
 // Lines for the tests to share.
 
+import math { pi }
+import random
 import ./line { Profile, Tone }
 
 pub fn vdsl() -> Profile {
@@ -12,3 +14,64 @@ pub fn vdsl() -> Profile {
     total_limit_dbm: 14.5,
   }
 }
+
+fn megahertz(tone: Int) -> F64 { F64(tone) * 4312.5 / 1e6 }
+
+// The loss of 0.4 mm telephone cable.
+fn cable_db(meters: F64, mhz: F64) -> F64 { meters / 1000.0 * (19.0 * mhz.sqrt() + 0.5 * mhz) }
+
+// A sound line that reaches 17.6 MHz. The telephone's band is forbidden.
+pub fn cable(meters: F64) -> List<Tone> {
+  List.filled_by(4096, i => Tone {
+    loss_db: cable_db(meters, megahertz(i)),
+    noise_dbm_per_hz: -130.0,
+    limit_dbm_per_hz: -58.0,
+    is_forbidden: i < 33,
+  })
+}
+
+// The loss that a branch with an open end adds, from the equations of a transmission line. The
+// cable weakens the echo, and delays it more at low frequencies.
+pub fn branch_db(meters: F64, tone: Int) -> F64 {
+  nepers = cable_db(2.0 * meters, megahertz(tone)) / 8.686
+  echo = (-nepers).exp()
+  in_phase = echo * (4.0 * pi * megahertz(tone) * meters / 200.0 + nepers).cos()
+  10.0 * ((9.0 + 6.0 * in_phase + echo * echo) / (4.0 + 8.0 * in_phase + 4.0 * echo * echo)).log10()
+}
+
+pub fn with_branch(take tones: List<Tone>, meters: F64) -> List<Tone> {
+  for i in 0..tones.size { tones[i].loss_db += branch_db(meters, i) }
+  tones
+}
+
+// Adds a triangle of loss, whose base reaches `reach` tones to each side.
+pub fn with_notch(take tones: List<Tone>, middle: Int, reach: Int, db: F64) -> List<Tone> {
+  for i in middle - reach..middle + reach {
+    tones[i].loss_db += db * (1.0 - F64((i - middle).abs()) / F64(reach))
+  }
+
+  tones
+}
+
+// Leaves only the three bands in which VDSL2 sends toward the customer.
+pub fn downstream(take tones: List<Tone>) -> List<Tone> {
+  for i in 0..tones.size {
+    tones[i].is_forbidden = i is not 33..=869 | 1206..=1971 | 2783..=4095
+  }
+
+  tones
+}
+
+// Adds errors with a standard deviation of `db`. A modem may give one reading for a group of tones.
+pub fn with_jitter(take tones: List<Tone>, db: F64, seed: u64, group: Int = 1) -> List<Tone> {
+  var rng = random.new(seed), loss = 0.0, noise = 0.0
+  for i in 0..tones.size {
+    if i % group == 0 { (loss, noise) = (db * bell(edit rng), db * bell(edit rng)) }
+    tones[i].loss_db += loss
+    tones[i].noise_dbm_per_hz += noise
+  }
+
+  tones
+}
+
+fn bell(edit rng: random.Rng) -> F64 { 2.0 * (rng.float() + rng.float() + rng.float()) - 3.0 }

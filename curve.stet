@@ -1,0 +1,77 @@
+// One measurement, such as the loss, across the usable tones of a line.
+
+import ./line { Tone }
+
+// The points are in order of frequency. Forbidden tones leave gaps between them.
+pub data Curve { points: List<Point>, tone_spacing_hz: F64 }
+pub data Point { tone: Size, hz: Int, db: F64 }
+
+pub fn of(tones: [Tone], tone_spacing_hz: F64, reading: fn(Tone) -> F64) -> Curve {
+  var points = List<Point>()
+  for index, tone in tones {
+    if tone.is_forbidden { continue }
+    hz = (F64(index) * tone_spacing_hz).round().to_int() else panic("the spacing was checked")
+    points.push(Point { tone: index, hz, db: reading(tone) })
+  }
+
+  Curve { points, tone_spacing_hz }
+}
+
+// Returns the positions of the first point in a range, and of the one after the last.
+pub fn Curve.between(self, low_hz: Int, high_hz: Int) -> (Size, Size) {
+  start = @points.partition_point(point => point.hz < low_hz)
+  (start, start + @points[start..].partition_point(point => point.hz <= high_hz))
+}
+
+// Returns true if at least three quarters of a range was measured.
+pub fn Curve.covers(self, low_hz: Int, high_hz: Int) -> Bool {
+  (start, end) = @between(low_hz, high_hz)
+  F64(end - start) * @tone_spacing_hz >= 0.75 * F64(high_hz - low_hz)
+}
+
+// Replaces each point by the median of itself and `radius` points on each side. That removes any
+// spike that's up to `radius` wide, and keeps slopes and steps. Near an end, the window shrinks on
+// both sides, or a slope there would be flattened.
+pub fn Curve.smoothed(self, radius: Size) -> Curve {
+  var points = List<Point>(), window = List<F64>(), start = 0, end = 0
+  for at, point in @points {
+    reach = min(radius, min(at, @points.size - 1 - at))
+    for entering in @points[end..at + reach + 1] {
+      window.insert(window.partition_point(db => db < entering.db), entering.db)
+    }
+
+    for leaving in @points[start..at - reach] {
+      _ = window.remove(window.partition_point(db => db < leaving.db))
+    }
+
+    (start, end) = (at - reach, at + reach + 1)
+    points.push(Point { ..point, db: window[reach] })
+  }
+
+  Curve { points, tone_spacing_hz: @tone_spacing_hz }
+}
+
+// Subtracts the closest curve of the form a + b√f, which is how a sound cable's loss grows.
+pub fn Curve.without_cable_slope(self) -> Curve {
+  if @points.is_empty() { return self }
+  mean_root = @total(point => point.root_hz()) / F64(@points.size)
+  mean_db = @total(point => point.db) / F64(@points.size)
+  spread = @total(point => (point.root_hz() - mean_root).powi(2))
+  rise = @total(point => (point.root_hz() - mean_root) * (point.db - mean_db))
+  slope = if spread > 0.0 { rise / spread } else { 0.0 }
+
+  points = @points.map(point => Point {
+    ..point,
+    db: point.db - mean_db - slope * (point.root_hz() - mean_root),
+  })
+
+  Curve { points, tone_spacing_hz: @tone_spacing_hz }
+}
+
+fn Point.root_hz(self) -> F64 { F64(@hz).sqrt() }
+
+fn Curve.total(self, term: fn(Point) -> F64) -> F64 {
+  var total = 0.0
+  for point in @points { total += term(point) }
+  total
+}

@@ -1,0 +1,35 @@
+// The tones are 100 Hz apart, and those without a reading are forbidden.
+fn curve_of(readings: [F64?]) -> Curve {
+  tones = readings.map(db => Tone {
+    loss_db: db else F64.nan(),
+    noise_dbm_per_hz: 0.0,
+    limit_dbm_per_hz: 0.0,
+    is_forbidden: db is none,
+  })
+
+  of(tones, 100.0, tone => tone.loss_db)
+}
+
+test "forbidden tones leave gaps" {
+  curve = curve_of([none, 1.0, 2.0, none, none, 3.0])
+  expect curve.points.map(point => point.hz) == [100, 200, 500]
+  expect curve.between(200, 500) == (1, 3)
+  expect curve.covers(100, 300)
+  expect not curve.covers(100, 600)
+}
+
+test "smoothing takes the median of a sorted window" (readings: List<u8>, size: u8) {
+  radius = Int(size % 5)
+  smooth = curve_of(readings.map(db => F64(db))).smoothed(radius)
+  expect smooth.points.size == readings.size
+  for at, point in smooth.points {
+    var reach = radius
+    while at - reach < 0 or at + reach >= readings.size { reach -= 1 }
+    expect point.db == F64(readings[at - reach..at + reach + 1].sorted()[reach])
+  }
+}
+
+test "a sound cable's loss is all slope" (count: u8) {
+  cable = curve_of(List.filled_by(count, i => 3.0 + 2.0 * F64(i).sqrt()))
+  expect cable.without_cable_slope().points.all(point => point.db.abs() < 1e-9)
+}

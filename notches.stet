@@ -1,0 +1,78 @@
+// Finds the frequencies at which a line loses much more signal than it does on either side.
+
+import ./curve { Curve, Point }
+import ./line { Profile, Tone }
+
+pub data Notch {
+  // The middle of the notch.
+  frequency_hz: Int,
+  // Its width at half its depth.
+  width_hz: Int,
+  // The loss here, over that of the worse of its two sides.
+  depth_db: F64,
+  // Where the loss is least on each side.
+  low_hz: Int,
+  high_hz: Int,
+}
+
+// Half of the signal's power, which costs a tone about one bit.
+const min_depth_db = 3.0
+
+// A spike that's this narrow is a bad reading.
+const max_spike_tones = 3
+
+// Returns the loss that neither the cable's length nor a bad reading explains.
+pub fn ripple(tones: [Tone], profile: Profile) -> Curve {
+  loss = curve.of(tones, profile.tone_spacing_hz, tone => tone.loss_db)
+  loss.without_cable_slope().smoothed(max_spike_tones)
+}
+
+// Returns the notches in order of frequency.
+pub fn find(ripple: Curve) -> List<Notch> {
+  turns = turning_points(ripple.points)
+  var found = List<Notch>()
+  for i in 1..turns.size - 1 by 2 {
+    if measure(ripple, turns[i - 1], turns[i], turns[i + 1]) is some(notch) { found.push(notch) }
+  }
+
+  found
+}
+
+// Returns the positions of the troughs and the peaks in turn, beginning and ending with a trough.
+// It ignores any swing that's smaller than a notch.
+fn turning_points(points: [Point]) -> List<Size> {
+  var turns = List<Size>(), extreme: Size = 0, is_rising = false
+  for at, point in points {
+    rise = point.db - points[extreme].db
+    progress = if is_rising { rise } else { -rise }
+    if progress > 0.0 {
+      extreme = at
+    } else if progress <= -min_depth_db {
+      turns.push(extreme)
+      (extreme, is_rising) = (at, not is_rising)
+    }
+  }
+
+  if not is_rising and not points.is_empty() { turns.push(extreme) }
+  turns
+}
+
+// The middle is taken from the steep sides, since noise can move a flat peak a long way. Returns
+// none if too much of the notch is in a gap. Filters at the edges of a band look like that.
+fn measure(ripple: Curve, left: Size, peak: Size, right: Size) -> Notch? {
+  points = ripple.points[left..right + 1]
+  depth_db = ripple.points[peak].db - max(ripple.points[left].db, ripple.points[right].db)
+  half_db = ripple.points[peak].db - depth_db / 2.0
+  below = points[..peak - left].last_where(point => point.db <= half_db) else panic("left is lower")
+  above =
+    points[peak - left..].first_where(point => point.db <= half_db) else panic("right is lower")
+  if not ripple.covers(below.hz, above.hz) { return none }
+
+  Notch {
+    frequency_hz: (below.hz + above.hz) / 2,
+    width_hz: above.hz - below.hz,
+    depth_db,
+    low_hz: ripple.points[left].hz,
+    high_hz: ripple.points[right].hz,
+  }
+}

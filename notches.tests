@@ -1,0 +1,59 @@
+import ./samples { cable, downstream, vdsl, with_branch, with_jitter, with_notch }
+
+fn notches_of(tones: [Tone]) -> List<Notch> { find(ripple(tones, vdsl())) }
+
+fn tones_of(notches: [Notch]) -> List<F64> {
+  notches.map(notch => (F64(notch.frequency_hz) / 4312.5).round())
+}
+
+expect notches_of(cable(500.0)[..each(0, 33, 34, 35)]).is_empty()
+
+test "a sound cable has no notches, even if it's measured roughly" {
+  tones = with_jitter(cable(each(0.0, 300.0, 3000.0)), 0.5, 1)
+  expect notches_of(tones).is_empty()
+  expect notches_of(downstream(tones)).is_empty()
+}
+
+test "a notch is measured" {
+  [notch] = notches_of(with_notch(cable(300.0), 1000, 100, 10.0)) else panic("expected one")
+  expect (notch.frequency_hz - 4_312_500).abs() <= 4313
+  expect (notch.width_hz - 431_250).abs() <= 4 * 4313
+  expect notch.depth_db.is_near(10.0, 0.5)
+}
+
+test "a notch has to be 3 dB deep" {
+  expect notches_of(with_notch(cable(300.0), 1000, 100, 2.8)).is_empty()
+  expect notches_of(with_notch(cable(300.0), 1000, 100, 3.3)).size == 1
+}
+
+test "a notch is found on a slope that's steeper than its sides" {
+  [tone] = tones_of(notches_of(with_notch(cable(2000.0), 200, 60, 4.0))) else panic("expected one")
+
+  // A little of this cable's loss grows as f and not as √f, and that tilts the notch.
+  expect tone.is_near(200.0, 3.0)
+}
+
+test "a few bad readings aren't a notch" {
+  var tones = cable(300.0)
+  for i in 1000..1003 { tones[i].loss_db += 40.0 }
+  expect notches_of(tones).is_empty()
+}
+
+test "a few forbidden tones don't hide a notch" {
+  var tones = with_notch(cable(300.0), 1000, 100, 10.0)
+  for i in 995..1005 { tones[i].is_forbidden = true }
+  expect tones_of(notches_of(tones)) == [1000.0]
+}
+
+test "filters on both sides of a forbidden band aren't a notch" {
+  tones = with_notch(with_notch(cable(300.0), 869, 30, 20.0), 1206, 30, 20.0)
+  expect notches_of(downstream(tones)).is_empty()
+}
+
+test "a branch of 20 m leaves notches near 2.5, 7.5, 12.5 and 17.5 MHz" {
+  found = notches_of(with_jitter(with_branch(cable(300.0), 20.0), 0.3, 1))
+  expect found.size == 4
+  for i, notch in found {
+    expect (notch.frequency_hz - (2 * i + 1) * 2_500_000).abs() < 400_000
+  }
+}
