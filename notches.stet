@@ -1,5 +1,6 @@
 // Finds the frequencies at which a line loses much more signal than it does on either side.
 
+import sorted
 import ./curve { Curve, Point }
 import ./line { Profile, Tone }
 
@@ -21,6 +22,12 @@ const min_depth_db = 3.0
 // A spike that's this narrow is a bad reading.
 const max_spike_tones = 3
 
+// Modems give one reading for up to this many tones.
+const group_tones = 8
+
+// Random errors seldom swing by this many times their roughness, even over thousands of tones.
+const min_depth_in_roughness = 10.0
+
 // Returns the loss that neither the cable's length nor a bad reading explains.
 pub fn ripple(tones: [Tone], profile: Profile) -> Curve {
   loss = curve.of(tones, profile.tone_spacing_hz, tone => tone.loss_db)
@@ -29,7 +36,8 @@ pub fn ripple(tones: [Tone], profile: Profile) -> Curve {
 
 // Returns the notches in order of frequency.
 pub fn find(ripple: Curve) -> List<Notch> {
-  turns = turning_points(ripple.points)
+  min_swing_db = max(min_depth_db, min_depth_in_roughness * roughness_db(ripple.points))
+  turns = turning_points(ripple.points, min_swing_db)
   var found = List<Notch>()
   for i in 1..turns.size - 1 by 2 {
     if measure(ripple, turns[i - 1], turns[i], turns[i + 1]) is some(notch) { found.push(notch) }
@@ -38,16 +46,29 @@ pub fn find(ripple: Curve) -> List<Notch> {
   found
 }
 
+// Returns how far a typical point is from the line between its neighboring groups.
+fn roughness_db(points: [Point]) -> F64 {
+  var bends = List<F64>()
+  for at in group_tones..points.size - group_tones {
+    expected = (points[at - group_tones].db + points[at + group_tones].db) / 2.0
+    bends.push((points[at].db - expected).abs())
+  }
+
+  if bends.is_empty() { return 0.0 }
+  middle = bends.size / 2
+  sorted.select_nth(edit bends, middle, (a, b) => a < b)
+  bends[middle]
+}
+
 // Returns the positions of the troughs and the peaks in turn, beginning and ending with a trough.
-// It ignores any swing that's smaller than a notch.
-fn turning_points(points: [Point]) -> List<Size> {
+fn turning_points(points: [Point], min_swing_db: F64) -> List<Size> {
   var turns = List<Size>(), extreme: Size = 0, is_rising = false
   for at, point in points {
     rise = point.db - points[extreme].db
     progress = if is_rising { rise } else { -rise }
     if progress > 0.0 {
       extreme = at
-    } else if progress <= -min_depth_db {
+    } else if progress <= -min_swing_db {
       turns.push(extreme)
       (extreme, is_rising) = (at, not is_rising)
     }

@@ -9,7 +9,7 @@ fn tones_of(notches: [Notch]) -> List<F64> {
 expect notches_of(cable(500.0)[..each(0, 33, 34, 35)]).is_empty()
 
 test "a sound cable has no notches, even if it's measured roughly" {
-  tones = with_jitter(cable(each(0.0, 300.0, 3000.0)), 0.5, 1)
+  tones = with_jitter(cable(each(0.0, 300.0, 3000.0)), each(0.5, 1.0, 3.0), 1, each(1, 8))
   expect notches_of(tones).is_empty()
   expect notches_of(downstream(tones)).is_empty()
 }

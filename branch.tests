@@ -1,0 +1,88 @@
+import random
+import ./line { Tone }
+import ./samples { cable, downstream, vdsl, with_branch, with_jitter, with_notch }
+
+fn branch_of(tones: [Tone]) -> Branch? {
+  ripple = notches.ripple(tones, vdsl())
+  find(notches.find(ripple), ripple)
+}
+
+fn notched(middles: [Int], reach: Int = 40) -> List<Tone> {
+  var tones = cable(300.0)
+  for middle in middles { tones = with_notch(tones, middle, reach, 10.0) }
+  tones
+}
+
+fn agreeing(middles: [Int]) -> Int { branch_of(notched(middles))?.notches.size else 0 }
+
+test "it takes three notches" {
+  expect agreeing([]) == 0
+  expect agreeing([200]) == 0
+  expect agreeing([200, 600]) == 0
+  expect agreeing([200, 600, 1000]) == 3
+}
+
+test "the spacing gives the length" {
+  branch = branch_of(notched([200, 600, 1000, 1400])) else panic("expected a branch")
+  expect F64(branch.spacing_hz).is_near(400.0 * 4312.5, 4000.0)
+  expect branch.length_meters.is_near(58.0, 0.2)
+}
+
+test "notches that are uneven, or begin in the wrong place, aren't a branch" {
+  expect agreeing([200, 700, 1000]) == 0
+  expect agreeing([400, 800, 1200, 1600]) == 0
+}
+
+test "a stray among the notches is left out, and has to be made up for by another" {
+  expect agreeing([200, 600, 1000, 3333]) == 3
+  expect agreeing([200, 430, 600, 1000]) == 0
+  expect agreeing([200, 430, 600, 1000, 1400]) == 4
+}
+
+test "notches at random places seldom agree" {
+  var rng = random.new(1), mistakes = 0
+  for _ in 0..100 {
+    if agreeing(List.filled_by(8, _ => 100 + rng.below(3900))) > 0 { mistakes += 1 }
+  }
+
+  expect mistakes <= 6
+}
+
+test "a notch that's missing has to be made up for by another" {
+  expect agreeing([200, 600, 1400]) == 0
+  expect agreeing([200, 600, 1400, 1800]) == 4
+}
+
+test "a notch in a forbidden band isn't missing" {
+  branch = branch_of(downstream(notched([200, 600, 1400]))) else panic("expected a branch")
+  expect branch.length_meters.is_near(58.0, 0.2)
+}
+
+test "the narrow marks of an interferer's odd harmonics aren't a branch" {
+  expect branch_of(notched([400, 1200, 2000, 2800], reach: 12)) is none
+}
+
+test "a branch's length is found, from the whole spectrum" {
+  meters = each(20.0, 27.0, 35.0, 50.0, 75.0, 100.0, 150.0)
+  tones = with_jitter(with_branch(cable(each(100.0, 1000.0)), meters), 0.3, 7)
+  branch = branch_of(tones) else panic("expected a branch")
+  expect branch.length_meters.is_near(meters, 0.15 * meters)
+}
+
+test "a branch's length is found, from the downstream bands" {
+  meters = each(40.0, 50.0, 75.0, 100.0, 150.0)
+  tones = downstream(with_jitter(with_branch(cable(500.0), meters), 0.3, 7, each(1, 8)))
+  branch = branch_of(tones) else panic("expected a branch")
+  expect branch.length_meters.is_near(meters, 0.15 * meters)
+}
+
+// Whoever is told of a fault may pay an engineer to look for it.
+test "a sound line isn't called faulty, however roughly it's measured" {
+  jitter = each(0.5, 1.0, 2.0, 5.0)
+  group = each(1, 8)
+  for seed in 0..10 {
+    tones = with_jitter(cable(500.0), jitter, u64(seed), group)
+    expect branch_of(tones) is none
+    expect branch_of(downstream(tones)) is none
+  }
+}
