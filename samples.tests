@@ -75,3 +75,9 @@ pub fn with_jitter(take tones: List<Tone>, db: F64, seed: u64, group: Int = 1) -
 }
 
 fn bell(edit rng: random.Rng) -> F64 { 2.0 * (rng.float() + rng.float() + rng.float()) - 3.0 }
+
+// Raises the noise on the tones from `first` to `last`.
+pub fn with_noise(take tones: List<Tone>, first: Int, last: Int, db: F64) -> List<Tone> {
+  for i in first..=last { tones[i].noise_dbm_per_hz += db }
+  tones
+}
