@@ -1,5 +1,6 @@
 // Works out what a broadband line can carry. These are the functions that Go calls.
 
+import ./diagnosis { Diagnosis }
 import ./line { Problem, Profile, Tone }
 import ./loading { Loading }
 
@@ -10,6 +11,15 @@ export fn load(tones: [Tone], profile: Profile) -> Loading fails Problem {
 
   if line.find_problem(tones, profile) is some(problem) { fail problem }
   loading.load(tones, profile)
+}
+
+// Loads a line, looks for a spare branch and for interference, and estimates its rate without them.
+export fn diagnose(tones: [Tone], profile: Profile) -> Diagnosis fails Problem {
+  claim fails == (line.find_problem(tones, profile) is not none)
+  claim if succeeds { diagnosis.keeps_rules(result, tones, profile) }
+
+  if line.find_problem(tones, profile) is some(problem) { fail problem }
+  diagnosis.diagnose(tones, profile)
 }
 
 // Says in English what's wrong with the input.

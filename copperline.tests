@@ -102,3 +102,9 @@ test "each tone's power carries its bits, and is within the limits in decibels" 
       >= 12.75 + 10.0 * F64(2.pow(loaded.bits[i]) - 1).log10()
   }
 }
+
+test "a diagnosis checks its input too" {
+  expect diagnose([tone(F64.nan())], vdsl()) fails :bad_tone(0)
+  expect diagnose([], Profile { ..vdsl(), allowed_bits: [] }) fails :bad_allowed_bits
+  expect diagnose([], vdsl()).rate_without_both == 0
+}

@@ -29,6 +29,19 @@ pub fn Curve.covers(self, low_hz: Int, high_hz: Int) -> Bool {
   F64(end - start) * @tone_spacing_hz >= 0.75 * F64(high_hz - low_hz)
 }
 
+// Returns the points in a range, measured from the straight line between its first and its last.
+pub fn Curve.above_chord(self, low_hz: Int, high_hz: Int) -> List<Point> {
+  (start, end) = @between(low_hz, high_hz)
+  if end - start < 2 { return [] }
+  (first, last) = (@points[start], @points[end - 1])
+  slope = (last.db - first.db) / F64(last.tone - first.tone)
+
+  @points[start..end].map(point => Point {
+    ..point,
+    db: point.db - first.db - slope * F64(point.tone - first.tone),
+  })
+}
+
 // Replaces each point by the median of itself and `radius` points on each side. That removes any
 // spike that's up to `radius` wide, and keeps slopes and steps. Near an end, the window shrinks on
 // both sides, or a slope there would be flattened.

@@ -20,7 +20,7 @@ pub data Notch {
 const min_depth_db = 3.0
 
 // A spike that's this narrow is a bad reading.
-const max_spike_tones = 3
+pub const max_spike_tones = 3
 
 // Modems give one reading for up to this many tones.
 const group_tones = 8

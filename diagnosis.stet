@@ -1,0 +1,105 @@
+// Finds what's slowing a line, and estimates its rate without that.
+
+import ./branch { Branch }
+import ./curve { Curve }
+import ./interference { Interference }
+import ./line { Profile, Tone }
+import ./loading { Loading }
+import ./notches { Notch }
+
+pub data Diagnosis {
+  // The line as it is.
+  loading: Loading,
+  // Every notch, whether or not a branch explains it.
+  notches: List<Notch>,
+  branch: Branch?,
+  interference: List<Interference>,
+  // Estimates in bits per second, under the same limits.
+  rate_without_branch: Int,
+  rate_without_interference: Int,
+  rate_without_both: Int,
+}
+
+// The input must have passed line.find_problem.
+pub fn diagnose(tones: [Tone], profile: Profile) -> Diagnosis {
+  claim keeps_rules(result, tones, profile)
+
+  loaded = loading.load(tones, profile)
+  ripple = notches.ripple(tones, profile)
+  all_notches = notches.find(ripple)
+  spare = branch.find(all_notches, ripple)
+  survey = interference.survey(tones, profile)
+
+  now = loaded.bits_per_second
+  quiet = if survey.found.is_empty() { now } else { estimate(survey.quiet_tones, profile, now) }
+  var without_branch = now, without_both = quiet
+  if spare is some(found) {
+    gains = gains_without(found, ripple, survey.quiet_tones)
+    without_branch = estimate(with_less_loss(tones, gains), profile, now)
+    without_both = if survey.found.is_empty() {
+      without_branch
+    } else {
+      estimate(with_less_loss(survey.quiet_tones, gains), profile, max(without_branch, quiet))
+    }
+  }
+
+  Diagnosis {
+    loading: loaded,
+    notches: all_notches,
+    branch: spare,
+    interference: survey.found,
+    rate_without_branch: without_branch,
+    rate_without_interference: quiet,
+    rate_without_both: without_both,
+  }
+}
+
+// A mended line can still carry the loading that it had before. That matters where some counts of
+// bits aren't allowed, since the loader may then end a bit or so short of the best.
+fn estimate(mended: [Tone], profile: Profile, rate_before: Int) -> Int {
+  max(loading.load(mended, profile).bits_per_second, rate_before)
+}
+
+// Returns the decibels that each tone would gain if the branch's notches were level with their
+// sides. Crosstalk that comes down the line has the same notches as the signal, and would come back
+// with it, so a dip in the noise is taken off the gain.
+fn gains_without(spare: Branch, ripple: Curve, quiet_tones: [Tone]) -> List<F64> {
+  noise = curve
+    .of(quiet_tones, ripple.tone_spacing_hz, tone => tone.noise_dbm_per_hz)
+    .smoothed(notches.max_spike_tones)
+
+  var gains = List.filled(quiet_tones.size, 0.0)
+  for notch in spare.notches {
+    low_hz = max(notch.low_hz, notch.frequency_hz - spare.spacing_hz / 2)
+    high_hz = min(notch.high_hz, notch.frequency_hz + spare.spacing_hz / 2)
+    noise_dip = noise.above_chord(low_hz, high_hz)
+    for at, extra_loss in ripple.above_chord(low_hz, high_hz) {
+      gains[extra_loss.tone] =
+        max(gains[extra_loss.tone], extra_loss.db + min(noise_dip[at].db, 0.0))
+    }
+  }
+
+  gains
+}
+
+fn with_less_loss(tones: [Tone], gains: [F64]) -> List<Tone> {
+  List.filled_by(tones.size, i => Tone { ..tones[i], loss_db: tones[i].loss_db - gains[i] })
+}
+
+// The loading keeps its own rules, and the rest are the last two in NOTES.md.
+pub spec fn keeps_rules(diagnosis: Diagnosis, tones: [Tone], profile: Profile) -> Bool {
+  now = diagnosis.loading.bits_per_second
+
+  loading.keeps_rules(diagnosis.loading, tones, profile)
+    and (if diagnosis.branch is some(spare) { branch.is_agreed(spare, diagnosis.notches) })
+    and now <= diagnosis.rate_without_branch <= diagnosis.rate_without_both
+    and now <= diagnosis.rate_without_interference <= diagnosis.rate_without_both
+    and (if diagnosis.branch is none {
+      diagnosis.rate_without_branch == now
+        and diagnosis.rate_without_both == diagnosis.rate_without_interference
+    })
+    and (if diagnosis.interference.is_empty() {
+      diagnosis.rate_without_interference == now
+        and diagnosis.rate_without_both == diagnosis.rate_without_branch
+    })
+}

@@ -1,0 +1,90 @@
+import ./samples {
+  branch_db, cable, downstream, vdsl, with_branch, with_jitter, with_noise, with_notch,
+}
+
+fn rate(tones: [Tone]) -> Int { loading.load(tones, vdsl()).bits_per_second }
+
+// Returns the share of the true gain that an estimate promises.
+fn share(estimated: Int, now: Int, truth: Int) -> F64 { F64(estimated - now) / F64(truth - now) }
+
+test "a sound line can go no faster" {
+  tones = downstream(with_jitter(cable(600.0), 0.5, 1))
+  found = diagnose(tones, vdsl())
+  expect found.loading == loading.load(tones, vdsl())
+  expect found.notches.is_empty() and found.branch is none and found.interference.is_empty()
+  expect found.rate_without_both == rate(tones)
+}
+
+test "notches that don't agree promise nothing" {
+  tones = with_notch(with_notch(cable(600.0), 200, 40, 10.0), 600, 40, 10.0)
+  found = diagnose(tones, vdsl())
+  expect found.notches.size == 2
+  expect found.rate_without_branch == rate(tones)
+}
+
+test "notches that agree are filled in, and a stray between them is kept" {
+  stray = with_notch(cable(600.0), 720, 30, 10.0)
+  var tones = copy stray
+  for middle in [200, 600, 1000, 1400] { tones = with_notch(tones, middle, 60, 15.0) }
+  estimated = diagnose(tones, vdsl()).rate_without_branch
+  expect 0.95 <= share(estimated, rate(tones), rate(stray)) <= 1.0
+}
+
+// A branch also costs a little between its notches, and the estimate doesn't count on that.
+test "removing a real branch gains at least what was promised" {
+  sound = with_jitter(cable(each(300.0, 900.0)), 0.3, 1)
+  tones = with_branch(sound, each(20.0, 50.0, 100.0))
+  expect 0.2 <= share(diagnose(tones, vdsl()).rate_without_branch, rate(tones), rate(sound)) <= 1.0
+}
+
+test "next to nothing is promised if the noise has the same notches" {
+  var tones = with_branch(cable(600.0), 50.0)
+  for i in 0..tones.size { tones[i].noise_dbm_per_hz -= branch_db(50.0, i) }
+  found = diagnose(tones, vdsl())
+  expect found.branch is not none
+  expect F64(found.rate_without_branch) <= 1.005 * F64(rate(tones))
+}
+
+test "removing interference gives the quiet line's rate" {
+  tones = with_noise(with_noise(cable(600.0), 200, 210, 30.0), 1500, 1580, 15.0)
+  found = diagnose(tones, vdsl())
+  expect found.interference.size == 2
+  expect rate(tones) < found.rate_without_interference == rate(cable(600.0))
+}
+
+test "a line with both faults gains most when both are removed" {
+  branched = with_branch(cable(600.0), 50.0)
+  found = diagnose(with_noise(branched, 440, 500, 30.0), vdsl())
+  expect found.rate_without_interference == rate(branched)
+  expect found.loading.bits_per_second < found.rate_without_branch < found.rate_without_both
+  expect found.rate_without_both == diagnose(branched, vdsl()).rate_without_branch
+}
+
+test "a forbidden tone's numbers change nothing" {
+  tones = downstream(with_noise(with_branch(cable(600.0), 50.0), 440, 500, 30.0))
+  junk = each(F64.nan(), 1e300, -40.0)
+  unknown = Tone {
+    loss_db: junk,
+    noise_dbm_per_hz: junk,
+    limit_dbm_per_hz: junk,
+    is_forbidden: true,
+  }
+
+  scrambled = tones.map(tone => if tone.is_forbidden { unknown } else { tone })
+  expect diagnose(scrambled, vdsl()) == diagnose(tones, vdsl())
+}
+
+type Level = Int where -500 <= it <= 500
+type Spacing = Int where 1 <= it <= 1_000_000
+
+test "any valid line gets an answer" (runs: List<(Level, Level, u8, Bool)>, spacing: Spacing) {
+  tones = runs.flat_map(((loss, noise, length, is_forbidden)) => List.filled(length % 16, Tone {
+    loss_db: F64(loss),
+    noise_dbm_per_hz: F64(noise),
+    limit_dbm_per_hz: -50.0,
+    is_forbidden,
+  }))
+
+  found = diagnose(tones, Profile { ..vdsl(), tone_spacing_hz: F64(spacing) })
+  expect found.loading.bits.size == tones.size
+}
