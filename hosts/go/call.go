@@ -7,6 +7,8 @@ package copperline
 // // Go sees a C union as plain bytes, so C finds its members.
 // static copperline_Loading *loaded(copperline_LoadingOrProblem *r) { return &r->ok; }
 // static copperline_Problem *load_problem(copperline_LoadingOrProblem *r) { return &r->failed; }
+// static copperline_Diagnosis *diagnosed(copperline_DiagnosisOrProblem *r) { return &r->ok; }
+// static copperline_Problem *diagnose_problem(copperline_DiagnosisOrProblem *r) { return &r->failed; }
 // static int64_t bad_tone(copperline_Problem *p) { return p->bad_tone; }
 import "C"
 
@@ -81,6 +83,17 @@ func (c *call) load(tones []Tone, profile Profile) (Loading, error) {
 	return loadingFromC(*C.loaded(result)), nil
 }
 
+func (c *call) diagnose(tones []Tone, profile Profile) (Diagnosis, error) {
+	result := allocate[C.copperline_DiagnosisOrProblem](c, 1)
+	if C.copperline_try_diagnose(c.heap, c.tones(tones), c.profile(profile), result) != C.copperline_RETURNED {
+		return Diagnosis{}, stopped()
+	}
+	if result.kind != C.copperline_DiagnosisOrProblem_ok {
+		return Diagnosis{}, c.inputError(C.diagnose_problem(result))
+	}
+	return diagnosisFromC(*C.diagnosed(result)), nil
+}
+
 func (c *call) tones(tones []Tone) C.copperline_ToneSlice {
 	data, size := toC(c, tones, func(tone Tone) C.copperline_Tone {
 		return C.copperline_Tone{
@@ -112,6 +125,48 @@ func loadingFromC(loading C.copperline_Loading) Loading {
 		TotalBits:       int64(loading.total_bits),
 		TotalFemtowatts: int64(loading.total_femtowatts),
 		BitsPerSecond:   int64(loading.bits_per_second),
+	}
+}
+
+func diagnosisFromC(diagnosis C.copperline_Diagnosis) Diagnosis {
+	return Diagnosis{
+		Loading:                 loadingFromC(diagnosis.loading),
+		Notches:                 fromC(diagnosis.notches.data, diagnosis.notches.size, notchFromC),
+		Branch:                  branchFromC(diagnosis.branch),
+		Interference:            fromC(diagnosis.interference.data, diagnosis.interference.size, interferenceFromC),
+		RateWithoutBranch:       int64(diagnosis.rate_without_branch),
+		RateWithoutInterference: int64(diagnosis.rate_without_interference),
+		RateWithoutBoth:         int64(diagnosis.rate_without_both),
+	}
+}
+
+func notchFromC(notch C.copperline_Notch) Notch {
+	return Notch{
+		FrequencyHz: int64(notch.frequency_hz),
+		WidthHz:     int64(notch.width_hz),
+		DepthDB:     float64(notch.depth_db),
+		LowHz:       int64(notch.low_hz),
+		HighHz:      int64(notch.high_hz),
+	}
+}
+
+func branchFromC(branch C.copperline_BranchOrNone) *Branch {
+	if !branch.is_some {
+		return nil
+	}
+	return &Branch{
+		SpacingHz:    int64(branch.value.spacing_hz),
+		LengthMeters: float64(branch.value.length_meters),
+		Notches:      fromC(branch.value.notches.data, branch.value.notches.size, notchFromC),
+	}
+}
+
+func interferenceFromC(noise C.copperline_Interference) Interference {
+	return Interference{
+		LowHz:  int64(noise.low_hz),
+		HighHz: int64(noise.high_hz),
+		PeakHz: int64(noise.peak_hz),
+		RiseDB: float64(noise.rise_db),
 	}
 }
 

@@ -32,6 +32,38 @@ type Loading struct {
 	BitsPerSecond   int64
 }
 
+// Notch is a band in which the line loses much more signal than it does on either side.
+type Notch struct {
+	FrequencyHz   int64
+	WidthHz       int64 // Its width at half its depth.
+	DepthDB       float64
+	LowHz, HighHz int64 // Where the loss is least on each side.
+}
+
+// Branch is a spare wiring branch that three or more notches suggest.
+type Branch struct {
+	SpacingHz    int64
+	LengthMeters float64 // This is rough, since the signal's speed varies with the cable.
+	Notches      []Notch // The notches that agree on the spacing.
+}
+
+// Interference is a narrow band of strong noise.
+type Interference struct {
+	LowHz, HighHz, PeakHz int64   // The first, the last and the worst of the tones that it disturbs.
+	RiseDB                float64 // The noise on the worst tone, over the background.
+}
+
+// Diagnosis says what's slowing a line. Its lists are in order of frequency.
+type Diagnosis struct {
+	Loading      Loading // The line as it is.
+	Notches      []Notch // Every notch, whether or not a branch explains it.
+	Branch       *Branch // This is nil if no wiring fault is suggested.
+	Interference []Interference
+
+	// These are estimates in bits per second, and are never below Loading.BitsPerSecond.
+	RateWithoutBranch, RateWithoutInterference, RateWithoutBoth int64
+}
+
 // InputError says that a number was out of range. Any other error means that the library ran out
 // of memory, or has a bug.
 type InputError struct {
@@ -46,4 +78,12 @@ func Load(tones []Tone, profile Profile) (Loading, error) {
 	c := startCall()
 	defer c.end()
 	return c.load(tones, profile)
+}
+
+// Diagnose loads a line, looks for a spare branch and for interference, and estimates its rate
+// without them.
+func Diagnose(tones []Tone, profile Profile) (Diagnosis, error) {
+	c := startCall()
+	defer c.end()
+	return c.diagnose(tones, profile)
 }

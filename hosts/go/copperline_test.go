@@ -3,6 +3,7 @@ package copperline_test
 import (
 	"errors"
 	"math"
+	"math/rand"
 	"reflect"
 	"slices"
 	"sync"
@@ -34,6 +35,24 @@ func cable(count int, lossAt1MHz float64) []copperline.Tone {
 		}
 	}
 	return tones
+}
+
+// faulty adds three notches that are 400 tones apart, and a radio station.
+func faulty(tones []copperline.Tone) []copperline.Tone {
+	for _, middle := range []int{200, 600, 1000} {
+		for i := -50; i <= 50; i++ {
+			tones[middle+i].LossDB += 20 - 0.4*math.Abs(float64(i))
+		}
+	}
+	for i := 400; i <= 420; i++ {
+		tones[i].NoiseDBmPerHz += 40
+	}
+	tones[410].NoiseDBmPerHz += 5
+	return tones
+}
+
+func near[T int64 | float64](got, want, tolerance T) bool {
+	return want-tolerance <= got && got <= want+tolerance
 }
 
 func TestLoadWorkedByHand(t *testing.T) {
@@ -95,6 +114,61 @@ func TestLoadNoTones(t *testing.T) {
 	}
 }
 
+func TestDiagnoseASoundLine(t *testing.T) {
+	for _, tones := range [][]copperline.Tone{nil, cable(4096, 12)} {
+		loading, _ := copperline.Load(tones, vdsl())
+		got, err := copperline.Diagnose(tones, vdsl())
+		if err != nil || !reflect.DeepEqual(got.Loading, loading) || got.RateWithoutBoth != loading.BitsPerSecond {
+			t.Errorf("got a rate of %d, %v, want %d", got.RateWithoutBoth, err, loading.BitsPerSecond)
+		}
+		if got.Branch != nil || len(got.Notches) != 0 || len(got.Interference) != 0 {
+			t.Errorf("found %+v, %+v, %+v", got.Branch, got.Notches, got.Interference)
+		}
+	}
+}
+
+func TestDiagnoseAFaultyLine(t *testing.T) {
+	got, err := copperline.Diagnose(faulty(cable(4096, 20)), vdsl())
+	if err != nil || got.Branch == nil || len(got.Notches) != 3 {
+		t.Fatalf("got %+v, %+v, %v", got.Branch, got.Notches, err)
+	}
+
+	branch := *got.Branch
+	if !near(branch.SpacingHz, 1_725_000, 4000) || !near(branch.LengthMeters, 58, 0.2) || !slices.Equal(branch.Notches, got.Notches) {
+		t.Errorf("got %+v", branch)
+	}
+	notch := got.Notches[1]
+	if !near(notch.FrequencyHz, 2_587_500, 4313) || !near(notch.WidthHz, 230_000, 15_000) || !near(notch.DepthDB, 19, 1) ||
+		notch.LowHz > 550*4313 || notch.HighHz < 650*4312 {
+		t.Errorf("got %+v", notch)
+	}
+	radio := copperline.Interference{LowHz: 1_725_000, HighHz: 1_811_250, PeakHz: 1_768_125, RiseDB: 45}
+	if !slices.Equal(got.Interference, []copperline.Interference{radio}) {
+		t.Errorf("got %+v, want %+v", got.Interference, radio)
+	}
+
+	sound, _ := copperline.Load(cable(4096, 20), vdsl())
+	rates := []int64{got.Loading.BitsPerSecond, got.RateWithoutInterference, got.RateWithoutBranch, got.RateWithoutBoth}
+	if !slices.IsSorted(rates) || len(slices.Compact(rates)) != 4 || !near(got.RateWithoutBoth, sound.BitsPerSecond, 100_000) {
+		t.Errorf("got rates of %v, and the sound line has %d", rates, sound.BitsPerSecond)
+	}
+}
+
+// No DSL has more than 8,192 tones.
+func TestDiagnoseFarMoreTonesThanAnyLineHas(t *testing.T) {
+	tones := faulty(cable(200_000, 1))
+	random := rand.New(rand.NewSource(1))
+	for i := 100_000; i < len(tones); i += 20 {
+		for j := range 5 {
+			tones[i+j].LossDB += 10 + random.Float64()
+		}
+	}
+	got, err := copperline.Diagnose(tones, vdsl())
+	if err != nil || len(got.Loading.Bits) != len(tones) || len(got.Notches) != 5003 {
+		t.Fatalf("got %d notches, %v", len(got.Notches), err)
+	}
+}
+
 func TestBadInput(t *testing.T) {
 	tones := cable(100, 6)
 	tones[40].NoiseDBmPerHz = math.NaN()
@@ -109,19 +183,22 @@ func TestBadInput(t *testing.T) {
 		if _, err := copperline.Load(tones, test.profile); !errors.As(err, &got) || *got != test.want {
 			t.Errorf("Load: got %v, want %+v", err, test.want)
 		}
+		if _, err := copperline.Diagnose(tones, test.profile); !errors.As(err, &got) || *got != test.want {
+			t.Errorf("Diagnose: got %v, want %+v", err, test.want)
+		}
 	}
 }
 
 func TestCallsAtOnce(t *testing.T) {
 	var group sync.WaitGroup
 	for loss := 4.0; loss < 20; loss++ {
-		tones := cable(2048, loss)
-		want, _ := copperline.Load(tones, vdsl())
+		tones := faulty(cable(2048, loss))
+		want, _ := copperline.Diagnose(tones, vdsl())
 		group.Add(1)
 		go func() {
 			defer group.Done()
 			for range 10 {
-				if got, err := copperline.Load(tones, vdsl()); err != nil || !reflect.DeepEqual(got, want) {
+				if got, err := copperline.Diagnose(tones, vdsl()); err != nil || !reflect.DeepEqual(got, want) {
 					t.Errorf("a loss of %g gave a different answer, or %v", loss, err)
 				}
 			}
@@ -134,5 +211,12 @@ func BenchmarkLoad(b *testing.B) {
 	tones := cable(8192, 3)
 	for b.Loop() {
 		copperline.Load(tones, vdsl())
+	}
+}
+
+func BenchmarkDiagnose(b *testing.B) {
+	tones := faulty(cable(8192, 3))
+	for b.Loop() {
+		copperline.Diagnose(tones, vdsl())
 	}
 }
