@@ -1,6 +1,8 @@
 // Shares a power budget among tones. Everything here is in whole numbers, so no rounding can take a
 // loading over a limit.
 
+part proofs/allocation
+
 // Ten watts is about a hundred times what any DSL modem sends.
 pub const max_femtowatts = 10_000_000_000_000_000
 pub const max_bits = 15
@@ -28,18 +30,37 @@ pub fn Channel.power(self, bits: Bits) -> i128 {
 // rest of the budget can't pay for.
 pub fn allocate(channels: [Channel], allowed: [Int], budget: Femtowatts) -> List<Bits> {
   claim is_within_limits(channels, allowed, budget, result)
+  claim is_full(channels, allowed, budget, result)
+  claim if skips_no_count(allowed) { is_best(channels, allowed, budget, result) }
 
   var steps = possible_steps(channels, allowed)
   steps.sort_by_int(step => step.price)
 
   var bits = List<Bits>.filled(channels.size, 0), left: i128 = budget
-  for step in steps {
+  spec var cutoff = budget + 1  // The cost of the cheapest bit that was passed over.
+  for at, step in steps {
     invariant bits.size == channels.size and left >= 0
     invariant every tone, channel in channels { can_carry(channel, allowed, bits[tone]) }
     invariant total_power(channels, bits) + left == budget
+    invariant every done in steps[..at] {
+      is_out_of_reach(channels, bits, left, done.tone, done.bits)
+    }
+
+    invariant if skips_no_count(allowed) {
+      left < cutoff
+        and bought_below(cutoff, steps, at, bits)
+        and paid_at_most(cutoff, channels, bits)
+    }
+
+    invariant if skips_no_count(allowed) and at < steps.size {
+      paid_at_most(steps[at].price / price_scale, channels, bits)
+    }
 
     channel = channels[step.tone]
     cost = channel.power(step.bits) - channel.power(bits[step.tone])
+    proof growth(channel, bits[step.tone], step.bits)
+    proof raises_by_one(channels, allowed, steps, at, bits, cutoff)
+    spec cutoff = if cost > left { min(cutoff, bit_cost(channel, step.bits)) } else { cutoff }
     if 0 < cost <= left {
       proof power_after_change(channels, bits, step.tone, step.bits)
       bits[step.tone] = step.bits
@@ -47,17 +68,32 @@ pub fn allocate(channels: [Channel], allowed: [Int], budget: Femtowatts) -> List
     }
   }
 
+  proof ends_full(channels, allowed, budget, steps, bits)
+  proof ends_best(channels, allowed, budget, steps, bits, cutoff)
   bits
 }
 
 // Lists each step from one allowed number of bits to the next that a tone's own limit permits.
 fn possible_steps(channels: [Channel], allowed: [Int]) -> List<Step> {
-  claim every step in result { is_possible(step, channels, allowed) }
+  claim are_possible(result, channels, allowed)
+    and are_complete(result, channels, allowed, channels.size)
 
   var steps = List<Step>()
   for tone, channel in channels {
+    invariant are_possible(steps, channels, allowed)
+      and are_complete(steps, channels, allowed, tone)
+
     var below: Bits = 0
     for bits in 1..max_bits + 1 {
+      invariant are_possible(steps, channels, allowed)
+        and are_complete(steps, channels, allowed, tone)
+      invariant every count in 1..bits {
+        if can_carry(channel, allowed, count) { has_step(steps, tone, count) }
+      }
+
+      invariant below < bits and (if can_carry(channel, allowed, bits - 1) { below == bits - 1 })
+
+      proof growth(channel, bits - 1, bits)
       if allowed.has(bits) and channel.power(bits) <= channel.limit {
         cost = Int(channel.power(bits) - channel.power(below))
         steps.push(Step { tone, bits, price: cost * price_scale / (bits - below) })
@@ -92,22 +128,32 @@ pub spec fn is_within_limits(
     and total_power(channels, bits) <= budget
 }
 
-spec fn is_possible(step: Step, channels: [Channel], allowed: [Int]) -> Bool {
-  step.tone < channels.size and can_carry(channels[step.tone], allowed, step.bits)
+// What's left of the budget can't raise any tone to a count that it could carry.
+pub spec fn is_full(channels: [Channel], allowed: [Int], budget: Int, bits: [Bits]) -> Bool {
+  bits.size == channels.size and every tone, channel in channels {
+    every count in bits[tone] + 1..max_bits + 1 {
+      if can_carry(channel, allowed, count) {
+        total_power(channels, bits)
+            + needed_power(channel, count)
+            - needed_power(channel, bits[tone])
+          > budget
+      }
+    }
+  }
 }
 
-proof fn power_after_change(channels: [Channel], bits: [Bits], at: Size, count: Bits) {
-  require at < bits.size, bits.size == channels.size
+// Every count from 1 to the largest is allowed.
+pub spec fn skips_no_count(allowed: [Int]) -> Bool {
+  every count in 2..max_bits + 1 {
+    if allowed.has(count) { allowed.has(count - 1) }
+  }
+}
 
-  spec changed = bits.with_item_at(at, count)
-
-  claim total_power(channels, changed) - total_power(channels, bits)
-    == needed_power(channels[at], count) - needed_power(channels[at], bits[at])
-
-  sum_differs_at(
-    range_list(0, bits.size),
-    at,
-    tone => needed_power(channels[tone], changed[tone]),
-    tone => needed_power(channels[tone], bits[tone]),
-  )
+// No loading within the limits has more bits, or as many for less power.
+pub spec fn is_best(channels: [Channel], allowed: [Int], budget: Int, bits: [Bits]) -> Bool {
+  every other: List<Bits> {
+    if is_within_limits(channels, allowed, budget, other) and other.sum() >= bits.sum() {
+      other.sum() == bits.sum() and total_power(channels, other) >= total_power(channels, bits)
+    }
+  }
 }

@@ -8,6 +8,7 @@ import ./loading { Loading }
 export fn load(tones: [Tone], profile: Profile) -> Loading fails Problem {
   claim fails == (line.find_problem(tones, profile) is not none)
   claim if succeeds { loading.keeps_rules(result, tones, profile) }
+  claim if succeeds { loading.wastes_nothing(result, tones, profile) }
 
   if line.find_problem(tones, profile) is some(problem) { fail problem }
   loading.load(tones, profile)

@@ -91,6 +91,7 @@ pub spec fn keeps_rules(diagnosis: Diagnosis, tones: [Tone], profile: Profile) -
   now = diagnosis.loading.bits_per_second
 
   loading.keeps_rules(diagnosis.loading, tones, profile)
+    and loading.wastes_nothing(diagnosis.loading, tones, profile)
     and (if diagnosis.branch is some(spare) { branch.is_agreed(spare, diagnosis.notches) })
     and now <= diagnosis.rate_without_branch <= diagnosis.rate_without_both
     and now <= diagnosis.rate_without_interference <= diagnosis.rate_without_both

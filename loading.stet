@@ -15,9 +15,9 @@ pub data Loading {
 
 // The input must have passed line.find_problem.
 pub fn load(tones: [Tone], profile: Profile) -> Loading {
-  claim keeps_rules(result, tones, profile)
+  claim keeps_rules(result, tones, profile) and wastes_nothing(result, tones, profile)
 
-  channels = tones.map(tone => power.channel(tone, profile))
+  channels = power.channels(tones, profile)
   bits = allocation.allocate(channels, profile.allowed_bits, power.total_limit(profile))
   femtowatts = List.filled_by(bits.size, tone => Femtowatts(channels[tone].power(bits[tone])))
   total_bits = bits.sum()
@@ -43,4 +43,21 @@ pub spec fn keeps_rules(loading: Loading, tones: [Tone], profile: Profile) -> Bo
     and every i, tone in tones { loading.femtowatts[i] <= power.tone_limit(tone, profile) }
     and loading.total_femtowatts == loading.femtowatts.sum()
     and loading.total_femtowatts <= power.total_limit(profile)
+}
+
+// Each tone has just the power that its bits need, and the fifth rule in NOTES.md holds.
+pub spec fn wastes_nothing(loading: Loading, tones: [Tone], profile: Profile) -> Bool {
+  channels = power.channels(tones, profile)
+  allowed = profile.allowed_bits
+  budget = power.total_limit(profile)
+
+  loading.bits.size == channels.size
+    and loading.femtowatts.size == channels.size
+    and every i, channel in channels {
+      loading.femtowatts[i] == allocation.needed_power(channel, loading.bits[i])
+    }
+    and allocation.is_full(channels, allowed, budget, loading.bits)
+    and (if allocation.skips_no_count(allowed) {
+      allocation.is_best(channels, allowed, budget, loading.bits)
+    })
 }

@@ -9,8 +9,12 @@ const femtowatts_per_milliwatt = 1e12
 // Floats are moved this share toward the safe side, which is far more than their rounding errors.
 const float_allowance = 1e-12
 
+pub fn channels(tones: [Tone], profile: Profile) -> List<Channel> {
+  tones.map(tone => channel(tone, profile))
+}
+
 // Returns what a tone needs and may be given. A forbidden one may be given nothing.
-pub fn channel(tone: Tone, profile: Profile) -> Channel {
+fn channel(tone: Tone, profile: Profile) -> Channel {
   claim result.limit <= tone_limit(tone, profile)
 
   unusable = Channel { first_bit: 1, limit: 0 }
