@@ -40,7 +40,6 @@ pub fn allocate(channels: [Channel], allowed: [Int], budget: Femtowatts) -> List
   spec var cutoff = budget + 1  // The cost of the cheapest bit that was passed over.
   for at, step in steps {
     invariant bits.size == channels.size and left >= 0
-    invariant every tone, channel in channels { can_carry(channel, allowed, bits[tone]) }
     invariant total_power(channels, bits) + left == budget
     invariant every done in steps[..at] {
       is_out_of_reach(channels, bits, left, done.tone, done.bits)
@@ -80,9 +79,6 @@ fn possible_steps(channels: [Channel], allowed: [Int]) -> List<Step> {
 
   var steps = List<Step>()
   for tone, channel in channels {
-    invariant are_possible(steps, channels, allowed)
-      and are_complete(steps, channels, allowed, tone)
-
     var below: Bits = 0
     for bits in 1..max_bits + 1 {
       invariant are_possible(steps, channels, allowed)

@@ -43,7 +43,7 @@ pub fn find(notches: [Notch], measured: Curve) -> Branch? {
 
   // The third notch is at 5/2 of the spacing, so a wider one can't have three.
   while spacing_hz <= highest.frequency_hz / 2 {
-    invariant spacing_hz >= min_spacing_hz
+    // The score is never more than the number that agree, so a fit that's kept has enough of them.
     invariant if best is some(so_far) { so_far.score >= min_agreeing and is_sound(so_far, notches) }
 
     candidate = fit(spacing_hz, notches, measured)
@@ -74,7 +74,6 @@ fn fit(spacing_hz: Int, notches: [Notch], measured: Curve) -> Fit {
   var best = Fit { spacing_hz }, run = Fit { spacing_hz }, next_place = 0
   for notch in notches {
     invariant is_sound(best, notches) and is_sound(run, notches) and run.spacing_hz == spacing_hz
-    invariant next_place >= 0
     invariant if run.agreeing.last() is some(last) {
       10 * last.frequency_hz <= 10 * next_place * spacing_hz - 4 * spacing_hz
     }

@@ -108,7 +108,6 @@ proof fn raises_by_one(
   }
 
   growth(channels[step.tone], step.bits - 1, step.bits)
-  prove if skips_no_count(allowed) and step.bits > 1 { has_step(steps, step.tone, step.bits - 1) }
 }
 
 proof fn ends_full(channels: [Channel], allowed: [Int], budget: Int, steps: [Step], bits: [Bits]) {
@@ -131,10 +130,8 @@ proof fn trade(channel: Channel, ours: Int, theirs: Int, cutoff: Int) {
 
   if theirs < ours {
     trade(channel, ours, theirs + 1, cutoff)
-    growth(channel, theirs + 1, ours)
   } else if theirs > ours {
     trade(channel, ours, theirs - 1, cutoff)
-    growth(channel, ours + 1, theirs)
   }
 }
 
@@ -144,10 +141,7 @@ proof fn can_carry_fewer(channel: Channel, allowed: [Int], more: Int, fewer: Int
 
   claim can_carry(channel, allowed, fewer)
 
-  if fewer < more {
-    growth(channel, more - 1, more)
-    can_carry_fewer(channel, allowed, more - 1, fewer)
-  }
+  if fewer < more { can_carry_fewer(channel, allowed, more - 1, fewer) }
 }
 
 spec fn power_of_first(count: Int, channels: [Channel], bits: [Bits]) -> Int {
