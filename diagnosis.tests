@@ -37,6 +37,23 @@ test "removing a real branch gains at least what was promised" {
   expect 0.2 <= share(diagnose(tones, vdsl()).rate_without_branch, rate(tones), rate(sound)) <= 1.0
 }
 
+test "a short branch is found on G.fast's wide tones" {
+  meters = each(5.0, 20.0, 50.0)
+
+  // Each of them is as wide as twelve of VDSL2's.
+  tones = List.filled_by(2048, i => Tone {
+    loss_db: 0.5 * F64(i).sqrt() + branch_db(meters, 12 * i),
+    noise_dbm_per_hz: -140.0,
+    limit_dbm_per_hz: -70.0,
+    is_forbidden: i < 43,
+  })
+
+  profile = Profile { ..vdsl(), tone_spacing_hz: 51_750.0, total_limit_dbm: 4.0 }
+  found = diagnose(with_jitter(tones, 0.3, 1), profile)
+  expect found.branch is some(spare) and spare.length_meters.is_near(meters, 0.05 * meters)
+  expect found.rate_without_branch > found.loading.bits_per_second
+}
+
 test "next to nothing is promised if the noise has the same notches" {
   var tones = with_branch(cable(600.0), 50.0)
   for i in 0..tones.size { tones[i].noise_dbm_per_hz -= branch_db(50.0, i) }
