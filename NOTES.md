@@ -14,3 +14,15 @@ SPEC.md is a brief, so these were decided without its owner.
 5. Bits go where they cost the least power, so a line isn't called slower than it is.
 6. A wiring fault is suggested only when at least three notches agree on its spacing.
 7. Nobody is promised more speed unless something was found to remove, and removing it never makes the estimate slower.
+
+## Other rules that a user would notice
+- A tone with b bits needs (2^b − 1) times the power of its first bit. That bit has to arrive above the noise by the gap plus the margin.
+- Needs round up to a femtowatt and limits round down, so a bit that would meet a limit exactly in decibels isn't loaded.
+- Among bits that cost the same, the lower tone gets its bit first.
+- A notch is at least 3 dB deep, and deeper if the measurement is rough. A spike of up to three tones is a bad reading. A notch that's more than a quarter in forbidden tones isn't reported.
+- Each stray notch below the last one that agrees, and each one that's missing from usable tones, takes one more agreeing notch to make up for it.
+- A notch that's narrower than a thirtieth of the spacing doesn't agree, and no spacing under 150 kHz is tried.
+- At most one branch is suggested. Two branches on one line can hide each other.
+- Only the notches that agree are filled in for the estimate, and only as far as the noise doesn't have the same notch.
+- Interference peaks at least 10 dB above the background, and is at most 128 tones wide. Anything wider is background. It can be missed if it touches the lowest or the highest usable tone.
+- A notch or interference is listed even on tones that are too weak to carry bits. The rates say whether it costs anything.

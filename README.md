@@ -1,3 +1,71 @@
 # copperline
 
-Works out what a broadband line can carry. SPEC.md has the brief.
+Tells a Go backend what a copper broadband line can carry, and what's slowing it.
+
+- `Load` takes the loss, noise and power limit of each tone, and puts bits where they cost the least power.
+- `Diagnose` also finds notches, a spare wiring branch that explains them, and narrow interference, and estimates the rate without them.
+
+For 8,192 tones, they take about 7 ms and 30 ms. Any number of goroutines may call at once.
+
+## Run it
+It needs Go 1.24 or later, and a C compiler for cgo.
+```sh
+stet release copperline.stet --lib c -o hosts/go/lib
+cd hosts/go
+go run ./cmd/linecheck -cable 600 -branch 45
+```
+```text
+The line can carry 84.50 Mbit/s.
+  Notch at 1.04 MHz, 15 dB deep
+  Notch at 3.21 MHz, 9 dB deep
+  Notch at 7.59 MHz, 8 dB deep
+  Notch at 14.18 MHz, 6 dB deep
+  Notch at 16.38 MHz, 6 dB deep
+  Interference at 0.91 MHz, 44 dB high
+5 notches suggest a spare branch of about 46 m.
+Without the branch: 91.24 Mbit/s
+Without the interference: 85.37 Mbit/s
+Without both: 92.11 Mbit/s
+```
+
+## Call it
+Build it as above, and point your module at it with `go mod edit -require copperline@v0.0.0 -replace copperline=PATH/hosts/go`.
+```go
+// Tone i is at i × ToneSpacingHz. Forbid each one that's barred or wasn't measured.
+tones := []copperline.Tone{
+	{Forbidden: true},
+	{LossDB: 30, NoiseDBmPerHz: -130, LimitDBmPerHz: -58},
+	{LossDB: 45, NoiseDBmPerHz: -130, LimitDBmPerHz: -58},
+}
+diagnosis, err := copperline.Diagnose(tones, copperline.Profile{
+	ToneSpacingHz:    4312.5,
+	SymbolsPerSecond: 4000,
+	AllowedBits:      []int{1, 2, 3, 4, 5, 6, 7, 8, 9, 10, 11, 12, 13, 14, 15},
+	GapDB:            6.75,
+	MarginDB:         6,
+	TotalLimitDBm:    14.5,
+})
+if err != nil {
+	log.Fatal(err)
+}
+fmt.Println(diagnosis.Loading.Bits, diagnosis.Loading.BitsPerSecond) // [0 9 4] 52000
+```
+hosts/go/copperline.go describes each field. A number that's out of range gives an `*InputError`. Decibels go from -500 to 500, the total limit up to 40 dBm and a tone's bits up to 15. The tone spacing and the symbols per second go from 1 to a million.
+
+The estimate without a branch is cautious. It fills in the notches, but a branch also costs a little everywhere else, so it's often only a third to a half of the true gain. In the example, the line with no faults carries 98.44 Mbit/s. A branch is missed if it leaves fewer than three clear notches, which on VDSL2's downstream bands means one under about 20 m or over about 250 m.
+
+## What's proved
+These hold for every call that returns an answer.
+- Each tone carries no bits or an allowed number of them, and the rate is exactly their sum times the symbols per second.
+- A forbidden tone gets no bits and no power.
+- No tone's power is over its limit, and their sum isn't over the total limit. That's in whole femtowatts. Converting from decibels is only tested.
+- Each tone gets just the power that its bits need, and what's left over can't raise any tone. If the profile allows every count from 1 to its largest, no loading within the limits has more bits, or as many for less power. Working out what a tone's first bit needs is only tested.
+- A branch is suggested only if at least three different notches, of those that were found, each lie within a tenth of its spacing of an odd multiple of half that spacing. Finding the notches is only tested.
+- No estimate is below the present rate, and none is above it unless a branch or interference was found.
+
+## What's only tested
+- If the profile skips counts, the loading falls short of the best by less than its widest step. That's at most one bit for a profile that only leaves out 1.
+- Real branches and interference are found, the lengths and estimates are sensible, and rough readings of a sound line don't suggest a branch. The tests use a model of the cable, and no readings from a real modem. Notches can also agree by chance, as they did on about 3 in 100 lines that had eight at random places.
+- The refusal of bad input, and the Go code.
+
+Indexes and arithmetic that aren't proved safe are checked at run time, and a failed check comes back to Go as an error.
