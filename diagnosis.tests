@@ -1,5 +1,6 @@
 import ./samples {
-  branch_db, cable, downstream, vdsl, with_branch, with_jitter, with_noise, with_notch,
+  branch_db, cable, downstream, short_line, silence, vdsl, with_branch, with_crosstalk, with_jitter,
+  with_noise, with_notch,
 }
 
 fn rate(tones: [Tone]) -> Int { loading.load(tones, vdsl()).bits_per_second }
@@ -60,6 +61,36 @@ test "next to nothing is promised if the noise has the same notches" {
   found = diagnose(tones, vdsl())
   expect found.branch is not none
   expect F64(found.rate_without_branch) <= 1.005 * F64(rate(tones))
+}
+
+fn crosstalk_only() -> List<Tone> {
+  with_crosstalk(short_line(silence), mhz => -105.0 + 20.0 * mhz.log10())
+}
+
+test "a branch is suggested but nothing is promised, if all the noise is crosstalk" {
+  found = diagnose(crosstalk_only(), vdsl())
+  expect found.loading.bits_per_second == 65_484_000
+  expect found.branch is some(spare) and spare.length_meters.is_near(25.0, 1.0)
+  expect F64(found.rate_without_branch) <= 1.005 * 65_484_000.0
+}
+
+test "rough readings of crosstalk don't add up to a gain" {
+  found = diagnose(with_jitter(crosstalk_only(), 0.2, u64(each(0..20)), 8, 2.0), vdsl())
+  expect found.branch is not none
+  expect F64(found.rate_without_branch) <= 1.01 * F64(found.loading.bits_per_second)
+}
+
+test "only the true gain is promised, if some of the noise is crosstalk" {
+  found = diagnose(with_crosstalk(short_line(-130.0), mhz => -115.0 + 20.0 * mhz.log10()), vdsl())
+  expect found.loading.bits_per_second == 100_464_000
+  expect 100_464_000 < found.rate_without_branch
+  expect F64(found.rate_without_branch) <= 1.005 * 101_884_000.0
+}
+
+test "the notches are filled in, if none of the noise is crosstalk" {
+  found = diagnose(short_line(-125.0), vdsl())
+  expect found.loading.bits_per_second == 124_556_000
+  expect 134_000_000 <= found.rate_without_branch <= 138_256_000
 }
 
 test "removing interference gives the quiet line's rate" {

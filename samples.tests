@@ -15,7 +15,7 @@ pub fn vdsl() -> Profile {
   }
 }
 
-fn megahertz(tone: Int) -> F64 { F64(tone) * 4312.5 / 1e6 }
+pub fn megahertz(tone: Int) -> F64 { F64(tone) * 4312.5 / 1e6 }
 
 // The loss of 0.4 mm telephone cable.
 fn cable_db(meters: F64, mhz: F64) -> F64 { meters / 1000.0 * (19.0 * mhz.sqrt() + 0.5 * mhz) }
@@ -63,12 +63,19 @@ pub fn downstream(take tones: List<Tone>) -> List<Tone> {
 }
 
 // Adds errors with a standard deviation of `db`. A modem may give one reading for a group of tones.
-pub fn with_jitter(take tones: List<Tone>, db: F64, seed: u64, group: Int = 1) -> List<Tone> {
+// The noise's errors are `noise_times` as large as the loss's.
+pub fn with_jitter(
+  take tones: List<Tone>,
+  db: F64,
+  seed: u64,
+  group: Int = 1,
+  noise_times: F64 = 1.0,
+) -> List<Tone> {
   var rng = random.new(seed), loss = 0.0, noise = 0.0
   for i in 0..tones.size {
     if i % group == 0 { (loss, noise) = (db * bell(edit rng), db * bell(edit rng)) }
     tones[i].loss_db += loss
-    tones[i].noise_dbm_per_hz += noise
+    tones[i].noise_dbm_per_hz += noise_times * noise
   }
 
   tones
@@ -80,4 +87,37 @@ fn bell(edit rng: random.Rng) -> F64 { 2.0 * (rng.float() + rng.float() + rng.fl
 pub fn with_noise(take tones: List<Tone>, first: Int, last: Int, db: F64) -> List<Tone> {
   for i in first..=last { tones[i].noise_dbm_per_hz += db }
   tones
+}
+
+// Sets the noise to a level that depends on the frequency in MHz.
+pub fn with_background(take tones: List<Tone>, dbm_per_hz: fn(F64) -> F64) -> List<Tone> {
+  for i in 1..tones.size { tones[i].noise_dbm_per_hz = dbm_per_hz(megahertz(i)) }
+  tones
+}
+
+// Adds the power of crosstalk, which starts at `dbm_per_hz` and comes down the line as the signal
+// does.
+pub fn with_crosstalk(take tones: List<Tone>, dbm_per_hz: fn(F64) -> F64) -> List<Tone> {
+  for i in 1..tones.size {
+    crosstalk = F64(10).pow((dbm_per_hz(megahertz(i)) - tones[i].loss_db) / 10.0)
+    own = F64(10).pow(tones[i].noise_dbm_per_hz / 10.0)
+    tones[i].noise_dbm_per_hz = 10.0 * (own + crosstalk).log10()
+  }
+
+  tones
+}
+
+// A noise that's too faint to matter.
+pub const silence = -400.0
+
+// A short VDSL2 line with a branch of 25 m, whose echo doesn't fade.
+pub fn short_line(noise_dbm_per_hz: F64) -> List<Tone> {
+  downstream(List.filled_by(4096, i => {
+    c = (pi * megahertz(i) / 2.0).cos()
+    Tone {
+      loss_db: 6.0 * megahertz(i).sqrt() + 10.0 * ((9.49 + 4.2 * c) / (5.96 + 5.6 * c)).log10(),
+      noise_dbm_per_hz,
+      limit_dbm_per_hz: -58.0,
+    }
+  }))
 }
