@@ -1,6 +1,6 @@
 import ./samples {
-  branch_db, cable, downstream, short_line, silence, vdsl, with_branch, with_crosstalk, with_jitter,
-  with_noise, with_notch,
+  branch_db, cable, downstream, short_line, silence, vdsl, with_branch, with_background,
+  with_crosstalk, with_jitter, with_noise, with_notch,
 }
 
 fn rate(tones: [Tone]) -> Int { loading.load(tones, vdsl()).bits_per_second }
@@ -91,6 +91,94 @@ test "the notches are filled in, if none of the noise is crosstalk" {
   found = diagnose(short_line(-125.0), vdsl())
   expect found.loading.bits_per_second == 124_556_000
   expect 134_000_000 <= found.rate_without_branch <= 138_256_000
+}
+
+type Percent = Int where 0 <= it <= 100
+
+fn between(low: F64, high: F64, percent: Percent) -> F64 {
+  low + (high - low) * F64(percent) / 100.0
+}
+
+// A smooth trend of any sort, which may rise, fall, or bow either way.
+type Trend { per_decade: Percent, per_mhz: Percent, bow: Percent }
+
+fn Trend.db(self, mhz: F64) -> F64 {
+  between(-20.0, 40.0, @per_decade) * (mhz / 5.0).log10()
+    + between(-1.0, 1.0, @per_mhz) * (mhz - 5.0)
+    + between(-0.2, 0.2, @bow) * (mhz - 9.0).powi(2)
+}
+
+type Site { cable: Percent, branch: Percent, trend: Trend, is_rough: Bool, seed: u64 }
+
+// Returns the line with its branch and without it, measured with the same errors.
+fn Site.lines(self, noisy: fn(List<Tone>) -> List<Tone>) -> (List<Tone>, List<Tone>) {
+  sound = downstream(cable(between(100.0, 700.0, @cable)))
+  branched = with_branch(sound, between(35.0, 150.0, @branch))
+  jitter = if @is_rough { 0.2 } else { 0.0 }
+  (
+    with_jitter(noisy(branched), jitter, @seed, 8, 2.0),
+    with_jitter(noisy(sound), jitter, @seed, 8, 2.0),
+  )
+}
+
+// The mended line is simulated, so this doesn't depend on how the estimate is made.
+test "no more is promised than the mended line carries, whatever its noise" (
+  site: Site,
+  own_noise: Percent?,
+) {
+  own = if own_noise is some(level) { between(-145.0, -120.0, level) } else { silence }
+  (branched, mended) = site.lines(
+    tones => with_crosstalk(with_background(tones, _ => own), mhz => -100.0 + site.trend.db(mhz))
+  )
+
+  found = diagnose(branched, vdsl())
+  allowance = if site.is_rough { 1.01 } else { 1.005 }
+  expect F64(found.rate_without_branch) <= allowance * F64(rate(mended))
+}
+
+// Returns the rate with each of a branch's notches level with its sides, whatever the noise does.
+fn rate_if_level(tones: [Tone], spare: Branch) -> Int {
+  ripple = notches.ripple(tones, vdsl())
+  var level = copy tones
+  for notch in spare.notches {
+    low_hz = max(notch.low_hz, notch.frequency_hz - spare.spacing_hz / 2)
+    high_hz = min(notch.high_hz, notch.frequency_hz + spare.spacing_hz / 2)
+    for point in ripple.above_chord(low_hz, high_hz) {
+      level[point.tone].loss_db =
+        min(level[point.tone].loss_db, tones[point.tone].loss_db - point.db)
+    }
+  }
+
+  rate(level)
+}
+
+// Promising nothing would pass the test above.
+test "notches that the noise doesn't have are filled in, whatever its trend" (site: Site) {
+  (branched, mended) =
+    site.lines(tones => with_background(tones, mhz => -120.0 + site.trend.db(mhz) / 2.0))
+
+  found = diagnose(branched, vdsl())
+  expect found.rate_without_branch <= rate(mended)
+
+  // Rough readings may fail to settle any one line, so the next test adds them up.
+  if not site.is_rough and found.branch is some(spare) {
+    now = found.loading.bits_per_second
+    expect F64(found.rate_without_branch - now) >= 0.95 * F64(rate_if_level(branched, spare) - now)
+  }
+}
+
+test "rough readings of noise without notches keep most of the gain" {
+  meters = each(35.0, 50.0, 80.0, 150.0)
+  var promised = 0, level = 0
+  for seed in 0..5 {
+    tones = with_jitter(downstream(with_branch(cable(500.0), meters)), 0.2, u64(seed), 8, 2.0)
+    found = diagnose(tones, vdsl())
+    spare = found.branch else panic("expected a branch")
+    promised += found.rate_without_branch - found.loading.bits_per_second
+    level += rate_if_level(tones, spare) - found.loading.bits_per_second
+  }
+
+  expect F64(promised) >= 0.8 * F64(level)
 }
 
 test "removing interference gives the quiet line's rate" {
