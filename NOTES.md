@@ -1,10 +1,7 @@
 # Notes
 
 ## Open questions
-SPEC.md is a brief, so these were decided without its owner.
-- **Should the rate allow for framing and error correction?** It doesn't. It's the sum of the bits times the symbols per second, so a speed test will show less.
-- **Do evenly spaced notches count wherever they begin?** No. A spare branch has an open end, which puts its notches at 1/2, 3/2, 5/2… of their spacing, and only that pattern suggests a fault.
-- **How many notches are "several"?** Three. A branch that leaves fewer on the usable tones is missed.
+None.
 
 ## Rules that must always hold
 1. Every tone carries no bits, or a whole number of them that the profile allows.
@@ -14,15 +11,18 @@ SPEC.md is a brief, so these were decided without its owner.
 5. Bits go where they cost the least power, so a line isn't called slower than it is.
 6. A wiring fault is suggested only when at least three notches agree on its spacing.
 7. Nobody is promised more speed unless something was found to remove, and removing it never makes the estimate slower.
+8. No speed is promised for a notch that the noise has too.
 
 ## Other rules that a user would notice
+- The rate makes no allowance for framing or error correction, so a speed test will show less.
 - A tone with b bits needs (2^b − 1) times the power of its first bit. That bit has to arrive above the noise by the gap plus the margin.
 - Needs round up to a femtowatt and limits round down, so a bit that would meet a limit exactly in decibels isn't loaded.
 - Among bits that cost the same, the lower tone gets its bit first.
 - A notch is at least 3 dB deep, and deeper if the measurement is rough. A spike of up to three tones is a bad reading. A notch that's more than a quarter in forbidden tones isn't reported.
+- Only the pattern of an open-ended branch suggests a fault. Its notches are at 1/2, 3/2, 5/2… of their spacing.
 - Each stray notch below the last one that agrees, and each one that's missing from usable tones, takes one more agreeing notch to make up for it.
 - A notch that's narrower than a thirtieth of the spacing doesn't agree, and no spacing under 150 kHz is tried.
 - At most one branch is suggested. Two branches on one line can hide each other.
-- Only the notches that agree are filled in for the estimate, and only as far as the noise doesn't have the same notch.
+- Only the notches that agree are filled in for the estimate, and only as far as the noise doesn't have the same notch, whatever its smooth trend. The branch is suggested even if that leaves no gain.
 - Interference peaks at least 10 dB above the background, and is at most 128 tones wide. Anything wider is background. It can be missed if it touches the lowest or the highest usable tone.
 - A notch or interference is listed even on tones that are too weak to carry bits. The rates say whether it costs anything.

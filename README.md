@@ -52,7 +52,14 @@ fmt.Println(diagnosis.Loading.Bits, diagnosis.Loading.BitsPerSecond) // [0 9 4] 
 ```
 hosts/go/copperline.go describes each field. A number that's out of range gives an `*InputError`. Decibels go from -500 to 500, the total limit up to 40 dBm and a tone's bits up to 15. The tone spacing and the symbols per second go from 1 to a million.
 
-The estimate without a branch is cautious. It fills in the notches, but a branch also costs a little everywhere else, so it's often only a third to a half of the true gain. In the example, the line with no faults carries 98.44 Mbit/s. A branch is missed if it leaves fewer than three clear notches, which on VDSL2's downstream bands means one under about 20 m or over about 250 m.
+The estimate without a branch is cautious. It fills in the notches, but a branch also costs a little everywhere else, so it's often only a third to a half of the true gain. In the example, the line with no faults carries 98.44 Mbit/s.
+
+Crosstalk that comes down the line has the signal's notches, and comes back when the branch is removed. So a notch is filled in only as far as the noise doesn't share it, and a branch may be suggested with no gain at all. The readings can't always settle that:
+- If they can't rule out that nearly all the noise shares a notch, little or nothing is promised for it. That happens when the readings are rough and the notch is shallow, when the noise steps or swings near it, or when interference or forbidden tones hide most of it.
+- The noise's trend has to be smooth over the spacing of the notches, and over at least 384 tones. A hump in the noise that lines up with a notch and cancels its dip looks like noise without a notch.
+- Rough readings leave a little chance in the answer. With errors of 0.2 dB in the loss and 0.4 dB in the noise, the tests allow it 1% over the mended line's rate, and 0.5% with none.
+
+A branch is missed if it leaves fewer than three clear notches, which on VDSL2's downstream bands means one under about 20 m or over about 250 m.
 
 ## What's proved
 These hold for every call that returns an answer.
@@ -66,6 +73,7 @@ These hold for every call that returns an answer.
 ## What's only tested
 - If the profile skips counts, the loading falls short of the best by less than its widest step. That's at most one bit for a profile that only leaves out 1.
 - Real branches and interference are found, the lengths and estimates are sensible, and rough readings of a sound line don't suggest a branch. The tests use a model of the cable, and no readings from a real modem. Notches can also agree by chance, as they did on about 3 in 100 lines that had eight at random places.
+- No speed is promised for a notch that the noise has too. Each estimate is compared with the simulated line without its branch.
 - The refusal of bad input, and the Go code.
 
 Indexes and arithmetic that aren't proved safe are checked at run time, and a failed check comes back to Go as an error.

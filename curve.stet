@@ -67,10 +67,10 @@ pub fn Curve.smoothed(self, radius: Size) -> Curve {
 // Subtracts the closest curve of the form a + b√f, which is how a sound cable's loss grows.
 pub fn Curve.without_cable_slope(self) -> Curve {
   if @points.is_empty() { return self }
-  mean_root = @total(point => point.root_hz()) / F64(@points.size)
-  mean_db = @total(point => point.db) / F64(@points.size)
-  spread = @total(point => (point.root_hz() - mean_root).powi(2))
-  rise = @total(point => (point.root_hz() - mean_root) * (point.db - mean_db))
+  mean_root = mean(@points, point => point.root_hz())
+  mean_db = mean(@points, point => point.db)
+  spread = total(@points, point => (point.root_hz() - mean_root).powi(2))
+  rise = total(@points, point => (point.root_hz() - mean_root) * (point.db - mean_db))
   slope = if spread > 0.0 { rise / spread } else { 0.0 }
 
   points = @points.map(point => Point {
@@ -83,8 +83,13 @@ pub fn Curve.without_cable_slope(self) -> Curve {
 
 fn Point.root_hz(self) -> F64 { F64(@hz).sqrt() }
 
-fn Curve.total(self, term: fn(Point) -> F64) -> F64 {
-  var total = 0.0
-  for point in @points { total += term(point) }
-  total
+// There must be at least one point.
+pub fn mean(points: [Point], term: fn(Point) -> F64) -> F64 {
+  total(points, term) / F64(points.size)
+}
+
+fn total(points: [Point], term: fn(Point) -> F64) -> F64 {
+  var sum = 0.0
+  for point in points { sum += term(point) }
+  sum
 }

@@ -6,6 +6,7 @@ import ./interference { Interference }
 import ./line { Profile, Tone }
 import ./loading { Loading }
 import ./notches { Notch }
+import ./sharing
 
 pub data Diagnosis {
   // The line as it is.
@@ -34,7 +35,7 @@ pub fn diagnose(tones: [Tone], profile: Profile) -> Diagnosis {
   quiet = if survey.found.is_empty() { now } else { estimate(survey.quiet_tones, profile, now) }
   var without_branch = now, without_both = quiet
   if spare is some(found) {
-    gains = gains_without(found, ripple, survey.quiet_tones)
+    gains = gains_without(found, ripple, tones, survey.quiet_tones)
     without_branch = estimate(with_less_loss(tones, gains), profile, now)
     without_both = if survey.found.is_empty() {
       without_branch
@@ -62,20 +63,23 @@ fn estimate(mended: [Tone], profile: Profile, rate_before: Int) -> Int {
 
 // Returns the decibels that each tone would gain if the branch's notches were level with their
 // sides. Crosstalk that comes down the line has the same notches as the signal, and would come back
-// with it, so a dip in the noise is taken off the gain.
-fn gains_without(spare: Branch, ripple: Curve, quiet_tones: [Tone]) -> List<F64> {
-  noise = curve
+// with it, so its dip is taken off the gain.
+fn gains_without(spare: Branch, ripple: Curve, tones: [Tone], quiet_tones: [Tone]) -> List<F64> {
+  var noise = curve
     .of(quiet_tones, ripple.tone_spacing_hz, tone => tone.noise_dbm_per_hz)
     .smoothed(notches.max_spike_tones)
 
-  var gains = List.filled(quiet_tones.size, 0.0)
+  // What's under interference is a guess, and can't show whether the noise has a notch.
+  noise.points.retain(point => quiet_tones[point.tone] == tones[point.tone])
+
+  var gains = List.filled(tones.size, 0.0)
   for notch in spare.notches {
     low_hz = max(notch.low_hz, notch.frequency_hz - spare.spacing_hz / 2)
     high_hz = min(notch.high_hz, notch.frequency_hz + spare.spacing_hz / 2)
-    noise_dip = noise.above_chord(low_hz, high_hz)
-    for at, extra_loss in ripple.above_chord(low_hz, high_hz) {
-      gains[extra_loss.tone] =
-        max(gains[extra_loss.tone], extra_loss.db + min(noise_dip[at].db, 0.0))
+    share = sharing.share_at(notch, spare.spacing_hz, ripple, noise)
+    for extra_loss in ripple.above_chord(low_hz, high_hz) {
+      gain = extra_loss.db - sharing.dip_db(share, extra_loss.db)
+      gains[extra_loss.tone] = max(gains[extra_loss.tone], gain)
     }
   }
 
@@ -86,7 +90,7 @@ fn with_less_loss(tones: [Tone], gains: [F64]) -> List<Tone> {
   List.filled_by(tones.size, i => Tone { ..tones[i], loss_db: tones[i].loss_db - gains[i] })
 }
 
-// The loading keeps its own rules, and the rest are the last two in NOTES.md.
+// The loading keeps its own rules, and the rest are the sixth and seventh in NOTES.md.
 pub spec fn keeps_rules(diagnosis: Diagnosis, tones: [Tone], profile: Profile) -> Bool {
   now = diagnosis.loading.bits_per_second
 

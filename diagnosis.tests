@@ -93,6 +93,13 @@ test "the notches are filled in, if none of the noise is crosstalk" {
   expect 134_000_000 <= found.rate_without_branch <= 138_256_000
 }
 
+test "interference that hides the noise's notch doesn't make it a gain" {
+  found = diagnose(with_noise(crosstalk_only(), 410, 520, 30.0), vdsl())
+  expect found.branch is not none and found.interference.size == 1
+  expect F64(found.rate_without_branch) <= 1.005 * F64(found.loading.bits_per_second)
+  expect F64(found.rate_without_both) <= 1.005 * 65_484_000.0
+}
+
 type Percent = Int where 0 <= it <= 100
 
 fn between(low: F64, high: F64, percent: Percent) -> F64 {

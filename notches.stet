@@ -23,7 +23,7 @@ const min_depth_db = 3.0
 pub const max_spike_tones = 3
 
 // Modems give one reading for up to this many tones.
-const group_tones = 8
+pub const group_tones = 8
 
 // Random errors seldom swing by this many times their roughness, even over thousands of tones.
 const min_depth_in_roughness = 10.0
