@@ -93,6 +93,17 @@ test "the notches are filled in, if none of the noise is crosstalk" {
   expect 134_000_000 <= found.rate_without_branch <= 138_256_000
 }
 
+test "the hump between two of the crosstalk's notches isn't interference" {
+  tones = with_crosstalk(
+    short_line(silence, 200.0),
+    mhz => -85.0 - 6.0 * mhz.sqrt() - 0.3 * (mhz - 8.0).powi(2),
+  )
+
+  found = diagnose(tones, vdsl())
+  expect found.interference == []
+  expect found.rate_without_both == rate(tones)
+}
+
 test "interference that hides the noise's notch doesn't make it a gain" {
   found = diagnose(with_noise(crosstalk_only(), 410, 520, 30.0), vdsl())
   expect found.branch is not none and found.interference.size == 1

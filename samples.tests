@@ -110,10 +110,10 @@ pub fn with_crosstalk(take tones: List<Tone>, dbm_per_hz: fn(F64) -> F64) -> Lis
 // A noise that's too faint to matter.
 pub const silence = -400.0
 
-// A short VDSL2 line with a branch of 25 m, whose echo doesn't fade.
-pub fn short_line(noise_dbm_per_hz: F64) -> List<Tone> {
+// A short VDSL2 line with a branch whose echo doesn't fade.
+pub fn short_line(noise_dbm_per_hz: F64, branch_meters: F64 = 25.0) -> List<Tone> {
   downstream(List.filled_by(4096, i => {
-    c = (pi * megahertz(i) / 2.0).cos()
+    c = (pi * megahertz(i) * branch_meters / 50.0).cos()
     Tone {
       loss_db: 6.0 * megahertz(i).sqrt() + 10.0 * ((9.49 + 4.2 * c) / (5.96 + 5.6 * c)).log10(),
       noise_dbm_per_hz,
