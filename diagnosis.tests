@@ -154,6 +154,15 @@ test "no more is promised than the mended line carries, whatever its noise" (
   expect F64(found.rate_without_branch) <= allowance * F64(rate(mended))
 }
 
+test "crosstalk isn't interference, however close its notches are" (site: Site) {
+  line = short_line(silence, between(100.0, 300.0, site.branch))
+  tones = with_crosstalk(line, mhz => -100.0 + site.trend.db(mhz))
+  jitter = if site.is_rough { 0.2 } else { 0.0 }
+  found = diagnose(with_jitter(tones, jitter, site.seed, 8, 2.0), vdsl())
+  expect found.interference == []
+  expect F64(found.rate_without_both) <= 1.01 * F64(found.loading.bits_per_second)
+}
+
 // Returns the rate with each of a branch's notches level with its sides, whatever the noise does.
 fn rate_if_level(tones: [Tone], spare: Branch) -> Int {
   ripple = notches.ripple(tones, vdsl())
