@@ -25,4 +25,5 @@ None.
 - At most one branch is suggested. Two branches on one line can hide each other.
 - Only the notches that agree are filled in for the estimate, and only as far as the noise doesn't have the same notch, whatever its smooth trend. The branch is suggested even if that leaves no gain.
 - Interference peaks at least 10 dB above the background, and is at most 128 tones wide. Anything wider is background. It can be missed if it touches the lowest or the highest usable tone.
+- A hump in the noise between two notches that it shares with the signal isn't interference.
 - A notch or interference is listed even on tones that are too weak to carry bits. The rates say whether it costs anything.

@@ -83,6 +83,11 @@ pub fn Curve.without_cable_slope(self) -> Curve {
 
 fn Point.root_hz(self) -> F64 { F64(@hz).sqrt() }
 
+// Returns how far a point is above the middle of the two that are `reach` away.
+pub fn bend_db(points: [Point], at: Int, reach: Int) -> F64 {
+  points[at].db - (points[at - reach].db + points[at + reach].db) / 2.0
+}
+
 // There must be at least one point.
 pub fn mean(points: [Point], term: fn(Point) -> F64) -> F64 {
   total(points, term) / F64(points.size)

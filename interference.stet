@@ -1,5 +1,6 @@
 // Finds narrow bands of strong noise, such as a radio station or a bad power supply makes.
 
+import ./crosstalk
 import ./curve { Point }
 import ./line { Profile, Tone }
 
@@ -23,7 +24,8 @@ const min_peak_db = 10.0
 const skirt_db = 3.0
 
 pub fn survey(tones: [Tone], profile: Profile) -> Survey {
-  noise = curve.of(tones, profile.tone_spacing_hz, tone => tone.noise_dbm_per_hz)
+  real = curve.of(tones, profile.tone_spacing_hz, tone => tone.noise_dbm_per_hz)
+  noise = crosstalk.leveled(real, curve.of(tones, profile.tone_spacing_hz, tone => tone.loss_db))
   background = noise.smoothed(max_width_tones)
   rises = List.filled_by(noise.points.size, at => Point {
     ..noise.points[at],
@@ -33,7 +35,7 @@ pub fn survey(tones: [Tone], profile: Profile) -> Survey {
   var found = List<Interference>(), quiet_tones = copy tones
   for run in raised_runs(rises) {
     peak = run.max_by(point => point.db) else panic("a run has a point")
-    if peak.db < min_peak_db { continue }
+    if peak.db < min_peak_db or not crosstalk.is_really_raised(real, run) { continue }
 
     high_hz = run[run.size - 1].hz
     found.push(Interference { low_hz: run[0].hz, high_hz, peak_hz: peak.hz, rise_db: peak.db })

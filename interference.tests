@@ -1,4 +1,7 @@
-import ./samples { cable, downstream, vdsl, with_jitter, with_noise }
+import ./samples {
+  cable, downstream, silence, vdsl, with_background, with_crosstalk, with_jitter, with_noise,
+  with_notch,
+}
 
 fn found_in(tones: [Tone]) -> List<Interference> { survey(tones, vdsl()).found }
 
@@ -40,4 +43,10 @@ test "noise on each side of a forbidden band is two findings" {
   found = found_in(downstream(with_noise(cable(500.0), 860, 1210, 30.0)))
   expect found.map(each => (each.low_hz, each.high_hz))
     == [(3_708_750, 3_747_563), (5_200_875, 5_218_125)]
+}
+
+test "a notch that only the signal has isn't interference, even among crosstalk" {
+  crosstalk =
+    with_crosstalk(with_background(cable(500.0), _ => silence), mhz => -105.0 + 20.0 * mhz.log10())
+  expect found_in(with_notch(crosstalk, each(100, 1000), each(8, 20, 60), 20.0)) == []
 }

@@ -50,8 +50,7 @@ pub fn find(ripple: Curve) -> List<Notch> {
 fn roughness_db(points: [Point]) -> F64 {
   var bends = List<F64>()
   for at in group_tones..points.size - group_tones {
-    expected = (points[at - group_tones].db + points[at + group_tones].db) / 2.0
-    bends.push((points[at].db - expected).abs())
+    bends.push(curve.bend_db(points, at, group_tones).abs())
   }
 
   if bends.is_empty() { return 0.0 }

@@ -1,0 +1,58 @@
+// The neighbors' crosstalk rises with frequency and comes down the line with the signal, so it has
+// the signal's notches. The hump between two of them could pass for interference.
+
+import ./curve { Curve, Point }
+import ./notches
+
+// Each block of this many tones is judged by itself and by half a block on each side.
+const block_tones = 128
+
+// Bends are measured over this many tones to each side. The longer ones stand out from errors, and
+// the shorter ones fit between the edges of interference.
+const bend_tones = [16, 32, 48]
+
+// This is less than interference rises, since it may be in one of the crosstalk's notches.
+const min_real_rise_db = 3.0
+
+// Returns the noise, less the shape of crosstalk wherever it clearly has that shape.
+pub fn leveled(noise: Curve, loss: Curve) -> Curve {
+  shape = loss.smoothed(notches.max_spike_tones).points
+    .map(point => Point { ..point, db: 20.0 * F64(max(point.hz, 1)).log10() - point.db })
+
+  var rest = copy noise, is_crosstalk = false, explained_db = 0.0
+  for at in 0..shape.size {
+    if at % block_tones == 0 { is_crosstalk = has_shape(noise.points, shape, at) }
+    if is_crosstalk and at > 0 { explained_db += shape[at].db - shape[at - 1].db }
+    rest.points[at].db -= explained_db
+  }
+
+  rest
+}
+
+// Returns true if some tones that stand out from the leveled noise do so in the real noise too.
+// They don't where the signal has a notch that the crosstalk lacks.
+pub fn is_really_raised(noise: Curve, raised: [Point]) -> Bool {
+  (start, end) = noise.between(raised[0].hz, raised[raised.size - 1].hz)
+  (before, after) = (noise.points[max(start - 1, 0)], noise.points[min(end, noise.points.size - 1)])
+  noise.above_chord(before.hz, after.hz).any(point => point.db >= min_real_rise_db)
+}
+
+// Each tone votes if taking the shape away halves the noise's bend there, or doubles it. The edges
+// of interference bend far more than the shape does, so they have no say. The lead has to be clear,
+// since errors alone give both sides some votes.
+fn has_shape(noise: [Point], shape: [Point], block: Int) -> Bool {
+  var lead = 0, voters = 0
+  for reach in bend_tones {
+    start = max(block - block_tones / 2, reach)
+    end = min(block + block_tones + block_tones / 2, noise.size - reach)
+    for at in start..end {
+      before = curve.bend_db(noise, at, reach)
+      after = before - curve.bend_db(shape, at, reach)
+      if 2.0 * after.abs() < before.abs() { lead += 1 }
+      if 2.0 * before.abs() < after.abs() { lead -= 1 }
+      voters += 1
+    }
+  }
+
+  10 * lead > voters
+}
