@@ -1,6 +1,6 @@
 import ./samples {
-  branch_db, cable, downstream, short_line, silence, vdsl, with_branch, with_background,
-  with_crosstalk, with_jitter, with_noise, with_notch,
+  adsl, branch_db, cable, downstream, long_line, short_line, silence, vdsl, with_branch,
+  with_background, with_crosstalk, with_jitter, with_noise, with_notch,
 }
 
 fn rate(tones: [Tone]) -> Int { loading.load(tones, vdsl()).bits_per_second }
@@ -213,6 +213,36 @@ test "removing interference gives the quiet line's rate" {
   found = diagnose(tones, vdsl())
   expect found.interference.size == 2
   expect rate(tones) < found.rate_without_interference == rate(cable(600.0))
+}
+
+test "interference near an end is reported whole, and wholly removed" {
+  (first, last, low_hz, high_hz, now) = each(
+    (50, 120, 215_625, 517_500, 14_652_000),
+    (440, 500, 1_897_500, 2_156_250, 16_776_000),
+    (50, 177, 215_625, 763_313, 12_428_000),
+  )
+
+  found = diagnose(with_noise(long_line(), first, last, 30.0), adsl())
+  expect found.loading.bits_per_second == now
+  expect found.interference.map(band => (band.low_hz, band.high_hz, band.rise_db))
+    == [(low_hz, high_hz, 30.0)]
+  expect found.rate_without_interference == 17_356_000
+}
+
+test "noise near an end that's a tone too wide is the background" {
+  found = diagnose(with_noise(long_line(), 50, 178, 30.0), adsl())
+  expect found.interference == []
+  expect (found.loading.bits_per_second, found.rate_without_interference)
+    == (12_392_000, 12_392_000)
+}
+
+test "noise that slopes up toward an end is the background" {
+  var tones = long_line()
+  for i in 0..133 { tones[i].noise_dbm_per_hz += F64(133 - i) / 4.0 }
+  found = diagnose(tones, adsl())
+  expect found.interference == []
+  expect (found.loading.bits_per_second, found.rate_without_interference)
+    == (15_948_000, 15_948_000)
 }
 
 test "a line with both faults gains most when both are removed" {

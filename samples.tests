@@ -121,3 +121,15 @@ pub fn short_line(noise_dbm_per_hz: F64, branch_meters: F64 = 25.0) -> List<Tone
     }
   }))
 }
+
+// A long ADSL line, whose lowest tones carry most of its speed.
+pub fn long_line() -> List<Tone> {
+  List.filled_by(512, i => Tone {
+    loss_db: 45.0 * megahertz(i).sqrt(),
+    noise_dbm_per_hz: -130.0,
+    limit_dbm_per_hz: -40.0,
+    is_forbidden: i < 33,
+  })
+}
+
+pub fn adsl() -> Profile { Profile { ..vdsl(), total_limit_dbm: 20.4 } }
