@@ -1,6 +1,6 @@
 import ./samples {
-  cable, downstream, silence, vdsl, with_background, with_crosstalk, with_jitter, with_noise,
-  with_notch,
+  adsl, cable, downstream, long_line, short_line, silence, vdsl, with_background, with_crosstalk,
+  with_jitter, with_noise, with_notch,
 }
 
 fn found_in(tones: [Tone]) -> List<Interference> { survey(tones, vdsl()).found }
@@ -49,4 +49,125 @@ test "a notch that only the signal has isn't interference, even among crosstalk"
   crosstalk =
     with_crosstalk(with_background(cable(500.0), _ => silence), mhz => -105.0 + 20.0 * mhz.log10())
   expect found_in(with_notch(crosstalk, each(100, 1000), each(8, 20, 60), 20.0)) == []
+}
+
+type Width = Int where 1 <= it <= 128
+type Height = Int where 10 <= it <= 50
+type Slope = Int where -25 <= it <= 25
+type Offset = Int where 0 <= it <= 4000
+
+// A band, and the quiet tones between it and the one before, beyond the eight that there must be.
+type Drawn { gap: u8, width: Width, height: Height }
+
+fn spans(found: [Interference]) -> List<(F64, F64)> {
+  found.map(band => ((F64(band.low_hz) / 4312.5).round(), (F64(band.high_hz) / 4312.5).round()))
+}
+
+fn has_noise_of(tones: [Tone], expected: [Tone], tolerance_db: F64) -> Bool {
+  List
+    .filled_by(tones.size, i => tones[i].noise_dbm_per_hz - expected[i].noise_dbm_per_hz)
+    .all(db => db.abs() <= tolerance_db)
+}
+
+// Lays bands along a line from one end, for as long as they fit, and returns where they went.
+fn lay(edit tones: List<Tone>, drawn: [Drawn], is_from_top: Bool) -> List<(F64, F64)> {
+  var laid = List<(F64, F64)>(), used = 0
+  for band in drawn {
+    used += 8 + Int(band.gap) + band.width
+    if 33 + used + 8 > tones.size { break }
+    first = if is_from_top { tones.size - used } else { 33 + used - band.width }
+    tones = with_noise(tones, first, first + band.width - 1, F64(band.height))
+    laid.push((F64(first), F64(first + band.width - 1)))
+  }
+
+  laid.sorted()
+}
+
+test "bands with eight quiet tones on each side are found whole, wherever they lie" (
+  drawn: List<Drawn>,
+  is_from_top: Bool,
+  slope: Slope,
+) {
+  var quiet = long_line()
+  for i in 0..quiet.size { quiet[i].noise_dbm_per_hz += F64(slope * i) / 100.0 }
+  var tones = copy quiet
+  laid = lay(edit tones, drawn, is_from_top)
+  surveyed = survey(tones, adsl())
+  expect spans(surveyed.found) == laid
+  expect has_noise_of(surveyed.quiet_tones, quiet, 1e-6)
+}
+
+test "rough readings don't cut a band short" (drawn: List<Drawn>, is_from_top: Bool, seed: u64) {
+  quiet = with_jitter(long_line(), 0.2, seed, 8, 2.0)
+  var tones = copy quiet
+  laid =
+    lay(edit tones, drawn.map(band => Drawn { ..band, height: max(band.height, 13) }), is_from_top)
+  surveyed = survey(tones, adsl())
+  expect spans(surveyed.found) == laid
+
+  // No error is over 1.2 dB, so no two differ by more than this.
+  expect has_noise_of(surveyed.quiet_tones, quiet, 2.4)
+}
+
+test "a band with sloping sides is reported to its skirts, and removed with its tails" (
+  band: Drawn,
+  is_from_top: Bool,
+) {
+  first = if is_from_top { 504 - Int(band.gap) - band.width } else { 41 + Int(band.gap) }
+  reach = band.width / 2 + 1
+  var tones = long_line(), skirted = List<F64>()
+  for i in first..first + band.width {
+    rise_db = F64(band.height * (reach - (i - first - band.width / 2).abs())) / F64(reach)
+    tones[i].noise_dbm_per_hz += rise_db
+    if rise_db >= 3.0 { skirted.push(F64(i)) }
+  }
+
+  surveyed = survey(tones, adsl())
+  expect spans(surveyed.found) == [(skirted[0], skirted[skirted.size - 1])]
+  expect has_noise_of(surveyed.quiet_tones, long_line(), 1e-6)
+}
+
+test "a step or a forbidden band beyond its quiet tones doesn't affect a band" (
+  band: Drawn,
+  step: Slope,
+  is_gap: Bool,
+) {
+  var quiet = if is_gap { downstream(cable(500.0)) } else { cable(500.0) }
+  quiet = with_noise(quiet, 1206, 1971, F64(step))
+  for first in [862 - band.width, 1198 - band.width, 1214, 1964 - band.width, 1980, 2791] {
+    if quiet[first].is_forbidden { continue }
+    last = first + band.width - 1
+    surveyed = survey(with_noise(quiet, first, last, F64(band.height)), vdsl())
+    expect spans(surveyed.found) == [(F64(first), F64(last))]
+    expect has_noise_of(surveyed.quiet_tones, quiet, 1e-6)
+  }
+}
+
+test "a band is found whole among crosstalk, and its notches" (band: Drawn, offset: Offset) {
+  quiet = with_crosstalk(short_line(silence), mhz => -105.0 + 20.0 * mhz.log10())
+  first = 41 + offset % (822 - band.width)
+  last = first + band.width - 1
+  surveyed = survey(with_noise(quiet, first, last, F64(band.height + 1)), vdsl())
+  expect spans(surveyed.found) == [(F64(first), F64(last))]
+  expect has_noise_of(surveyed.quiet_tones, quiet, 0.1)
+}
+
+// Calling everything interference would pass the tests above.
+test "noise that slopes or steps up toward an end, or is too wide, is the background" (
+  band: Drawn,
+  is_from_top: Bool,
+  is_slope: Bool,
+) {
+  var toward_end = long_line()
+  for i in 0..band.width {
+    at = if is_from_top { 511 - i } else { 33 + i }
+    part = if is_slope { F64(band.width - i) / F64(band.width) } else { 1.0 }
+    toward_end[at].noise_dbm_per_hz += part * F64(band.height)
+  }
+
+  first = 33 + Int(band.gap) % 200
+  too_wide = with_noise(long_line(), first, first + 127 + band.width, F64(band.height))
+  for tones in [toward_end, too_wide] {
+    expect survey(tones, adsl()) == Survey { found: [], quiet_tones: tones }
+  }
 }
