@@ -1,7 +1,7 @@
 # Notes
 
 ## Open questions
-None.
+- **Where does interference with sloping sides end?** It's reported as far as it's 3 dB above the background, and that part may be 128 tones wide. Its fainter tails aren't reported, but they're removed for the estimate.
 
 ## Rules that must always hold
 1. Every tone carries no bits, or a whole number of them that the profile allows.
@@ -12,6 +12,7 @@ None.
 6. A wiring fault is suggested only when at least three notches agree on its spacing.
 7. Nobody is promised more speed unless something was found to remove, and removing it never makes the estimate slower.
 8. No speed is promised for a notch that the noise has too.
+9. A band of interference with quiet tones on both sides is reported whole, wherever it lies.
 
 ## Other rules that a user would notice
 - The rate makes no allowance for framing or error correction, so a speed test will show less.
@@ -24,6 +25,7 @@ None.
 - A notch that's narrower than a thirtieth of the spacing doesn't agree, and no spacing under 150 kHz is tried.
 - At most one branch is suggested. Two branches on one line can hide each other.
 - Only the notches that agree are filled in for the estimate, and only as far as the noise doesn't have the same notch, whatever its smooth trend. The branch is suggested even if that leaves no gain.
-- Interference peaks at least 10 dB above the background, and is at most 128 tones wide. Anything wider is background. It can be missed if it touches the lowest or the highest usable tone.
+- Interference peaks at least 10 dB above the background, and is at most 128 tones wide. Anything wider is background, and so is noise that only slopes or steps up toward an end. With eight usable tones of background on each side, it's reported whole and wholly removed for the estimate.
+- Forbidden tones within interference split it into separate findings only if it spans more than 128 tones.
 - A hump in the noise between two notches that it shares with the signal isn't interference.
 - A notch or interference is listed even on tones that are too weak to carry bits. The rates say whether it costs anything.

@@ -61,6 +61,11 @@ Crosstalk that comes down the line has the signal's notches, and comes back when
 
 A branch is missed if it leaves fewer than three clear notches, which on VDSL2's downstream bands means one under about 20 m or over about 250 m.
 
+Interference is measured from the eight usable tones of background on each side of it. With fewer than that between it and the lowest or highest usable tone, it may be missed. The background under it can't be seen, so it's taken to be straight, or to have the shape of crosstalk where the noise around it clearly does. That has its limits:
+- If the background bends in some other way under a wide band, the band's edges and the estimate can be off in either direction.
+- A low band with gently sloping sides can pass for part of a steep background.
+- Errors of well over 1 dB in the noise can move a band's edges, hide one that's near the limits of height or width, or make a wide hump look like one.
+
 ## What's proved
 These hold for every call that returns an answer.
 - Each tone carries no bits or an allowed number of them, and the rate is exactly their sum times the symbols per second.
@@ -74,6 +79,7 @@ These hold for every call that returns an answer.
 - If the profile skips counts, the loading falls short of the best by less than its widest step. That's at most one bit for a profile that only leaves out 1.
 - Real branches and interference are found, the lengths and estimates are sensible, and rough readings of a sound line don't suggest a branch. The tests use a model of the cable, and no readings from a real modem. Notches can also agree by chance, as they did on about 3 in 100 lines that had eight at random places.
 - No speed is promised for a notch that the noise has too. Each estimate is compared with the simulated line without its branch.
+- Interference is reported whole and wholly removed, wherever it lies. The tests draw bands beside the ends, each other, steps and forbidden tones.
 - The refusal of bad input, and the Go code.
 
 Indexes and arithmetic that aren't proved safe are checked at run time, and a failed check comes back to Go as an error.

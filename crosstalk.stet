@@ -7,9 +7,9 @@ import ./notches
 // Each block of this many tones is judged by itself and by half a block on each side.
 const block_tones = 128
 
-// Bends are measured over this many tones to each side. The longer ones stand out from errors, and
-// the shorter ones fit between the edges of interference.
-const bend_tones = [16, 32, 48]
+// Slopes and bends are measured over this many tones to each side. The longer ones stand out from
+// errors, and the shorter ones fit between the edges of interference.
+const reaches = [16, 32, 48]
 
 // This is less than interference rises, since it may be in one of the crosstalk's notches.
 const min_real_rise_db = 3.0
@@ -37,22 +37,31 @@ pub fn is_really_raised(noise: Curve, raised: [Point]) -> Bool {
   noise.above_chord(before.hz, after.hz).any(point => point.db >= min_real_rise_db)
 }
 
-// Each tone votes if taking the shape away halves the noise's bend there, or doubles it. The edges
-// of interference bend far more than the shape does, so they have no say. The lead has to be clear,
-// since errors alone give both sides some votes.
+// Returns true if taking the shape away clearly makes the noise straighter and flatter. Errors
+// alone give both sides some votes. Any noise may happen to slope as the shape does, so bends count
+// more.
 fn has_shape(noise: [Point], shape: [Point], block: Int) -> Bool {
-  var lead = 0, voters = 0
-  for reach in bend_tones {
+  var bends = 0, slopes = 0, votes = 0
+  for reach in reaches {
     start = max(block - block_tones / 2, reach)
     end = min(block + block_tones + block_tones / 2, noise.size - reach)
     for at in start..end {
-      before = curve.bend_db(noise, at, reach)
-      after = before - curve.bend_db(shape, at, reach)
-      if 2.0 * after.abs() < before.abs() { lead += 1 }
-      if 2.0 * before.abs() < after.abs() { lead -= 1 }
-      voters += 1
+      bends += 2 * vote(curve.bend_db(noise, at, reach), curve.bend_db(shape, at, reach))
+      slopes += vote(climb_db(noise, at, reach), climb_db(shape, at, reach))
+      votes += 3
     }
   }
 
-  10 * lead > voters
+  bends > 0 and 10 * (bends + slopes) > votes
+}
+
+// Returns 1 if taking the shape away halves a change in the noise, and -1 if it doubles it. The
+// edges of interference are far larger than the shape's changes, so they have no say.
+fn vote(noise_db: F64, shape_db: F64) -> Int {
+  (before, after) = (noise_db.abs(), (noise_db - shape_db).abs())
+  if 2.0 * after < before { 1 } else if 2.0 * before < after { -1 } else { 0 }
+}
+
+fn climb_db(points: [Point], at: Int, reach: Int) -> F64 {
+  points[at + reach].db - points[at - reach].db
 }

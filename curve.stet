@@ -64,6 +64,18 @@ pub fn Curve.smoothed(self, radius: Size) -> Curve {
   Curve { points, tone_spacing_hz: @tone_spacing_hz }
 }
 
+// Returns the level at each point once every peak that's narrower than `width` is cut away. Slopes
+// and steps are kept, even at an end, where the curve is taken to go on at any height.
+pub fn Curve.floor(self, width: Size) -> List<F64> {
+  levels = @points.map(point => point.db)
+  lowest = List.filled_by(
+    levels.size + width - 1,
+    last => levels[max(0, last + 1 - width)..min(last + 1, levels.size)].min() else F64.infinity(),
+  )
+
+  List.filled_by(levels.size, at => lowest[at..at + width].max() else panic("the width is over 0"))
+}
+
 // Subtracts the closest curve of the form a + b√f, which is how a sound cable's loss grows.
 pub fn Curve.without_cable_slope(self) -> Curve {
   if @points.is_empty() { return self }

@@ -33,3 +33,18 @@ test "a sound cable's loss is all slope" (count: u8) {
   cable = curve_of(List.filled_by(count, i => 3.0 + 2.0 * F64(i).sqrt()))
   expect cable.without_cable_slope().points.all(point => point.db.abs() < 1e-9)
 }
+
+test "the floor is the highest level that a whole window is above" (readings: List<u8>, size: u8) {
+  width = 1 + Int(size % 5)
+  floor = curve_of(readings.map(db => F64(db))).floor(width)
+  expect floor.size == readings.size
+  for at, db in floor {
+    // The run of points around this one that are at least so high.
+    for (level, is_wide) in [(db, true), (db + 1.0, false)] {
+      var start = at, end = at
+      while start > 0 and F64(readings[start - 1]) >= level { start -= 1 }
+      while end < readings.size and F64(readings[end]) >= level { end += 1 }
+      expect is_wide == (end > at and (end - start >= width or start == 0 or end == readings.size))
+    }
+  }
+}

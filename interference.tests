@@ -171,3 +171,46 @@ test "noise that slopes or steps up toward an end, or is too wide, is the backgr
     expect survey(tones, adsl()) == Survey { found: [], quiet_tones: tones }
   }
 }
+
+test "a few forbidden tones don't split a band" {
+  var tones = with_noise(long_line(), 50, 120, 30.0)
+  for i in 80..90 { tones[i].is_forbidden = true }
+  expect spans(survey(tones, adsl()).found) == [(50.0, 120.0)]
+}
+
+test "bad readings at an end don't turn a step into a band" {
+  expect survey(with_noise(long_line(), each(34, 36), 100, 30.0), adsl()).found == []
+}
+
+test "a radio station's skirts are found on a steep slope" {
+  var quiet = long_line()
+  for i in 0..quiet.size { quiet[i].noise_dbm_per_hz -= F64(i) / 4.0 }
+  surveyed = survey(with_noise(with_noise(quiet, 50, 150, 6.0), 100, 100, 20.0), adsl())
+  expect spans(surveyed.found) == [(50.0, 150.0)]
+  expect has_noise_of(surveyed.quiet_tones, quiet, 1e-6)
+}
+
+test "the top of a wide hump is the background, and a band on it is still found" {
+  var hump = long_line()
+  for i in 100..400 { hump[i].noise_dbm_per_hz += F64(150 - (i - 250).abs()) / 5.0 }
+  expect survey(hump, adsl()).found == []
+  expect spans(survey(with_noise(hump, 230, 234, 20.0), adsl()).found) == [(230.0, 234.0)]
+}
+
+test "errors that happen to bend as the loss does don't tilt a band's background" {
+  quiet = with_jitter(long_line(), 0.2, 5694803310833008343, 8, 2.0)
+  expect has_noise_of(survey(with_noise(quiet, 205, 308, 13.0), adsl()).quiet_tones, quiet, 2.4)
+}
+
+test "noise that happens to slope as crosstalk would isn't taken for it" {
+  var quiet = long_line()
+  for i in 0..quiet.size { quiet[i].noise_dbm_per_hz -= F64(4 * i) / 100.0 }
+  tones = with_noise(with_noise(with_noise(quiet, 324, 370, 11.0), 379, 410, 10.0), 457, 488, 10.0)
+  expect has_noise_of(survey(tones, adsl()).quiet_tones, quiet, 1e-6)
+}
+
+test "a band isn't hidden by a louder one, when the noise between them is a little raised" {
+  tones =
+    with_noise(with_noise(with_noise(long_line(), 266, 270, 41.0), 272, 287, 1.5), 280, 283, 13.0)
+  expect spans(survey(tones, adsl()).found) == [(266.0, 270.0), (280.0, 283.0)]
+}

@@ -47,7 +47,7 @@ pub fn find(ripple: Curve) -> List<Notch> {
 }
 
 // Returns how far a typical point is from the line between its neighboring groups.
-fn roughness_db(points: [Point]) -> F64 {
+pub fn roughness_db(points: [Point]) -> F64 {
   var bends = List<F64>()
   for at in group_tones..points.size - group_tones {
     bends.push(curve.bend_db(points, at, group_tones).abs())
