@@ -6,7 +6,8 @@ import ./loading { Loading }
 
 // Puts bits on the tones where they cost the least power, until no more fit within the limits.
 export fn load(tones: [Tone], profile: Profile) -> Loading fails Problem {
-  claim fails == (line.find_problem(tones, profile) is not none)
+  claim succeeds == line.is_in_range(tones, profile)
+  claim if fails Problem(problem) { line.has_problem(tones, profile, problem) }
   claim if succeeds { loading.keeps_rules(result, tones, profile) }
   claim if succeeds { loading.wastes_nothing(result, tones, profile) }
 
@@ -16,7 +17,8 @@ export fn load(tones: [Tone], profile: Profile) -> Loading fails Problem {
 
 // Loads a line, looks for a spare branch and for interference, and estimates its rate without them.
 export fn diagnose(tones: [Tone], profile: Profile) -> Diagnosis fails Problem {
-  claim fails == (line.find_problem(tones, profile) is not none)
+  claim succeeds == line.is_in_range(tones, profile)
+  claim if fails Problem(problem) { line.has_problem(tones, profile, problem) }
   claim if succeeds { diagnosis.keeps_rules(result, tones, profile) }
 
   if line.find_problem(tones, profile) is some(problem) { fail problem }

@@ -76,7 +76,32 @@ test "a bad profile is refused" {
   expect load([], Profile { ..vdsl(), total_limit_dbm: 40.1 }) fails :bad_total_limit
 }
 
-expect describe(:bad_tone(7)) == "tone 7 needs a loss, noise and limit from -500 to 500 dB"
+test "a profile is accepted at each end of a range, and refused just beyond it" {
+  for (end, beyond) in [(1.0, 0.999), (1e6, 1_000_000.1)] {
+    expect load([], Profile { ..vdsl(), tone_spacing_hz: end }) succeeds
+    expect load([], Profile { ..vdsl(), tone_spacing_hz: beyond }) fails :bad_tone_spacing
+  }
+
+  for (end, beyond) in [(-500.0, -500.1), (500.0, 500.1)] {
+    expect load([], Profile { ..vdsl(), gap_db: end, margin_db: end }) succeeds
+    expect load([], Profile { ..vdsl(), gap_db: beyond }) fails :bad_gap
+    expect load([], Profile { ..vdsl(), margin_db: beyond }) fails :bad_margin
+  }
+
+  expect load([], Profile { ..vdsl(), symbols_per_second: each(1, 1_000_000) }) succeeds
+  expect load([], Profile { ..vdsl(), allowed_bits: [0, 15] }) succeeds
+  expect load([], Profile { ..vdsl(), total_limit_dbm: -500.1 }) fails :bad_total_limit
+}
+
+test describe {
+  :bad_tone(7)      => "tone 7 needs a loss, noise and limit from -500 to 500 dB"
+  :bad_tone_spacing => "the tone spacing must be from 1 to 1000000 Hz"
+  :bad_symbol_rate  => "the symbols per second must be from 1 to 1000000"
+  :bad_allowed_bits => "the allowed bits must be one or more numbers from 0 to 15"
+  :bad_gap          => "the gap must be from -500 to 500 dB"
+  :bad_margin       => "the margin must be from -500 to 500 dB"
+  :bad_total_limit  => "the total power limit must be from -500 to 40 dBm"
+}
 
 type Tenths = Int where 0 <= it <= 1000
 

@@ -63,6 +63,9 @@ pub Problem is Shown {
 
 // Returns the first thing that's wrong with the input, if anything is. A NaN is in no range.
 pub fn find_problem(tones: [Tone], profile: Profile) -> Problem? {
+  claim (result is none) == is_in_range(tones, profile)
+  claim if result is some(problem) { has_problem(tones, profile, problem) }
+
   if not 1.0 <= profile.tone_spacing_hz <= max_tone_spacing_hz { return :bad_tone_spacing }
   if not 1 <= profile.symbols_per_second <= max_symbols_per_second { return :bad_symbol_rate }
   if profile.allowed_bits.is_empty()
@@ -82,3 +85,37 @@ fn Tone.is_valid(self) -> Bool {
 }
 
 fn is_level(db: F64) -> Bool { -max_db <= db <= max_db }
+
+// The input is within the ranges that README.md gives.
+pub spec fn is_in_range(tones: [Tone], profile: Profile) -> Bool {
+  not has_problem(tones, profile, :bad_tone_spacing)
+    and not has_problem(tones, profile, :bad_symbol_rate)
+    and not has_problem(tones, profile, :bad_allowed_bits)
+    and not has_problem(tones, profile, :bad_gap)
+    and not has_problem(tones, profile, :bad_margin)
+    and not has_problem(tones, profile, :bad_total_limit)
+    and every tone in tones { has_good_readings(tone) }
+}
+
+// The ranges are written out again here, so that a slip in the check can't change its claims too.
+pub spec fn has_problem(tones: [Tone], profile: Profile, problem: Problem) -> Bool {
+  match problem {
+    :bad_tone(at) => at < tones.size
+      and not has_good_readings(tones[at])
+      and every earlier in tones[..at] { has_good_readings(earlier) }
+    :bad_tone_spacing => not 1.0 <= profile.tone_spacing_hz <= 1e6
+    :bad_symbol_rate => not 1 <= profile.symbols_per_second <= 1_000_000
+    :bad_allowed_bits => profile.allowed_bits.size == 0
+      or any bits in profile.allowed_bits { not 0 <= bits <= 15 }
+    :bad_gap => not -500.0 <= profile.gap_db <= 500.0
+    :bad_margin => not -500.0 <= profile.margin_db <= 500.0
+    :bad_total_limit => not -500.0 <= profile.total_limit_dbm <= 40.0
+  }
+}
+
+spec fn has_good_readings(tone: Tone) -> Bool {
+  tone.is_forbidden
+    or (-500.0 <= tone.loss_db <= 500.0
+      and -500.0 <= tone.noise_dbm_per_hz <= 500.0
+      and -500.0 <= tone.limit_dbm_per_hz <= 500.0)
+}
