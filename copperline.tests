@@ -1,4 +1,4 @@
-import ./samples { vdsl }
+import ./samples { adsl, long_line, vdsl }
 
 // With this profile, the first bit of a `tone(db)` needs `db` dB more than a microwatt.
 fn round_profile(total_limit_dbm: F64) -> Profile {
@@ -126,6 +126,33 @@ test "each tone's power carries its bits, and is within the limits in decibels" 
     expect sent - each.loss_db - each.noise_dbm_per_hz
       >= 12.75 + 10.0 * F64(2.pow(loaded.bits[i]) - 1).log10()
   }
+}
+
+// Lists what every bit costs in milliwatts, and buys the cheapest until the power runs out.
+fn plain_bit_count(tones: [Tone], profile: Profile) -> Int {
+  var costs = List<F64>()
+  for each in tones.filter(each => not each.is_forbidden) {
+    first_db = each.loss_db + each.noise_dbm_per_hz + profile.gap_db + profile.margin_db
+    for bits in 1..=15 {
+      if first_db + 10.0 * F64(2.pow(bits) - 1).log10() > each.limit_dbm_per_hz { break }
+      costs.push(F64(2.pow(bits - 1)) * F64(10).pow(first_db / 10.0) * profile.tone_spacing_hz)
+    }
+  }
+
+  var left = F64(10).pow(profile.total_limit_dbm / 10.0)
+  for bought, cost in costs.sorted_by(cost => cost) {
+    left -= cost
+    if left < 0.0 { return bought }
+  }
+
+  costs.size
+}
+
+test "a long line is as fast as a plain count of its bits says" {
+  (times, noise_dbm_per_hz) = (each(1.0, 2.0, 3.0, 5.5), each(-130.0, -150.0))
+  tones = long_line().map(each => Tone { ..each, loss_db: times * each.loss_db, noise_dbm_per_hz })
+  profile = Profile { ..adsl(), total_limit_dbm: each(0.0, 20.4, 40.0) }
+  expect load(tones, profile).total_bits == plain_bit_count(tones, profile)
 }
 
 test "a diagnosis checks its input too" {

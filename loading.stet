@@ -40,18 +40,21 @@ pub spec fn keeps_rules(loading: Loading, tones: [Tone], profile: Profile) -> Bo
     and every i, tone in tones {
       if tone.is_forbidden { loading.bits[i] == 0 and loading.femtowatts[i] == 0 }
     }
-    and every i, tone in tones { loading.femtowatts[i] <= power.tone_limit(tone, profile) }
+    and every i, tone in tones {
+      loading.femtowatts[i] <= power.stated_tone_limit(tone, profile)
+    }
     and loading.total_femtowatts == loading.femtowatts.sum()
-    and loading.total_femtowatts <= power.total_limit(profile)
+    and loading.total_femtowatts <= power.stated_total_limit(profile)
 }
 
 // Each tone has just the power that its bits need, and the fifth rule in NOTES.md holds.
 pub spec fn wastes_nothing(loading: Loading, tones: [Tone], profile: Profile) -> Bool {
   channels = power.channels(tones, profile)
   allowed = profile.allowed_bits
-  budget = power.total_limit(profile)
+  budget = power.stated_total_limit(profile)
 
-  loading.bits.size == channels.size
+  power.are_stated(channels, tones, profile)
+    and loading.bits.size == channels.size
     and loading.femtowatts.size == channels.size
     and every i, channel in channels {
       loading.femtowatts[i] == allocation.needed_power(channel, loading.bits[i])

@@ -10,29 +10,28 @@ const femtowatts_per_milliwatt = 1e12
 const float_allowance = 1e-12
 
 pub fn channels(tones: [Tone], profile: Profile) -> List<Channel> {
+  claim are_stated(result, tones, profile)
+
   tones.map(tone => channel(tone, profile))
 }
 
 // Returns what a tone needs and may be given. A forbidden one may be given nothing.
 fn channel(tone: Tone, profile: Profile) -> Channel {
-  claim result.limit <= tone_limit(tone, profile)
+  claim result == stated_channel(tone, profile)
 
   unusable = Channel { first_bit: 1, limit: 0 }
   if tone.is_forbidden { return unusable }
   Channel {
     first_bit: first_bit(tone, profile) else return unusable,
-    limit: tone_limit(tone, profile),
+    limit: limit(femtowatts(tone.limit_dbm_per_hz) * profile.tone_spacing_hz),
   }
 }
 
-pub fn tone_limit(tone: Tone, profile: Profile) -> Femtowatts {
-  claim if tone.is_forbidden { result == 0 }
+pub fn total_limit(profile: Profile) -> Femtowatts {
+  claim result == stated_total_limit(profile)
 
-  if tone.is_forbidden { return 0 }
-  limit(femtowatts(tone.limit_dbm_per_hz) * profile.tone_spacing_hz)
+  limit(femtowatts(profile.total_limit_dbm))
 }
-
-pub fn total_limit(profile: Profile) -> Femtowatts { limit(femtowatts(profile.total_limit_dbm)) }
 
 // The first bit has to arrive above the noise by the gap and the margin. Returns none if that takes
 // more power than any line may have.
@@ -49,3 +48,38 @@ fn limit(exact: F64) -> Femtowatts {
 }
 
 fn femtowatts(dbm: F64) -> F64 { F64(10).pow(dbm / 10.0) * femtowatts_per_milliwatt }
+
+// The rest states the needs and the limits for claims. It shares no function or constant with the
+// code above, so that a slip there can't change the claims too. power.tests checks it in decibels.
+pub spec fn are_stated(found: [Channel], tones: [Tone], profile: Profile) -> Bool {
+  found.size == tones.size and every i, tone in tones { found[i] == stated_channel(tone, profile) }
+}
+
+// A tone is only ruled out if it's forbidden, or its first bit needs over ten watts.
+spec fn stated_channel(tone: Tone, profile: Profile) -> Channel {
+  dbm_per_hz = tone.noise_dbm_per_hz + tone.loss_db + profile.gap_db + profile.margin_db
+  needed = stated_femtowatts(dbm_per_hz) * profile.tone_spacing_hz
+  if not tone.is_forbidden and rounded_up(needed) is some(first) {
+    Channel { first_bit: first, limit: stated_tone_limit(tone, profile) }
+  } else {
+    Channel { first_bit: 1, limit: 0 }
+  }
+}
+
+pub spec fn stated_tone_limit(tone: Tone, profile: Profile) -> Int {
+  rounded_down(stated_femtowatts(tone.limit_dbm_per_hz) * profile.tone_spacing_hz)
+}
+
+pub spec fn stated_total_limit(profile: Profile) -> Int {
+  rounded_down(stated_femtowatts(profile.total_limit_dbm))
+}
+
+spec fn stated_femtowatts(dbm: F64) -> F64 { F64(10).pow(dbm / 10.0) * 1e12 }
+
+spec fn rounded_up(exact: F64) -> Int? {
+  (exact * (1.0 + 1e-12)).ceil().to_int(1, 10_000_000_000_000_000)
+}
+
+spec fn rounded_down(exact: F64) -> Int {
+  (exact * (1.0 - 1e-12)).floor().to_int_clamped(0, 10_000_000_000_000_000)
+}
