@@ -21,9 +21,12 @@ pub data Diagnosis {
   rate_without_both: Int,
 }
 
-// The input must have passed line.find_problem.
 pub fn diagnose(tones: [Tone], profile: Profile) -> Diagnosis {
+  proved require line.is_in_range(tones, profile)
+
   claim keeps_rules(result, tones, profile)
+  claim has_mended_rates(result, tones, profile)
+  claim result.rate_without_both <= loading.top_rate(tones, profile)
 
   loaded = loading.load(tones, profile)
   ripple = notches.ripple(tones, profile)
@@ -87,6 +90,10 @@ fn gains_without(spare: Branch, ripple: Curve, tones: [Tone], quiet_tones: [Tone
 }
 
 fn with_less_loss(tones: [Tone], gains: [F64]) -> List<Tone> {
+  claim result.size == tones.size and every i, tone in tones {
+    identical(result[i], Tone { ..tone, loss_db: tone.loss_db - gains[i] })
+  }
+
   List.filled_by(tones.size, i => Tone { ..tones[i], loss_db: tones[i].loss_db - gains[i] })
 }
 
@@ -107,4 +114,45 @@ pub spec fn keeps_rules(diagnosis: Diagnosis, tones: [Tone], profile: Profile) -
       diagnosis.rate_without_interference == now
         and diagnosis.rate_without_both == diagnosis.rate_without_branch
     })
+}
+
+// Says which line each estimate is the rate of. Without the interference only the noise differs
+// from the caller's, and without the branch only the loss.
+pub spec fn has_mended_rates(diagnosis: Diagnosis, tones: [Tone], profile: Profile) -> Bool {
+  now = diagnosis.loading.bits_per_second
+  (level_rate, quiet_rate) = (diagnosis.rate_without_branch, diagnosis.rate_without_interference)
+  survey = interference.survey(tones, profile)
+  quiet = survey.quiet_tones
+
+  identical(diagnosis.interference, survey.found)
+    and interference.is_only_quieter(quiet, tones)
+    and is_estimate(quiet_rate, quiet, now, tones, profile)
+    and (if diagnosis.branch is some(spare) {
+      gains = gains_without(spare, notches.ripple(tones, profile), tones, quiet)
+      (level, both) = (with_less_loss(tones, gains), with_less_loss(quiet, gains))
+
+      is_estimate(level_rate, level, now, tones, profile)
+        and is_estimate(
+          diagnosis.rate_without_both,
+          both,
+          max(level_rate, quiet_rate),
+          tones,
+          profile,
+        )
+    })
+}
+
+// The mended line is loaded within the limits of the caller's own tones. The estimate is the rate
+// of that loading, unless the line was faster with less mended.
+spec fn is_estimate(
+  rate: Int,
+  mended: [Tone],
+  before: Int,
+  tones: [Tone],
+  profile: Profile,
+) -> Bool {
+  loaded = loading.load(mended, profile)
+  loading.keeps_rules(loaded, tones, profile)
+    and loading.wastes_nothing(loaded, mended, profile)
+    and rate == max(loaded.bits_per_second, before)
 }

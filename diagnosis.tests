@@ -253,6 +253,36 @@ test "a line with both faults gains most when both are removed" {
   expect found.rate_without_both == diagnose(branched, vdsl()).rate_without_branch
 }
 
+test "each estimate is of its own line, whichever limit holds it back" {
+  (total_limit_dbm, limit_dbm_per_hz, most_bits) =
+    each((-10.0, -40.0, 15), (20.0, -75.0, 15), (20.0, -58.0, 8))
+
+  profile = Profile {
+    ..vdsl(),
+    symbols_per_second: 4312,
+    allowed_bits: List.filled_by(most_bits - 1, n => n + 2),
+    total_limit_dbm,
+  }
+
+  sound = downstream(cable(300.0)).map(tone => Tone { ..tone, limit_dbm_per_hz })
+  var notched = copy sound
+  for middle in [200, 600, 1400, 1800] { notched = with_notch(notched, middle, 60, 35.0) }
+
+  found = diagnose(with_noise(notched, 400, 440, 40.0), profile)
+  expect found.rate_without_interference == loading.load(notched, profile).bits_per_second
+
+  for (estimated, mended) in [
+    (found.rate_without_branch, with_noise(sound, 400, 440, 40.0)),
+    (found.rate_without_both, sound),
+  ] {
+    truth = loading.load(mended, profile).bits_per_second
+    expect share(estimated, found.loading.bits_per_second, truth) >= 0.95
+
+    // Deep notches bend the cable's fitted slope by 0.1 dB. This is the README's allowance.
+    expect F64(estimated) <= 1.005 * F64(truth)
+  }
+}
+
 test "a forbidden tone's numbers change nothing" {
   tones = downstream(with_noise(with_branch(cable(600.0), 50.0), 440, 500, 30.0))
   junk = each(F64.nan(), 1e300, -40.0)

@@ -18,6 +18,9 @@ pub data Interference {
 pub data Survey { found: List<Interference>, quiet_tones: List<Tone> }
 
 pub fn survey(tones: [Tone], profile: Profile) -> Survey {
+  claim is_only_quieter(result.quiet_tones, tones)
+  claim if result.found.is_empty() { identical(result.quiet_tones, tones) }
+
   noise = curve.of(tones, profile.tone_spacing_hz, tone => tone.noise_dbm_per_hz)
   loss = curve.of(tones, profile.tone_spacing_hz, tone => tone.loss_db)
 
@@ -38,4 +41,12 @@ pub fn survey(tones: [Tone], profile: Profile) -> Survey {
   }
 
   Survey { found, quiet_tones }
+}
+
+// The two lines differ only in their noise, which is nowhere louder on the first.
+pub spec fn is_only_quieter(quiet: [Tone], tones: [Tone]) -> Bool {
+  quiet.size == tones.size and every i, tone in tones {
+    identical(quiet[i], Tone { ..tone, noise_dbm_per_hz: quiet[i].noise_dbm_per_hz })
+      and not quiet[i].noise_dbm_per_hz > tone.noise_dbm_per_hz
+  }
 }

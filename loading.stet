@@ -1,5 +1,7 @@
 // Loads a line with bits, and reports the power and the rate that follow from them.
 
+part proofs/loading
+
 import ./allocation { Bits, Femtowatts }
 import ./line { Profile, Tone }
 import ./power
@@ -63,4 +65,10 @@ pub spec fn wastes_nothing(loading: Loading, tones: [Tone], profile: Profile) ->
     and (if allocation.skips_no_count(allowed) {
       allocation.is_best(channels, allowed, budget, loading.bits)
     })
+}
+
+// The most that the service could ever give, with every usable tone as full as the profile allows.
+pub spec fn top_rate(tones: [Tone], profile: Profile) -> Int {
+  most_bits = profile.allowed_bits.max() else 0
+  tones.count(tone => not tone.is_forbidden) * most_bits * profile.symbols_per_second
 }
