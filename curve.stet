@@ -1,5 +1,7 @@
 // One measurement, such as the loss, across the usable tones of a line.
 
+part proofs/curve
+
 import ./line { Tone }
 
 // The points are in order of frequency. Forbidden tones leave gaps between them.
@@ -7,8 +9,18 @@ pub data Curve { points: List<Point>, tone_spacing_hz: F64 }
 pub data Point { tone: Size, hz: Int, db: F64 }
 
 pub fn of(tones: [Tone], tone_spacing_hz: F64, reading: fn(Tone) -> F64) -> Curve {
+  claim identical(result.tone_spacing_hz, tone_spacing_hz)
+  claim if 1.0 <= tone_spacing_hz <= 1e6 { result.is_in_order() }
+
   var points = List<Point>()
   for index, tone in tones {
+    invariant every point in points {
+      point.tone < index and hz_of(point.tone, tone_spacing_hz) == point.hz
+    }
+
+    invariant if 1.0 <= tone_spacing_hz <= 1e6 { are_rising(points) }
+
+    proof comes_last(points, index, tone_spacing_hz)
     if tone.is_forbidden { continue }
     hz = (F64(index) * tone_spacing_hz).round().to_int() else panic("the spacing was checked")
     points.push(Point { tone: index, hz, db: reading(tone) })
@@ -19,6 +31,11 @@ pub fn of(tones: [Tone], tone_spacing_hz: F64, reading: fn(Tone) -> F64) -> Curv
 
 // Returns the positions of the first point in a range, and of the one after the last.
 pub fn Curve.between(self, low_hz: Int, high_hz: Int) -> (Size, Size) {
+  claim result.0 <= result.1 <= @points.size
+  claim if @is_in_order() {
+    every at in result.0..result.1 { low_hz <= @points[at].hz <= high_hz }
+  }
+
   start = @points.partition_point(point => point.hz < low_hz)
   (start, start + @points[start..].partition_point(point => point.hz <= high_hz))
 }
@@ -31,6 +48,12 @@ pub fn Curve.covers(self, low_hz: Int, high_hz: Int) -> Bool {
 
 // Returns the points in a range, measured from the straight line between its first and its last.
 pub fn Curve.above_chord(self, low_hz: Int, high_hz: Int) -> List<Point> {
+  claim if @is_in_order() {
+    every point in result {
+      low_hz <= point.hz <= high_hz and hz_of(point.tone, @tone_spacing_hz) == point.hz
+    }
+  }
+
   (start, end) = @between(low_hz, high_hz)
   if end - start < 2 { return [] }
   (first, last) = (@points[start], @points[end - 1])
@@ -46,8 +69,14 @@ pub fn Curve.above_chord(self, low_hz: Int, high_hz: Int) -> List<Point> {
 // spike that's up to `radius` wide, and keeps slopes and steps. Near an end, the window shrinks on
 // both sides, or a slope there would be flattened.
 pub fn Curve.smoothed(self, radius: Size) -> Curve {
+  claim result.has_tones_of(self)
+
   var points = List<Point>(), window = List<F64>(), start = 0, end = 0
   for at, point in @points {
+    invariant points.size == at and every i in 0..at {
+      points[i].tone == @points[i].tone and points[i].hz == @points[i].hz
+    }
+
     reach = min(radius, min(at, @points.size - 1 - at))
     for entering in @points[end..at + reach + 1] {
       window.insert(window.partition_point(db => db < entering.db), entering.db)
@@ -78,6 +107,8 @@ pub fn Curve.floor(self, width: Size) -> List<F64> {
 
 // Subtracts the closest curve of the form a + b√f, which is how a sound cable's loss grows.
 pub fn Curve.without_cable_slope(self) -> Curve {
+  claim result.has_tones_of(self)
+
   if @points.is_empty() { return self }
   mean_root = mean(@points, point => point.root_hz())
   mean_db = mean(@points, point => point.db)
@@ -109,4 +140,29 @@ fn total(points: [Point], term: fn(Point) -> F64) -> F64 {
   var sum = 0.0
   for point in points { sum += term(point) }
   sum
+}
+
+// Each point is at its tone's frequency, and none is below an earlier one.
+pub spec fn Curve.is_in_order(self) -> Bool {
+  are_rising(@points) and every point in @points { hz_of(point.tone, @tone_spacing_hz) == point.hz }
+}
+
+spec fn are_rising(points: [Point]) -> Bool {
+  every j in 0..points.size {
+    every i in 0..j { points[i].hz <= points[j].hz }
+  }
+}
+
+pub spec fn hz_of(tone: Int, tone_spacing_hz: F64) -> Int? {
+  if not 0 <= tone <= 1 << 56 { return none }
+  (F64(tone) * tone_spacing_hz).round().to_int()
+}
+
+// The two curves differ only in their levels.
+pub spec fn Curve.has_tones_of(self, other: Curve) -> Bool {
+  identical(@tone_spacing_hz, other.tone_spacing_hz)
+    and @points.size == other.points.size
+    and every i, point in @points {
+      point.tone == other.points[i].tone and point.hz == other.points[i].hz
+    }
 }

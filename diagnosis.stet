@@ -68,6 +68,9 @@ fn estimate(mended: [Tone], profile: Profile, rate_before: Int) -> Int {
 // sides. Crosstalk that comes down the line has the same notches as the signal, and would come back
 // with it, so its dip is taken off the gain.
 fn gains_without(spare: Branch, ripple: Curve, tones: [Tone], quiet_tones: [Tone]) -> List<F64> {
+  claim result.size == tones.size
+  claim if ripple.is_in_order() { fill_only_notches(result, spare, ripple.tone_spacing_hz) }
+
   var noise = curve
     .of(quiet_tones, ripple.tone_spacing_hz, tone => tone.noise_dbm_per_hz)
     .smoothed(notches.max_spike_tones)
@@ -77,10 +80,16 @@ fn gains_without(spare: Branch, ripple: Curve, tones: [Tone], quiet_tones: [Tone
 
   var gains = List.filled(tones.size, 0.0)
   for notch in spare.notches {
+    invariant gains.size == tones.size
+    invariant if ripple.is_in_order() { fill_only_notches(gains, spare, ripple.tone_spacing_hz) }
+
     low_hz = max(notch.low_hz, notch.frequency_hz - spare.spacing_hz / 2)
     high_hz = min(notch.high_hz, notch.frequency_hz + spare.spacing_hz / 2)
     share = sharing.share_at(notch, spare.spacing_hz, ripple, noise)
     for extra_loss in ripple.above_chord(low_hz, high_hz) {
+      invariant gains.size == tones.size
+      invariant if ripple.is_in_order() { fill_only_notches(gains, spare, ripple.tone_spacing_hz) }
+
       gain = extra_loss.db - sharing.dip_db(share, extra_loss.db)
       gains[extra_loss.tone] = max(gains[extra_loss.tone], gain)
     }
@@ -117,7 +126,7 @@ pub spec fn keeps_rules(diagnosis: Diagnosis, tones: [Tone], profile: Profile) -
 }
 
 // Says which line each estimate is the rate of. Without the interference only the noise differs
-// from the caller's, and without the branch only the loss.
+// from the caller's, and without the branch only the loss in its notches.
 pub spec fn has_mended_rates(diagnosis: Diagnosis, tones: [Tone], profile: Profile) -> Bool {
   now = diagnosis.loading.bits_per_second
   (level_rate, quiet_rate) = (diagnosis.rate_without_branch, diagnosis.rate_without_interference)
@@ -131,7 +140,8 @@ pub spec fn has_mended_rates(diagnosis: Diagnosis, tones: [Tone], profile: Profi
       gains = gains_without(spare, notches.ripple(tones, profile), tones, quiet)
       (level, both) = (with_less_loss(tones, gains), with_less_loss(quiet, gains))
 
-      is_estimate(level_rate, level, now, tones, profile)
+      fill_only_notches(gains, spare, profile.tone_spacing_hz)
+        and is_estimate(level_rate, level, now, tones, profile)
         and is_estimate(
           diagnosis.rate_without_both,
           both,
@@ -155,4 +165,19 @@ spec fn is_estimate(
   loading.keeps_rules(loaded, tones, profile)
     and loading.wastes_nothing(loaded, mended, profile)
     and rate == max(loaded.bits_per_second, before)
+}
+
+// No tone loses anything, and one only gains if it's in a notch that agrees on the branch.
+spec fn fill_only_notches(gains: [F64], spare: Branch, tone_spacing_hz: F64) -> Bool {
+  every tone, gain in gains {
+    not gain < 0.0
+      and (gain == 0.0
+        or any notch in spare.notches { is_in_notch(tone, notch, spare, tone_spacing_hz) })
+  }
+}
+
+spec fn is_in_notch(tone: Int, notch: Notch, spare: Branch, tone_spacing_hz: F64) -> Bool {
+  curve.hz_of(tone, tone_spacing_hz) is some(hz)
+    and notch.low_hz <= hz <= notch.high_hz
+    and (hz - notch.frequency_hz).abs() <= spare.spacing_hz / 2
 }

@@ -30,6 +30,9 @@ const min_depth_in_roughness = 10.0
 
 // Returns the loss that neither the cable's length nor a bad reading explains.
 pub fn ripple(tones: [Tone], profile: Profile) -> Curve {
+  claim identical(result.tone_spacing_hz, profile.tone_spacing_hz)
+  claim if line.is_in_range(tones, profile) { result.is_in_order() }
+
   loss = curve.of(tones, profile.tone_spacing_hz, tone => tone.loss_db)
   loss.without_cable_slope().smoothed(max_spike_tones)
 }
