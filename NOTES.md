@@ -21,7 +21,7 @@
 - Among bits that cost the same, the lower tone gets its bit first.
 - A notch is at least 3 dB deep, and deeper if the measurement is rough. A spike of up to three tones is a bad reading. A notch that's more than a quarter in forbidden tones isn't reported.
 - Only the pattern of an open-ended branch suggests a fault. Its notches are at 1/2, 3/2, 5/2… of their spacing.
-- Each stray notch below the last one that agrees, and each one that's missing from usable tones, takes one more agreeing notch to make up for it.
+- Each stray notch below the last one that agrees, and each one that's missing from usable tones, takes one more agreeing notch to make up for it. But a spacing is given up if, at a place with no notch, those outnumber the ones that agree by three.
 - A notch that's narrower than a thirtieth of the spacing doesn't agree, and no spacing under 150 kHz is tried.
 - At most one branch is suggested. Two branches on one line can hide each other.
 - Only the notches that agree are filled in for the estimate, and only as far as the noise doesn't have the same notch, whatever its smooth trend. The branch is suggested even if that leaves no gain.

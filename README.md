@@ -59,7 +59,7 @@ Crosstalk that comes down the line has the signal's notches, and comes back when
 - The noise's trend has to be smooth over the spacing of the notches, and over at least 384 tones. A hump in the noise that lines up with a notch and cancels its dip looks like noise without a notch.
 - Rough readings leave a little chance in the answer. With errors of 0.2 dB in the loss and 0.4 dB in the noise, the tests allow it 1% over the mended line's rate, and 0.5% with none.
 
-A branch is missed if it leaves fewer than three clear notches, which on VDSL2's downstream bands means one under about 20 m or over about 250 m.
+A branch is missed if it leaves fewer than three clear notches, which on VDSL2's downstream bands means one under about 20 m or over about 250 m, and one of 27 to 30 m, whose notches are nearly all in the upstream bands. From about 240 m, the lowest notch is at the edge of the telephone's band, and that can hide a branch too.
 
 Interference is measured from the eight usable tones of background on each side of it. With fewer than that between it and the lowest or highest usable tone, it may be missed. The background under it can't be seen, so it's taken to be straight, or to have the shape of crosstalk where the noise around it clearly does. That has its limits:
 - If the background bends in some other way under a wide band, the band's edges and the estimate can be off in either direction.

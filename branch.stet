@@ -1,6 +1,8 @@
 // Recognizes a spare wiring branch, or bridged tap, from its notches. The echo from its open end
 // cancels the signal at 1/2, 3/2, 5/2… of a spacing that depends only on the branch's length.
 
+part proofs/branch
+
 import ./curve { Curve }
 import ./notches { Notch }
 
@@ -37,6 +39,7 @@ type Fit {
 // frequency. `measured` shows where a notch could have been seen.
 pub fn find(notches: [Notch], measured: Curve) -> Branch? {
   claim if result is some(branch) { is_agreed(branch, notches) }
+  claim if has_clear_branch(notches) { result is not none }
 
   highest = try notches.last()
   var best: Fit? = none, spacing_hz = min_spacing_hz
@@ -45,7 +48,11 @@ pub fn find(notches: [Notch], measured: Curve) -> Branch? {
   while spacing_hz <= highest.frequency_hz / 2 {
     // The score is never more than the number that agree, so a fit that's kept has enough of them.
     invariant if best is some(so_far) { so_far.score >= min_agreeing and is_sound(so_far, notches) }
+    invariant best is not none or every missed: Int {
+      if begin_with_three(notches, missed) { missed >= spacing_hz }
+    }
 
+    proof tried_closely_enough(notches, spacing_hz)
     candidate = fit(spacing_hz, notches, measured)
     if candidate.score >= min_agreeing and (best?.rank() else (0, 0.0)) < candidate.rank() {
       best = candidate
@@ -70,12 +77,17 @@ fn fit(spacing_hz: Int, notches: [Notch], measured: Curve) -> Fit {
   require spacing_hz > 0
 
   claim is_sound(result, notches)
+  claim if first_three_agree(notches, spacing_hz) { result.score >= 3 }
 
   var best = Fit { spacing_hz }, run = Fit { spacing_hz }, next_place = 0
-  for notch in notches {
+  for at, notch in notches {
     invariant is_sound(best, notches) and is_sound(run, notches) and run.spacing_hz == spacing_hz
     invariant if run.agreeing.last() is some(last) {
       10 * last.frequency_hz <= 10 * next_place * spacing_hz - 4 * spacing_hz
+    }
+
+    invariant if first_three_agree(notches, spacing_hz) {
+      best.score >= min(at, 3) and (at >= 3 or (run.score == at and next_place == at))
     }
 
     place = notch.frequency_hz / spacing_hz
@@ -115,6 +127,23 @@ pub spec fn is_agreed(branch: Branch, found: [Notch]) -> Bool {
   branch.spacing_hz > 0
     and branch.notches.size >= 3
     and all_agree(branch.notches, branch.spacing_hz, found)
+}
+
+// Suggesting nothing would keep the rule above. So this is a pattern that's never missed: the
+// lowest three notches, in order, are where a branch of up to about 670 m puts them.
+pub spec fn has_clear_branch(found: [Notch]) -> Bool {
+  any spacing_hz: Int { begin_with_three(found, spacing_hz) }
+}
+
+// Each is within a twentieth of the spacing of its place, and at least a thirtieth of it wide.
+spec fn begin_with_three(found: [Notch], spacing_hz: Int) -> Bool {
+  spacing_hz >= 150_000
+    and found.size >= 3
+    and found[2].frequency_hz <= found[found.size - 1].frequency_hz
+    and every place in 0..3 {
+      (20 * found[place].frequency_hz - (20 * place + 10) * spacing_hz).abs() <= spacing_hz
+        and 30 * found[place].width_hz >= spacing_hz
+    }
 }
 
 spec fn all_agree(agreeing: [Notch], spacing_hz: Int, found: [Notch]) -> Bool {

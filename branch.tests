@@ -62,6 +62,29 @@ test "the narrow marks of an interferer's odd harmonics aren't a branch" {
   expect branch_of(notched([400, 1200, 2000, 2800], reach: 12)) is none
 }
 
+fn notch_at(frequency_hz: Int, width_hz: Int) -> Notch {
+  Notch { frequency_hz, width_hz, depth_db: 10.0, low_hz: 0, high_hz: 2 * frequency_hz }
+}
+
+test "a notch agrees if it's within a tenth of the spacing, and a thirtieth of it wide" {
+  expect agrees(notch_at(each(4_200_000, 4_800_000), 100_000), 3_000_000)
+  expect not agrees(notch_at(each(4_199_999, 4_800_001), 100_000), 3_000_000)
+  expect not agrees(notch_at(4_500_000, 99_999), 3_000_000)
+}
+
+test "a spacing of 150 kHz is the least that's tried" {
+  measured = notches.ripple(cable(300.0), vdsl())
+  for (spacing_hz, is_found) in [(150_000, true), (140_000, false)] {
+    three = List.filled_by(3, place => notch_at(place * spacing_hz + spacing_hz / 2, 30_000))
+    expect (find(three, measured) is not none) == is_found
+  }
+}
+
+test "two missing notches in a row can be made up for, but three can't" {
+  expect agreeing([1000, 1400, 1800, 2200, 2600]) == 5
+  expect agreeing([1400, 1800, 2200, 2600, 3000, 3400, 3800]) == 0
+}
+
 test "a branch's length is found, from the whole spectrum" {
   meters = each(20.0, 27.0, 35.0, 50.0, 75.0, 100.0, 150.0)
   tones = with_jitter(with_branch(cable(each(100.0, 1000.0)), meters), 0.3, 7)
@@ -75,6 +98,24 @@ test "a branch's length is found, from the downstream bands" {
   branch = branch_of(tones) else panic("expected a branch")
   expect branch.length_meters.is_near(meters, 0.15 * meters)
 }
+
+// This is the range that README.md gives.
+test "branches of every length from 20 to 240 m are found, from the downstream bands" {
+  sound = with_jitter(cable(500.0), each(0.0, 0.2), 7, 8)
+  for whole_meters in 20..=240 {
+    meters = F64(whole_meters)
+    branch = branch_of(downstream(with_branch(sound, meters)))
+
+    // These have all but two of their notches in the upstream bands.
+    if whole_meters is 28 | 29 {
+      expect branch is none
+    } else {
+      expect branch is some(found) and found.length_meters.is_near(meters, 0.1 * meters)
+    }
+  }
+}
+
+expect branch_of(downstream(with_branch(cable(500.0), each(250.0, 260.0)))) is not none
 
 // Whoever is told of a fault may pay an engineer to look for it.
 test "a sound line isn't called faulty, however roughly it's measured" {

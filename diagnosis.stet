@@ -113,6 +113,7 @@ pub spec fn keeps_rules(diagnosis: Diagnosis, tones: [Tone], profile: Profile) -
   loading.keeps_rules(diagnosis.loading, tones, profile)
     and loading.wastes_nothing(diagnosis.loading, tones, profile)
     and (if diagnosis.branch is some(spare) { branch.is_agreed(spare, diagnosis.notches) })
+    and (if branch.has_clear_branch(diagnosis.notches) { diagnosis.branch is not none })
     and now <= diagnosis.rate_without_branch <= diagnosis.rate_without_both
     and now <= diagnosis.rate_without_interference <= diagnosis.rate_without_both
     and (if diagnosis.branch is none {
