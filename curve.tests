@@ -48,3 +48,17 @@ test "the floor is the highest level that a whole window is above" (readings: Li
     }
   }
 }
+
+test "a range is covered if three quarters of it were measured" {
+  curve = curve_of([1.0, none, 1.0, 1.0, none])
+  expect curve.covers(0, 400)
+  expect not curve.covers(0, 401)
+}
+
+test "points are measured from the line between the first and the last in their range" {
+  curve = curve_of([9.0, 1.0, 7.0, none, 2.0, 5.0, 9.0])
+  expect curve.above_chord(50, 550).map(point => (point.tone, point.db))
+    == [(1, 0.0), (2, 5.0), (4, -2.0), (5, 0.0)]
+
+  expect curve.above_chord(each(150, 250), 350).is_empty()
+}

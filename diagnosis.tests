@@ -111,6 +111,40 @@ test "interference that hides the noise's notch doesn't make it a gain" {
   expect F64(found.rate_without_both) <= 1.005 * 65_484_000.0
 }
 
+// Returns a line on which all the noise is crosstalk, with a branch unless its length is 0.
+fn crosstalk_line(meters: F64, db_per_decade: F64) -> List<Tone> {
+  sound = with_background(downstream(cable(400.0)), _ => silence)
+  with_crosstalk(with_branch(sound, meters), mhz => -105.0 + db_per_decade * mhz.log10())
+}
+
+// The first notch is near tone 220. The background that's guessed under a band has no notch.
+test "interference anywhere on the noise's notch doesn't make it a gain" {
+  db_per_decade = each(-20.0, 0.0)
+  (jitter, allowance) = each((0.0, 1.005), (0.2, 1.01))
+  for first in 101..=221 by 20 {
+    branched = with_jitter(crosstalk_line(50.0, db_per_decade), jitter, u64(first), 8, 2.0)
+    mended = with_jitter(crosstalk_line(0.0, db_per_decade), jitter, u64(first), 8, 2.0)
+    found = diagnose(with_noise(branched, first, first + 127, 20.0), vdsl())
+    expect found.branch is not none and not found.interference.is_empty()
+    expect F64(found.rate_without_branch)
+      <= allowance * F64(rate(with_noise(mended, first, first + 127, 20.0)))
+    expect F64(found.rate_without_both) <= allowance * F64(rate(mended))
+  }
+}
+
+// A small false promise on every line would fit within the allowance for any one of them.
+test "rough readings of crosstalk seldom promise anything at all" {
+  tones = crosstalk_line(each(25.0, 50.0, 100.0), 20.0)
+  var promises = 0
+  for seed in 0..20 {
+    found = diagnose(with_jitter(tones, 0.2, u64(seed), 8, 2.0), vdsl())
+    expect found.branch is not none
+    if found.rate_without_branch > found.loading.bits_per_second { promises += 1 }
+  }
+
+  expect promises <= 4
+}
+
 type Percent = Int where 0 <= it <= 100
 
 fn between(low: F64, high: F64, percent: Percent) -> F64 {
@@ -186,6 +220,9 @@ test "notches that the noise doesn't have are filled in, whatever its trend" (si
 
   found = diagnose(branched, vdsl())
   expect found.rate_without_branch <= rate(mended)
+  if found.branch is some(spare) {
+    expect found.rate_without_branch <= rate_if_level(branched, spare)
+  }
 
   // Rough readings may fail to settle any one line, so the next test adds them up.
   if not site.is_rough and found.branch is some(spare) {
