@@ -1,4 +1,4 @@
-import ./samples { cable, downstream, vdsl, with_branch, with_jitter, with_notch }
+import ./samples { Stretch, cable, downstream, jagged, vdsl, with_branch, with_jitter, with_notch }
 
 fn notches_of(tones: [Tone]) -> List<Notch> { find(ripple(tones, vdsl())) }
 
@@ -39,6 +39,20 @@ test "a few bad readings aren't a notch" {
   expect notches_of(tones).is_empty()
 }
 
+test "four high readings in a row are a notch" {
+  var tones = cable(300.0)
+  for i in 1000..1004 { tones[i].loss_db += 40.0 }
+  expect notches_of(tones).size == 1
+}
+
+test "a notch is only reported if at most a quarter of it is forbidden" {
+  // It's 100 tones wide at half its depth.
+  (forbidden, count) = each((22, 1), (30, 0))
+  var tones = with_notch(cable(300.0), 1000, 100, 10.0)
+  for i in 960..960 + forbidden { tones[i].is_forbidden = true }
+  expect notches_of(tones).size == count
+}
+
 test "a few forbidden tones don't hide a notch" {
   var tones = with_notch(cable(300.0), 1000, 100, 10.0)
   for i in 995..1005 { tones[i].is_forbidden = true }
@@ -55,5 +69,21 @@ test "a branch of 20 m leaves notches near 2.5, 7.5, 12.5 and 17.5 MHz" {
   expect found.size == 4
   for i, notch in found {
     expect (notch.frequency_hz - (2 * i + 1) * 2_500_000).abs() < 400_000
+  }
+}
+
+// The proof that notches agree on a branch takes it on trust that they're real.
+test "every notch that's reported is there, and is reported once" (stretches: List<Stretch>) {
+  measured = ripple(jagged(stretches), vdsl())
+  var previous_hz = 0
+  for notch in find(measured) {
+    expect previous_hz <= notch.low_hz < notch.frequency_hz < notch.high_hz
+    expect 0 < notch.width_hz <= notch.high_hz - notch.low_hz
+    previous_hz = notch.high_hz
+
+    inside = measured.points.filter(point => notch.low_hz <= point.hz <= notch.high_hz)
+    peak_db = inside.map(point => point.db).max() else panic("a notch has tones")
+    expect notch.depth_db == peak_db - max(inside[0].db, inside[inside.size - 1].db)
+    expect notch.depth_db >= 3.0
   }
 }

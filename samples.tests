@@ -133,3 +133,27 @@ pub fn long_line() -> List<Tone> {
 }
 
 pub fn adsl() -> Profile { Profile { ..vdsl(), total_limit_dbm: 20.4 } }
+
+type Level = Int where 0 <= it <= 40
+type Length = Int where 1 <= it <= 80
+
+// Tones on which the loss and the noise jump or climb to new levels.
+pub data Stretch { loss: Level, noise: Level, length: Length, is_ramp: Bool, forbidden: Length? }
+
+// A line that no cable would give, with steps, ramps and gaps in any order.
+pub fn jagged(stretches: [Stretch]) -> List<Tone> {
+  var last = Tone { loss_db: 20.0, noise_dbm_per_hz: -140.0, limit_dbm_per_hz: -58.0 }
+  var tones = List.filled(20, last)
+  for stretch in stretches {
+    for left in reverse 1..stretch.length + 1 {
+      steps = if stretch.is_ramp { F64(left) } else { 1.0 }
+      last.loss_db += (20.0 + F64(stretch.loss) - last.loss_db) / steps
+      last.noise_dbm_per_hz += (F64(stretch.noise) - 140.0 - last.noise_dbm_per_hz) / steps
+      tones.push(last)
+    }
+
+    tones.grow_by((stretch.forbidden else 0) / 8, Tone { ..last, is_forbidden: true })
+  }
+
+  tones
+}
