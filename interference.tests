@@ -1,6 +1,6 @@
 import ./samples {
-  adsl, cable, downstream, long_line, short_line, silence, vdsl, with_background, with_crosstalk,
-  with_jitter, with_noise, with_notch,
+  Stretch, adsl, cable, downstream, jagged, long_line, short_line, silence, vdsl, with_background,
+  with_crosstalk, with_jitter, with_noise, with_notch,
 }
 
 fn found_in(tones: [Tone]) -> List<Interference> { survey(tones, vdsl()).found }
@@ -178,6 +178,13 @@ test "a few forbidden tones don't split a band" {
   expect spans(survey(tones, adsl()).found) == [(50.0, 120.0)]
 }
 
+test "a forbidden tone only splits a band that spans more than 128 tones" {
+  (last, expected) = each((177, [(50.0, 177.0)][..]), (178, [(50.0, 99.0), (101.0, 178.0)][..]))
+  var tones = with_noise(long_line(), 50, last, 30.0)
+  tones[100].is_forbidden = true
+  expect spans(survey(tones, adsl()).found) == expected
+}
+
 test "bad readings at an end don't turn a step into a band" {
   expect survey(with_noise(long_line(), each(34, 36), 100, 30.0), adsl()).found == []
 }
@@ -213,4 +220,41 @@ test "a band isn't hidden by a louder one, when the noise between them is a litt
   tones =
     with_noise(with_noise(with_noise(long_line(), 266, 270, 41.0), 272, 287, 1.5), 280, 283, 13.0)
   expect spans(survey(tones, adsl()).found) == [(266.0, 270.0), (280.0, 283.0)]
+}
+
+fn usable_between(tones: [Tone], a: Int, b: Int) -> Int {
+  tones[min(a, b)..max(a, b)].count(tone => not tone.is_forbidden)
+}
+
+// Whatever is removed for the estimate is promised to the customer, so a finding has to explain it.
+test "no noise is removed but what a finding explains, on a line of any shape" (
+  stretches: List<Stretch>,
+) {
+  tones = jagged(stretches)
+  surveyed = survey(tones, Profile { ..vdsl(), tone_spacing_hz: 4000.0 })
+
+  var previous_hz = -1
+  for band in surveyed.found {
+    expect previous_hz < band.low_hz <= band.peak_hz <= band.high_hz < band.low_hz + 128 * 4000
+    previous_hz = band.high_hz
+
+    peak = band.peak_hz / 4000
+    expect band.rise_db >= 10.0 - 1e-6
+    expect (tones[peak].noise_dbm_per_hz - surveyed.quiet_tones[peak].noise_dbm_per_hz).is_near(
+      band.rise_db,
+      1e-6,
+    )
+  }
+
+  for i, tone in tones {
+    removed_db = tone.noise_dbm_per_hz - surveyed.quiet_tones[i].noise_dbm_per_hz
+    if removed_db == 0.0 { continue }
+
+    // A band's tails may reach eight tones past each side of its 128.
+    expect not tone.is_forbidden
+      and surveyed.found.any(
+        band => removed_db <= band.rise_db + 1e-6
+          and usable_between(tones, i, band.peak_hz / 4000) < 144
+      )
+  }
 }
