@@ -64,6 +64,7 @@ A branch is missed if it leaves fewer than three clear notches, which on VDSL2's
 Interference is measured from the eight usable tones of background on each side of it. With fewer than that between it and the lowest or highest usable tone, it may be missed. The background under it can't be seen, so it's taken to be straight, or to have the shape of crosstalk where the noise around it clearly does. That has its limits:
 - If the background bends in some other way under a wide band, the band's edges and the estimate can be off in either direction.
 - A low band with gently sloping sides can pass for part of a steep background.
+- With rough readings, the faint tail of a band with gentle sides can pass for background. It stays in the estimate, which is then a little low.
 - Errors of well over 1 dB in the noise can move a band's edges, hide one that's near the limits of height or width, or make a wide hump look like one.
 
 ## What's proved

@@ -127,6 +127,26 @@ test "a band with sloping sides is reported to its skirts, and removed with its 
   expect has_noise_of(surveyed.quiet_tones, long_line(), 1e-6)
 }
 
+test "rough readings don't hide a band with sloping sides, or leave much of it behind" {
+  (height_db, reach) = (each(15.0, 25.0), each(30, 60))
+  for seed in 0..30 {
+    quiet = with_jitter(long_line(), 0.2, u64(seed), 8, 2.0)
+    var tones = copy quiet
+    for i in 250 - reach..250 + reach {
+      tones[i].noise_dbm_per_hz += height_db * F64(reach - (i - 250).abs()) / F64(reach)
+    }
+
+    surveyed = survey(tones, adsl())
+    expect surveyed.found.size == 1
+
+    // No two errors differ by over 2.4 dB. They can hide a faint tail, as they do with seed 18, but
+    // nothing that reaches the skirt.
+    for i, tone in surveyed.quiet_tones {
+      expect quiet[i].noise_dbm_per_hz - 2.4 <= tone.noise_dbm_per_hz < -130.0 + 3.0
+    }
+  }
+}
+
 test "a step or a forbidden band beyond its quiet tones doesn't affect a band" (
   band: Drawn,
   step: Slope,
@@ -141,6 +161,19 @@ test "a step or a forbidden band beyond its quiet tones doesn't affect a band" (
     expect spans(surveyed.found) == [(F64(first), F64(last))]
     expect has_noise_of(surveyed.quiet_tones, quiet, 1e-6)
   }
+}
+
+test "a band on top of wide noise is found whole, and the wide noise is left" (
+  band: Drawn,
+  below: Height,
+) {
+  // The wide noise has eight tones on one side of the band, and at least eight on the other.
+  last = 100 + max(band.width + 15, 128) + Int(band.gap) % 100
+  quiet = with_noise(long_line(), 100, last, F64(below))
+  first = each(108, last - 7 - band.width)
+  surveyed = survey(with_noise(quiet, first, first + band.width - 1, F64(band.height)), adsl())
+  expect spans(surveyed.found) == [(F64(first), F64(first + band.width - 1))]
+  expect has_noise_of(surveyed.quiet_tones, quiet, 1e-6)
 }
 
 test "a band is found whole among crosstalk, and its notches" (band: Drawn, offset: Offset) {
