@@ -6,6 +6,7 @@ import (
 	"math/rand"
 	"reflect"
 	"slices"
+	"strings"
 	"sync"
 	"testing"
 
@@ -185,6 +186,26 @@ func TestBadInput(t *testing.T) {
 		}
 		if _, err := copperline.Diagnose(tones, test.profile); !errors.As(err, &got) || *got != test.want {
 			t.Errorf("Diagnose: got %v, want %+v", err, test.want)
+		}
+	}
+}
+
+// The gap and the margin are only ever added up, so nothing else would show that they were swapped.
+func TestEachProfileFieldIsRefusedByItsOwnName(t *testing.T) {
+	for name, spoil := range map[string]func(*copperline.Profile){
+		"the tone spacing":       func(p *copperline.Profile) { p.ToneSpacingHz = 0.001 },
+		"the symbols per second": func(p *copperline.Profile) { p.SymbolsPerSecond = 1<<32 + 4000 },
+		"the allowed bits":       func(p *copperline.Profile) { p.AllowedBits[14] = 256 },
+		"the gap":                func(p *copperline.Profile) { p.GapDB = 501 },
+		"the margin":             func(p *copperline.Profile) { p.MarginDB = 501 },
+		"the total power limit":  func(p *copperline.Profile) { p.TotalLimitDBm = 41 },
+	} {
+		profile := vdsl()
+		spoil(&profile)
+		var got *copperline.InputError
+		_, err := copperline.Load(cable(100, 6), profile)
+		if !errors.As(err, &got) || got.Tone != -1 || !strings.HasPrefix(got.Message, name+" must") {
+			t.Errorf("got %v, want a refusal of %s", err, name)
 		}
 	}
 }
