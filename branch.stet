@@ -48,8 +48,10 @@ pub fn find(notches: [Notch], measured: Curve) -> Branch? {
   while spacing_hz <= highest.frequency_hz / 2 {
     // The score is never more than the number that agree, so a fit that's kept has enough of them.
     invariant if best is some(so_far) { so_far.score >= min_agreeing and is_sound(so_far, notches) }
-    invariant best is not none or every missed: Int {
-      if begin_with_three(notches, missed) { missed >= spacing_hz }
+
+    // Until a fit is kept, the spacing of any clear branch is still ahead.
+    invariant best is not none or every clear_hz: Int {
+      if begin_with_three(notches, clear_hz) { clear_hz >= spacing_hz }
     }
 
     proof tried_closely_enough(notches, spacing_hz)

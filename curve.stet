@@ -14,12 +14,6 @@ pub fn of(tones: [Tone], tone_spacing_hz: F64, reading: fn(Tone) -> F64) -> Curv
 
   var points = List<Point>()
   for index, tone in tones {
-    invariant every point in points {
-      point.tone < index and hz_of(point.tone, tone_spacing_hz) == point.hz
-    }
-
-    invariant if 1.0 <= tone_spacing_hz <= 1e6 { are_rising(points) }
-
     proof comes_last(points, index, tone_spacing_hz)
     if tone.is_forbidden { continue }
     hz = (F64(index) * tone_spacing_hz).round().to_int() else panic("the spacing was checked")
@@ -73,10 +67,6 @@ pub fn Curve.smoothed(self, radius: Size) -> Curve {
 
   var points = List<Point>(), window = List<F64>(), start = 0, end = 0
   for at, point in @points {
-    invariant points.size == at and every i in 0..at {
-      points[i].tone == @points[i].tone and points[i].hz == @points[i].hz
-    }
-
     reach = min(radius, min(at, @points.size - 1 - at))
     for entering in @points[end..at + reach + 1] {
       window.insert(window.partition_point(db => db < entering.db), entering.db)

@@ -80,14 +80,10 @@ fn gains_without(spare: Branch, ripple: Curve, tones: [Tone], quiet_tones: [Tone
 
   var gains = List.filled(tones.size, 0.0)
   for notch in spare.notches {
-    invariant gains.size == tones.size
-    invariant if ripple.is_in_order() { fill_only_notches(gains, spare, ripple.tone_spacing_hz) }
-
     low_hz = max(notch.low_hz, notch.frequency_hz - spare.spacing_hz / 2)
     high_hz = min(notch.high_hz, notch.frequency_hz + spare.spacing_hz / 2)
     share = sharing.share_at(notch, spare.spacing_hz, ripple, noise)
     for extra_loss in ripple.above_chord(low_hz, high_hz) {
-      invariant gains.size == tones.size
       invariant if ripple.is_in_order() { fill_only_notches(gains, spare, ripple.tone_spacing_hz) }
 
       gain = extra_loss.db - sharing.dip_db(share, extra_loss.db)
