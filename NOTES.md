@@ -1,7 +1,7 @@
 # Notes
 
 ## Open questions
-- **Where does interference with sloping sides end?** It's reported as far as it's 3 dB above the background, and that part may be 128 tones wide. Its fainter tails aren't reported, but they're removed for the estimate.
+- **Where does interference with sloping sides end?** It's reported as far as it's 3 dB above the background, and that part may be 128 tones wide. Its fainter tails aren't reported, but they're removed for the estimate, as far as the readings' errors let them be seen.
 
 ## Rules that must always hold
 1. Every tone carries no bits, or a whole number of them that the profile allows.
@@ -10,7 +10,7 @@
 4. No tone gets more power than its own limit, and all together get no more than the total limit.
 5. Bits go where they cost the least power, so a line isn't called slower than it is.
 6. A wiring fault is suggested only when at least three notches agree on its spacing.
-7. Nobody is promised more speed unless something was found to remove, and removing it never makes the estimate slower.
+7. Nobody is promised more speed unless something was found to remove, and removing it never makes the estimate slower. An estimate keeps the same limits as the line.
 8. No speed is promised for a notch that the noise has too.
 9. A band of interference with quiet tones on both sides is reported whole, wherever it lies.
 

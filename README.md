@@ -68,19 +68,29 @@ Interference is measured from the eight usable tones of background on each side 
 - Errors of well over 1 dB in the noise can move a band's edges, hide one that's near the limits of height or width, or make a wide hump look like one.
 
 ## What's proved
-These hold for every call that returns an answer.
+These hold for every call that returns.
+- Input is refused if, and only if, a number is outside the ranges above or no count of bits is listed. The refusal names a field that's really wrong, or the first bad tone.
 - Each tone carries no bits or an allowed number of them, and the rate is exactly their sum times the symbols per second.
 - A forbidden tone gets no bits and no power.
-- No tone's power is over its limit, and their sum isn't over the total limit. That's in whole femtowatts. Converting from decibels is only tested.
-- Each tone gets just the power that its bits need, and what's left over can't raise any tone. If the profile allows every count from 1 to its largest, no loading within the limits has more bits, or as many for less power. Working out what a tone's first bit needs is only tested.
-- A branch is suggested only if at least three different notches, of those that were found, each lie within a tenth of its spacing of an odd multiple of half that spacing. Finding the notches is only tested.
-- No estimate is below the present rate, and none is above it unless a branch or interference was found.
+- No tone's power is over its limit, and their sum isn't over the total limit.
+- Each tone gets just the power that its bits need, and what's left over can't raise any tone. If the profile allows every count from 1 to its largest, no loading within the limits has more bits, or as many for less power.
+- Those needs and limits are whole femtowatts, given by the formulas at the end of power.stet, which share no code with the loader. That the formulas are right in decibels, and round to the safe side, is only tested.
+- A branch is suggested only if at least three different notches, of those that are reported, each lie within a tenth of its spacing of an odd multiple of half that spacing. Finding the notches is only tested.
+- A branch is always suggested if the lowest three reported notches are at 1/2, 3/2 and 5/2 of a spacing of 150 kHz or more, to within a twentieth of it, and are at least a thirtieth of it wide. That they're reported in order, and that the suggested length is right, is only tested.
+- Each estimate is the rate of a mended line, loaded by the rules above within the caller's own limits. It's only higher than that where the line was faster with less mended, and then it's that rate.
+  - Without the interference, the line differs only in its noise, which is nowhere louder. Where it's quieter, and by how much, is only tested.
+  - Without the branch, it differs only in its loss, which is lowered only inside the notches that agree. By how much is only tested.
+  - Without both, it has both of those changes.
+- No estimate is below the present rate, or above the rate with the most allowed bits on every usable tone. None is above the present rate unless what it removes was found.
 
 ## What's only tested
 - If the profile skips counts, the loading falls short of the best by less than its widest step. That's at most one bit for a profile that only leaves out 1.
-- Real branches and interference are found, the lengths and estimates are sensible, and rough readings of a sound line don't suggest a branch. The tests use a model of the cable, and no readings from a real modem. Notches can also agree by chance, as they did on about 3 in 100 lines that had eight at random places.
-- No speed is promised for a notch that the noise has too. Each estimate is compared with the simulated line without its branch.
-- Interference is reported whole and wholly removed, wherever it lies. The tests draw bands beside the ends, each other, steps and forbidden tones.
-- The refusal of bad input, and the Go code.
+- Real branches and interference are found, the lengths and estimates are sensible, and rough readings of a sound line don't suggest a branch. The tests try each whole length of branch from 20 to 240 m. They use a model of the cable, and no readings from a real modem. Notches can also agree by chance, as they did on about 3 in 100 lines that had eight at random places.
+- Each reported notch is really there, at the depth that's given.
+- No speed is promised for a notch that the noise has too, even if interference covers it. Each estimate is compared with the simulated line without its branch.
+- Interference is reported whole and wholly removed, wherever it lies. The tests draw bands beside the ends, each other, steps and forbidden tones, and on top of wide noise.
+- Noise is only removed near a reported band, and by no more than its reported height.
+- Every valid line gets an answer, without a failed check.
+- The wording of refusals, and the Go code.
 
 Indexes and arithmetic that aren't proved safe are checked at run time, and a failed check comes back to Go as an error.
