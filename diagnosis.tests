@@ -38,6 +38,13 @@ test "removing a real branch gains at least what was promised" {
   expect 0.2 <= share(diagnose(tones, vdsl()).rate_without_branch, rate(tones), rate(sound)) <= 1.0
 }
 
+test "a bad reading on the last tone doesn't add to what's promised" {
+  sound = downstream(cable(600.0))
+  var tones = with_branch(sound, 50.0)
+  tones[4095].loss_db -= 20.0
+  expect diagnose(tones, vdsl()).rate_without_branch <= rate(sound)
+}
+
 test "a short branch is found on G.fast's wide tones" {
   meters = each(5.0, 20.0, 50.0)
 

@@ -39,6 +39,13 @@ test "a few bad readings aren't a notch" {
   expect notches_of(tones).is_empty()
 }
 
+test "a few bad readings beside an end aren't a notch" {
+  var tones = cable(300.0)
+  first = each(34, 4092)
+  for i in first..first + 3 { tones[i].loss_db += 40.0 }
+  expect notches_of(tones).is_empty()
+}
+
 test "four high readings in a row are a notch" {
   var tones = cable(300.0)
   for i in 1000..1004 { tones[i].loss_db += 40.0 }
