@@ -327,6 +327,31 @@ test "each estimate is of its own line, whichever limit holds it back" {
   }
 }
 
+type Level = Int where -500 <= it <= 500
+type SpikeWidth = Int where 1 <= it <= 3
+
+// Up to three readings of the loss in a row, which may be wrong by any amount.
+type Spike { offset: u16, width: SpikeWidth, loss_db: Level }
+
+fn gain(found: Diagnosis) -> Int { found.rate_without_branch - found.loading.bits_per_second }
+
+test "a spike of bad readings changes no finding and no promise, wherever it is" (spike: Spike) {
+  clean = downstream(with_branch(cable(600.0), [0.0, 20.0, 50.0][spike.offset % 3]))
+  expected = diagnose(clean, vdsl())
+
+  // It's tried near each end of the line, and anywhere at all.
+  (near, anywhere) = (Int(spike.offset % 4), Int(spike.offset) % 4093)
+  for first in [33 + near, 4096 - spike.width - near, anywhere] {
+    var tones = copy clean
+    for i in first..first + spike.width { tones[i].loss_db = F64(spike.loss_db) }
+    found = diagnose(tones, vdsl())
+    expect found.notches.size == expected.notches.size
+    expect found.branch?.notches.size == expected.branch?.notches.size
+    expect found.interference == []
+    expect F64((gain(found) - gain(expected)).abs()) <= 0.005 * F64(expected.rate_without_branch)
+  }
+}
+
 test "a forbidden tone's numbers change nothing" {
   tones = downstream(with_noise(with_branch(cable(600.0), 50.0), 440, 500, 30.0))
   junk = each(F64.nan(), 1e300, -40.0)
@@ -341,7 +366,6 @@ test "a forbidden tone's numbers change nothing" {
   expect diagnose(scrambled, vdsl()) == diagnose(tones, vdsl())
 }
 
-type Level = Int where -500 <= it <= 500
 type Spacing = Int where 1 <= it <= 1_000_000
 
 test "any valid line gets an answer" (runs: List<(Level, Level, u8, Bool)>, spacing: Spacing) {
