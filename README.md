@@ -17,15 +17,15 @@ go run ./cmd/linecheck -cable 600 -branch 45
 ```text
 The line can carry 84.50 Mbit/s.
   Notch at 1.04 MHz, 15 dB deep
-  Notch at 3.21 MHz, 9 dB deep
+  Notch at 3.21 MHz, 10 dB deep
   Notch at 7.59 MHz, 8 dB deep
   Notch at 14.18 MHz, 6 dB deep
   Notch at 16.38 MHz, 6 dB deep
   Interference at 0.91 MHz, 44 dB high
 5 notches suggest a spare branch of about 46 m.
-Without the branch: 91.24 Mbit/s
+Without the branch: 91.26 Mbit/s
 Without the interference: 85.37 Mbit/s
-Without both: 92.11 Mbit/s
+Without both: 92.14 Mbit/s
 ```
 
 ## Call it
@@ -87,6 +87,7 @@ These hold for every call that returns.
 - If the profile skips counts, the loading falls short of the best by less than its widest step. That's at most one bit for a profile that only leaves out 1.
 - Real branches and interference are found, the lengths and estimates are sensible, and rough readings of a sound line don't suggest a branch. The tests try each whole length of branch from 20 to 240 m. They use a model of the cable, and no readings from a real modem. Notches can also agree by chance, as they did on about 3 in 100 lines that had eight at random places.
 - Each reported notch is really there, at the depth that's given.
+- Up to three bad readings of the loss in a row make no notch and hardly move an estimate, wherever they are. They can still tip a notch that's only just deep enough.
 - No speed is promised for a notch that the noise has too, even if interference covers it. Each estimate is compared with the simulated line without its branch.
 - Interference is reported whole and wholly removed, wherever it lies. The tests draw bands beside the ends, each other, steps and forbidden tones, and on top of wide noise.
 - Noise is only removed near a reported band, and by no more than its reported height.

@@ -16,7 +16,7 @@ const min_real_rise_db = 3.0
 
 // Returns the noise, less the shape of crosstalk wherever it clearly has that shape.
 pub fn leveled(noise: Curve, loss: Curve) -> Curve {
-  shape = loss.smoothed(notches.max_spike_tones).points
+  shape = loss.without_spikes(notches.max_spike_tones).points
     .map(point => Point { ..point, db: 20.0 * F64(max(point.hz, 1)).log10() - point.db })
 
   var rest = copy noise, is_crosstalk = false, explained_db = 0.0

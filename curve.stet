@@ -83,6 +83,47 @@ pub fn Curve.smoothed(self, radius: Size) -> Curve {
   Curve { points, tone_spacing_hz: @tone_spacing_hz }
 }
 
+// Removes every spike that's up to `width` wide. A median can't do that at an end or beside a gap,
+// so the last points there are held between level and twice the slope that leads to them.
+pub fn Curve.without_spikes(self, width: Size) -> Curve {
+  claim result.has_tones_of(self)
+
+  reach = @spike_reach(width)
+  var levels = @smoothed(reach).points.map(point => point.db)
+  for (start, end) in @stretches(3 * reach + 1) {
+    for (edge, outward) in [(start + reach, -1), (end - 1 - reach, 1)] {
+      level_db = levels[edge]
+      slope = (level_db - levels[edge - outward * reach]) / F64(max(reach, 1))
+      for distance in 1..=reach {
+        (at, sloped_db) = (edge + outward * distance, level_db + 2.0 * slope * F64(distance))
+        levels[at] = @points[at].db.clamp(min(level_db, sloped_db), max(level_db, sloped_db))
+      }
+    }
+  }
+
+  points = List.filled_by(@points.size, at => Point { ..@points[at], db: levels[at] })
+  Curve { points, tone_spacing_hz: @tone_spacing_hz }
+}
+
+// A tiny curve has no room for the two whole windows that give a slope.
+fn Curve.spike_reach(self, width: Size) -> Size { min(width, max(@points.size - 1, 0) / 3) }
+
+// Splits the positions wherever the tones jump by over `min_size`, unless that would leave fewer
+// points than that on one side.
+fn Curve.stretches(self, min_size: Int) -> List<(Int, Int)> {
+  var found = List<(Int, Int)>(), start = 0
+  for end in 1..=@points.size {
+    if end == @points.size
+        or (min(end - start, @points.size - end) >= min_size
+          and @points[end].tone - @points[end - 1].tone > min_size) {
+      found.push((start, end))
+      start = end
+    }
+  }
+
+  found
+}
+
 // Returns the level at each point once every peak that's narrower than `width` is cut away. Slopes
 // and steps are kept, even at an end, where the curve is taken to go on at any height.
 pub fn Curve.floor(self, width: Size) -> List<F64> {
@@ -95,15 +136,21 @@ pub fn Curve.floor(self, width: Size) -> List<F64> {
   List.filled_by(levels.size, at => lowest[at..at + width].max() else panic("the width is over 0"))
 }
 
-// Subtracts the closest curve of the form a + b√f, which is how a sound cable's loss grows.
-pub fn Curve.without_cable_slope(self) -> Curve {
+// Subtracts the closest curve of the form a + b√f, which is how a sound cable's loss grows. Spikes
+// of up to `spike_width` have no say in that, or one wild reading would bend the whole line.
+pub fn Curve.without_cable_slope(self, spike_width: Size) -> Curve {
   claim result.has_tones_of(self)
 
   if @points.is_empty() { return self }
-  mean_root = mean(@points, point => point.root_hz())
-  mean_db = mean(@points, point => point.db)
-  spread = total(@points, point => (point.root_hz() - mean_root).powi(2))
-  rise = total(@points, point => (point.root_hz() - mean_root) * (point.db - mean_db))
+
+  // The median can't vouch for the last points at each end.
+  reach = @spike_reach(spike_width)
+  smooth = @smoothed(reach).points
+  trusted = smooth[reach..smooth.size - reach]
+  mean_root = mean(trusted, point => point.root_hz())
+  mean_db = mean(trusted, point => point.db)
+  spread = total(trusted, point => (point.root_hz() - mean_root).powi(2))
+  rise = total(trusted, point => (point.root_hz() - mean_root) * (point.db - mean_db))
   slope = if spread > 0.0 { rise / spread } else { 0.0 }
 
   points = @points.map(point => Point {

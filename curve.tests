@@ -29,9 +29,18 @@ test "smoothing takes the median of a sorted window" (readings: List<u8>, size: 
   }
 }
 
+test "a spike is removed wherever it is, and a slope is kept to its ends" {
+  (first, width, db) = (each(0..10), each(1..=3), each(-40.0, 40.0))
+  spiked = curve_of(List.filled_by(10, i => if first <= i < first + width { db } else { 0.0 }))
+  expect spiked.without_spikes(3).points.all(point => point.db == 0.0)
+
+  slope = curve_of(List.filled_by(first + 5 * width - 5, i => db * F64(i)))
+  expect slope.without_spikes(3) == slope
+}
+
 test "a sound cable's loss is all slope" (count: u8) {
   cable = curve_of(List.filled_by(count, i => 3.0 + 2.0 * F64(i).sqrt()))
-  expect cable.without_cable_slope().points.all(point => point.db.abs() < 1e-9)
+  expect cable.without_cable_slope(3).points.all(point => point.db.abs() < 1e-9)
 }
 
 test "the floor is the highest level that a whole window is above" (readings: List<u8>, size: u8) {

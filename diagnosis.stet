@@ -73,7 +73,7 @@ fn gains_without(spare: Branch, ripple: Curve, tones: [Tone], quiet_tones: [Tone
 
   var noise = curve
     .of(quiet_tones, ripple.tone_spacing_hz, tone => tone.noise_dbm_per_hz)
-    .smoothed(notches.max_spike_tones)
+    .without_spikes(notches.max_spike_tones)
 
   // What's under interference is a guess, and can't show whether the noise has a notch.
   noise.points.retain(point => quiet_tones[point.tone] == tones[point.tone])

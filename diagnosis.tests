@@ -45,6 +45,15 @@ test "a bad reading on the last tone doesn't add to what's promised" {
   expect diagnose(tones, vdsl()).rate_without_branch <= rate(sound)
 }
 
+test "a bad reading beside a forbidden band doesn't add to what's promised" {
+  var tones = downstream(with_branch(cable(600.0), 20.0))
+  expected = diagnose(tones, vdsl())
+  tones[2783].loss_db -= 20.0
+  found = diagnose(tones, vdsl())
+  expect found.notches.size == expected.notches.size
+  expect F64(found.rate_without_branch) <= 1.005 * F64(expected.rate_without_branch)
+}
+
 test "a short branch is found on G.fast's wide tones" {
   meters = each(5.0, 20.0, 50.0)
 
@@ -331,7 +340,7 @@ type Level = Int where -500 <= it <= 500
 type SpikeWidth = Int where 1 <= it <= 3
 
 // Up to three readings of the loss in a row, which may be wrong by any amount.
-type Spike { offset: u16, width: SpikeWidth, loss_db: Level }
+type Spike { band: u8, offset: u16, width: SpikeWidth, loss_db: Level }
 
 fn gain(found: Diagnosis) -> Int { found.rate_without_branch - found.loading.bits_per_second }
 
@@ -339,9 +348,10 @@ test "a spike of bad readings changes no finding and no promise, wherever it is"
   clean = downstream(with_branch(cable(600.0), [0.0, 20.0, 50.0][spike.offset % 3]))
   expected = diagnose(clean, vdsl())
 
-  // It's tried near each end of the line, and anywhere at all.
+  // It's tried near each end of one of the three bands, and anywhere at all.
+  (start, end) = [(33, 870), (1206, 1972), (2783, 4096)][spike.band % 3]
   (near, anywhere) = (Int(spike.offset % 4), Int(spike.offset) % 4093)
-  for first in [33 + near, 4096 - spike.width - near, anywhere] {
+  for first in [start + near, end - spike.width - near, anywhere] {
     var tones = copy clean
     for i in first..first + spike.width { tones[i].loss_db = F64(spike.loss_db) }
     found = diagnose(tones, vdsl())

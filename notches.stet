@@ -34,7 +34,7 @@ pub fn ripple(tones: [Tone], profile: Profile) -> Curve {
   claim if line.is_in_range(tones, profile) { result.is_in_order() }
 
   loss = curve.of(tones, profile.tone_spacing_hz, tone => tone.loss_db)
-  loss.without_cable_slope().smoothed(max_spike_tones)
+  loss.without_cable_slope(max_spike_tones).without_spikes(max_spike_tones)
 }
 
 // Returns the notches in order of frequency.

@@ -21,15 +21,15 @@ func Example_faultyLine() {
 	// Output:
 	// The line can carry 84.50 Mbit/s.
 	//   Notch at 1.04 MHz, 15 dB deep
-	//   Notch at 3.21 MHz, 9 dB deep
+	//   Notch at 3.21 MHz, 10 dB deep
 	//   Notch at 7.59 MHz, 8 dB deep
 	//   Notch at 14.18 MHz, 6 dB deep
 	//   Notch at 16.38 MHz, 6 dB deep
 	//   Interference at 0.91 MHz, 44 dB high
 	// 5 notches suggest a spare branch of about 46 m.
-	// Without the branch: 91.24 Mbit/s
+	// Without the branch: 91.26 Mbit/s
 	// Without the interference: 85.37 Mbit/s
-	// Without both: 92.11 Mbit/s
+	// Without both: 92.14 Mbit/s
 }
 
 func Example_soundLine() {
