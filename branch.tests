@@ -1,6 +1,6 @@
 import random
 import ./line { Tone }
-import ./samples { cable, downstream, vdsl, with_branch, with_jitter, with_notch }
+import ./samples { cable, downstream, vdsl, with_branch, with_jitter, with_notch, with_rough_part }
 
 fn branch_of(tones: [Tone]) -> Branch? {
   ripple = notches.ripple(tones, vdsl())
@@ -125,5 +125,11 @@ test "a sound line isn't called faulty, however roughly it's measured" {
     tones = with_jitter(cable(500.0), jitter, u64(seed), group)
     expect branch_of(tones) is none
     expect branch_of(downstream(tones)) is none
+  }
+}
+
+test "a sound line isn't called faulty if only its lowest band is measured roughly" {
+  for seed in 0..20 {
+    expect branch_of(downstream(with_rough_part(cable(500.0), 33, 869, 1.5, u64(seed), 8))) is none
   }
 }

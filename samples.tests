@@ -81,6 +81,21 @@ pub fn with_jitter(
   tones
 }
 
+// Adds errors only to the tones from `first` to `last`, as where the signal is weak or the noise
+// loud.
+pub fn with_rough_part(
+  take tones: List<Tone>,
+  first: Int,
+  last: Int,
+  db: F64,
+  seed: u64,
+  group: Int,
+) -> List<Tone> {
+  rough = with_jitter(tones, db, seed, group)
+  for i in first..=last { tones[i] = rough[i] }
+  tones
+}
+
 fn bell(edit rng: random.Rng) -> F64 { 2.0 * (rng.float() + rng.float() + rng.float()) - 3.0 }
 
 // Raises the noise on the tones from `first` to `last`.
