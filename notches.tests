@@ -1,4 +1,6 @@
-import ./samples { Stretch, cable, downstream, jagged, vdsl, with_branch, with_jitter, with_notch }
+import ./samples {
+  Stretch, cable, downstream, jagged, vdsl, with_branch, with_jitter, with_notch, with_rough_part,
+}
 
 fn notches_of(tones: [Tone]) -> List<Notch> { find(ripple(tones, vdsl())) }
 
@@ -93,4 +95,27 @@ test "every notch that's reported is there, and is reported once" (stretches: Li
     expect notch.depth_db == peak_db - max(inside[0].db, inside[inside.size - 1].db)
     expect notch.depth_db >= 3.0
   }
+}
+
+type Tenths = Int where 0 <= it <= 50
+
+// At least 128 tones in a row with errors, which groups of 1, 2, 4 or 8 tones share.
+type RoughPart { offset: u16, extra_tones: u16, errors: Tenths, grouping: u8, seed: u64 }
+
+fn RoughPart.laid_on(self, tones: [Tone], from: Int) -> List<Tone> {
+  first = from + Int(@offset) % (4096 - 128 - from)
+  last = min(first + 127 + Int(@extra_tones) % 2000, 4095)
+  with_rough_part(copy tones, first, last, F64(@errors) / 10.0, @seed, 1 << (@grouping % 4))
+}
+
+// Any one error may happen to be large, but it takes three notches to suggest a fault.
+test "errors make hardly any notches, whichever part of the line has them" (rough: RoughPart) {
+  expect notches_of(rough.laid_on(cable(500.0), 33)).size < 3
+}
+
+// Reporting nothing would pass the test above.
+test "errors in one part of the line don't hide a deep notch in another" (rough: RoughPart) {
+  tones = with_notch(cable(500.0), 200, 60, 10.0)
+  found = tones_of(notches_of(rough.laid_on(tones, 3000)))
+  expect found.any(tone => tone.is_near(200.0, 3.0))
 }
