@@ -19,7 +19,7 @@
 - A tone with b bits needs (2^b − 1) times the power of its first bit. That bit has to arrive above the noise by the gap plus the margin.
 - Needs round up to a femtowatt and limits round down, so a bit that would meet a limit exactly in decibels isn't loaded.
 - Among bits that cost the same, the lower tone gets its bit first.
-- A notch is at least 3 dB deep, and deeper if the measurement is rough. A spike of up to three tones is a bad reading, even at an end or beside forbidden tones, if the line has ten usable tones or more. A notch that's more than a quarter in forbidden tones isn't reported.
+- A notch is at least 3 dB deep, and deeper if the measurement is rough, either over most of the line or over the 128 tones around it. A spike of up to three tones is a bad reading, even at an end or beside forbidden tones, if the line has ten usable tones or more. A notch that's more than a quarter in forbidden tones isn't reported.
 - Only the pattern of an open-ended branch suggests a fault. Its notches are at 1/2, 3/2, 5/2… of their spacing.
 - Each stray notch below the last one that agrees, and each one that's missing from usable tones, takes one more agreeing notch to make up for it. But a spacing is given up if, at a place with no notch, those outnumber the ones that agree by three.
 - A notch that's narrower than a thirtieth of the spacing doesn't agree, and no spacing under 150 kHz is tried.

@@ -61,6 +61,8 @@ Crosstalk that comes down the line has the signal's notches, and comes back when
 
 A branch is missed if it leaves fewer than three clear notches, which on VDSL2's downstream bands means one under about 20 m or over about 250 m, and one of 27 to 30 m, whose notches are nearly all in the upstream bands. From about 240 m, the lowest notch is at the edge of the telephone's band, and that can hide a branch too.
 
+Rough readings can make false notches, and so a false branch, if they're confined to fewer than about 128 tones. On tones that are over 10 kHz apart, such as G.fast's, they can unless most of the line is as rough. Forbid any tones whose readings you don't trust.
+
 Interference is measured from the eight usable tones of background on each side of it. With fewer than that between it and the lowest or highest usable tone, it may be missed. The background under it can't be seen, so it's taken to be straight, or to have the shape of crosstalk where the noise around it clearly does. That has its limits:
 - If the background bends in some other way under a wide band, the band's edges and the estimate can be off in either direction.
 - A low band with gently sloping sides can pass for part of a steep background.
@@ -85,7 +87,7 @@ These hold for every call that returns.
 
 ## What's only tested
 - If the profile skips counts, the loading falls short of the best by less than its widest step. That's at most one bit for a profile that only leaves out 1.
-- Real branches and interference are found, the lengths and estimates are sensible, and rough readings of a sound line don't suggest a branch. The tests try each whole length of branch from 20 to 240 m. They use a model of the cable, and no readings from a real modem. Notches can also agree by chance, as they did on about 3 in 100 lines that had eight at random places.
+- Real branches and interference are found, the lengths and estimates are sensible, and rough readings of a sound line, or of part of one, don't suggest a branch. The tests try each whole length of branch from 20 to 240 m. They use a model of the cable, and no readings from a real modem. Notches can also agree by chance, as they did on about 3 in 100 lines that had eight at random places.
 - Each reported notch is really there, at the depth that's given.
 - Up to three bad readings of the loss in a row make no notch and hardly move an estimate, wherever they are. They can still tip a notch that's only just deep enough.
 - No speed is promised for a notch that the noise has too, even if interference covers it. Each estimate is compared with the simulated line without its branch.

@@ -133,3 +133,10 @@ test "a sound line isn't called faulty if only its lowest band is measured rough
     expect branch_of(downstream(with_rough_part(cable(500.0), 33, 869, 1.5, u64(seed), 8))) is none
   }
 }
+
+test "a branch is found among close or steep notches that are read in groups" {
+  meters = each(20.0, 100.0, 200.0, 270.0)
+  exact = with_branch(cable(500.0), meters)
+  tones = List.filled_by(exact.size, i => Tone { ..exact[i], loss_db: exact[i - i % 8].loss_db })
+  expect branch_of(tones) is some(found) and found.length_meters.is_near(meters, 0.1 * meters)
+}

@@ -28,6 +28,17 @@ pub const group_tones = 8
 // Random errors seldom swing by this many times their roughness, even over thousands of tones.
 const min_depth_in_roughness = 10.0
 
+// Part of a line may be far rougher than the rest, so each run of this many tones is judged too.
+const patch_tones = 128
+
+// On wider tones, such as G.fast's, a branch's notches can be as close together as errors are.
+const max_patch_spacing_hz = 10_000.0
+
+// Two reaches to measure a patch's wiggles over, and how many times each a notch has to be deep.
+// Errors show at both. Close notches only show at the long one, and the steps between groups on a
+// notch's side only at the short one.
+const wiggle_scales = [(2, 40.0), (group_tones, 9.0)]
+
 // Returns the loss that neither the cable's length nor a bad reading explains.
 pub fn ripple(tones: [Tone], profile: Profile) -> Curve {
   claim identical(result.tone_spacing_hz, profile.tone_spacing_hz)
@@ -43,7 +54,8 @@ pub fn find(ripple: Curve) -> List<Notch> {
   turns = turning_points(ripple.points, min_swing_db)
   var found = List<Notch>()
   for i in 1..turns.size - 1 by 2 {
-    if measure(ripple, turns[i - 1], turns[i], turns[i + 1]) is some(notch) { found.push(notch) }
+    notch = measure(ripple, turns[i - 1], turns[i], turns[i + 1]) else continue
+    if notch.depth_db >= local_swing_db(ripple, turns[i]) { found.push(notch) }
   }
 
   found
@@ -51,15 +63,43 @@ pub fn find(ripple: Curve) -> List<Notch> {
 
 // Returns how far a typical point is from the line between its neighboring groups.
 pub fn roughness_db(points: [Point]) -> F64 {
-  var bends = List<F64>()
-  for at in group_tones..points.size - group_tones {
-    bends.push(curve.bend_db(points, at, group_tones).abs())
+  typical_size(points.size, group_tones, at => curve.bend_db(points, at, group_tones))
+}
+
+// Returns how far errors could swing in the roughest patch at a position.
+fn local_swing_db(ripple: Curve, at: Int) -> F64 {
+  if ripple.tone_spacing_hz > max_patch_spacing_hz { return 0.0 }
+
+  var worst_db = 0.0
+  for before in 0..=patch_tones by patch_tones / 4 {
+    start = max(min(at - before, ripple.points.size - patch_tones), 0)
+    patch = ripple.points[start..].first_items(patch_tones)
+    swings = wiggle_scales.map(((reach, times)) => times * wiggle_db(patch, reach))
+    worst_db = max(worst_db, swings.min() else panic("there are scales"))
   }
 
-  if bends.is_empty() { return 0.0 }
-  middle = bends.size / 2
-  sorted.select_nth(edit bends, middle, (a, b) => a < b)
-  bends[middle]
+  worst_db
+}
+
+// Returns how much of a typical point's bend is left over from a smooth curve, which bends four
+// times as far over twice the reach.
+fn wiggle_db(points: [Point], reach: Int) -> F64 {
+  typical_size(
+    points.size,
+    2 * reach,
+    at => curve.bend_db(points, at, reach) - curve.bend_db(points, at, 2 * reach) / 4.0,
+  )
+}
+
+// Returns the median size of a measure, over all the positions but a margin at each end.
+fn typical_size(count: Int, margin: Int, measure_at: fn(Int) -> F64) -> F64 {
+  var sizes = List<F64>()
+  for at in margin..count - margin { sizes.push(measure_at(at).abs()) }
+
+  if sizes.is_empty() { return 0.0 }
+  middle = sizes.size / 2
+  sorted.select_nth(edit sizes, middle, (a, b) => a < b)
+  sizes[middle]
 }
 
 // Returns the positions of the troughs and the peaks in turn, beginning and ending with a trough.

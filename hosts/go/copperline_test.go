@@ -157,9 +157,9 @@ func TestDiagnoseAFaultyLine(t *testing.T) {
 
 // No DSL has more than 8,192 tones.
 func TestDiagnoseFarMoreTonesThanAnyLineHas(t *testing.T) {
-	tones := faulty(cable(200_000, 1))
+	tones := faulty(cable(300_000, 1))
 	random := rand.New(rand.NewSource(1))
-	for i := 100_000; i < len(tones); i += 20 {
+	for i := 100_000; i < len(tones); i += 40 {
 		for j := range 5 {
 			tones[i+j].LossDB += 10 + random.Float64()
 		}
