@@ -1,6 +1,6 @@
 import ./samples {
   Stretch, adsl, cable, downstream, jagged, long_line, short_line, silence, vdsl, with_background,
-  with_crosstalk, with_jitter, with_noise, with_notch,
+  with_branch, with_crosstalk, with_jitter, with_noise, with_notch,
 }
 
 fn found_in(tones: [Tone]) -> List<Interference> { survey(tones, vdsl()).found }
@@ -183,6 +183,17 @@ test "a band is found whole among crosstalk, and its notches" (band: Drawn, offs
   surveyed = survey(with_noise(quiet, first, last, F64(band.height + 1)), vdsl())
   expect spans(surveyed.found) == [(F64(first), F64(last))]
   expect has_noise_of(surveyed.quiet_tones, quiet, 0.1)
+}
+
+// An ADSL line whose noise is its own, plus crosstalk that has a branch's notches.
+fn mixed_line(meters: F64, branch_meters: F64, own_db: F64, crosstalk_db: F64) -> List<Tone> {
+  tones = with_background(with_branch(copy cable(meters)[..512], branch_meters), _ => own_db)
+  with_crosstalk(tones, mhz => crosstalk_db + 20.0 * mhz.log10())
+}
+
+test "a radio station in a notch that the noise only partly has is no wider than it is" {
+  quiet = mixed_line(2100.0, 196.0, -138.0, -98.0)
+  expect spans(found_in(with_noise(quiet, 94, 101, 17.0))) == [(94.0, 101.0)]
 }
 
 // Calling everything interference would pass the tests above.
