@@ -196,6 +196,32 @@ test "a radio station in a notch that the noise only partly has is no wider than
   expect spans(found_in(with_noise(quiet, 94, 101, 17.0))) == [(94.0, 101.0)]
 }
 
+type Mix { cable: u8, branch: u8, own: u8, crosstalk: u8 }
+
+fn Mix.line(self) -> List<Tone> {
+  mixed_line(
+    300.0 + 8.0 * F64(@cable),
+    F64(@branch),
+    -145.0 + F64(@own) / 12.0,
+    -120.0 + F64(@crosstalk) / 10.0,
+  )
+}
+
+// The quiet line is simulated, so this doesn't depend on how the background is guessed.
+test "a band is found whole and nothing else is removed, whatever share of the noise is crosstalk" (
+  mix: Mix,
+  band: Drawn,
+) {
+  quiet = mix.line()
+  first = 41 + Int(band.gap)
+  last = first + band.width - 1
+  surveyed = survey(with_noise(quiet, first, last, F64(band.height + 2)), adsl())
+  expect spans(surveyed.found) == [(F64(first), F64(last))]
+
+  // That's half a bit on a tone.
+  expect has_noise_of(surveyed.quiet_tones, quiet, 1.5)
+}
+
 // Calling everything interference would pass the tests above.
 test "noise that slopes or steps up toward an end, or is too wide, is the background" (
   band: Drawn,
