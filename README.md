@@ -63,8 +63,8 @@ A branch is missed if it leaves fewer than three clear notches, which on VDSL2's
 
 Rough readings can make false notches, and so a false branch, if they're confined to fewer than about 128 tones. On tones that are over 10 kHz apart, such as G.fast's, they can unless most of the line is as rough. Forbid any tones whose readings you don't trust.
 
-Interference is measured from the eight usable tones of background on each side of it. With fewer than that between it and the lowest or highest usable tone, it may be missed. The background under it can't be seen, so it's taken to be straight, or to have the shape of crosstalk where the noise around it clearly does. That has its limits:
-- If the background bends in some other way under a wide band, the band's edges and the estimate can be off in either direction.
+Interference is measured from the eight usable tones of background on each side of it. With fewer than that between it and the lowest or highest usable tone, it may be missed. The background under it can't be seen, so it's taken to be straight, or to have the shape of crosstalk over some steady noise where the noise around it clearly does. That has its limits:
+- If the background bends in some other way under or beside a band, the band's edges and the estimate can be off in either direction, by a few percent on ADSL.
 - A low band with gently sloping sides can pass for part of a steep background.
 - With rough readings, the faint tail of a band with gentle sides can pass for background. It stays in the estimate, which is then a little low.
 - Errors of well over 1 dB in the noise can move a band's edges, hide one that's near the limits of height or width, or make a wide hump look like one.
@@ -91,7 +91,7 @@ These hold for every call that returns.
 - Each reported notch is really there, at the depth that's given.
 - Up to three bad readings of the loss in a row make no notch and hardly move an estimate, wherever they are. They can still tip a notch that's only just deep enough.
 - No speed is promised for a notch that the noise has too, even if interference covers it. Each estimate is compared with the simulated line without its branch.
-- Interference is reported whole and wholly removed, wherever it lies. The tests draw bands beside the ends, each other, steps and forbidden tones, and on top of wide noise.
+- Interference is reported whole and wholly removed, wherever it lies. The tests draw bands beside the ends, each other, steps and forbidden tones, on top of wide noise, and on any mix of crosstalk and steady noise.
 - Noise is only removed near a reported band, and by no more than its reported height.
 - Every valid line gets an answer, without a failed check.
 - The wording of refusals, and the Go code.

@@ -14,19 +14,67 @@ const reaches = [16, 32, 48]
 // This is less than interference rises, since it may be in one of the crosstalk's notches.
 const min_real_rise_db = 3.0
 
-// Returns the noise, less the shape of crosstalk wherever it clearly has that shape.
+// The line's own noise fills in the crosstalk's notches. These are the levels of it that are tried,
+// over the crosstalk's mean.
+const own_noise_levels_db = List.filled_by(19, step => 2.0 * F64(step) - 24.0)
+
+// A bend that's further off than this is at the edge of interference, and counts for no more.
+const max_misfit_db = 1.0
+
+// Returns the noise, less the shape of its crosstalk wherever it clearly has that shape.
 pub fn leveled(noise: Curve, loss: Curve) -> Curve {
-  shape = loss.without_spikes(notches.max_spike_tones).points
+  pure = loss.without_spikes(notches.max_spike_tones).points
     .map(point => Point { ..point, db: 20.0 * F64(max(point.hz, 1)).log10() - point.db })
 
-  var rest = copy noise, is_crosstalk = false, explained_db = 0.0
-  for at in 0..shape.size {
-    if at % block_tones == 0 { is_crosstalk = has_shape(noise.points, shape, at) }
-    if is_crosstalk and at > 0 { explained_db += shape[at].db - shape[at - 1].db }
-    rest.points[at].db -= explained_db
+  margin = block_tones / 2 + reaches[reaches.size - 1]
+  var rest = copy noise, explained_db = 0.0
+  for block in 0..pure.size by block_tones {
+    (start, end) = (max(block - margin, 0), min(block + block_tones + margin, pure.size))
+    shape = closest_mix(noise.points[start..end], pure[start..end])
+    is_crosstalk = has_shape(noise.points[start..end], shape, block - start)
+    for at in block..min(block + block_tones, pure.size) {
+      if is_crosstalk and at > 0 {
+        explained_db += shape[at - start].db - shape[at - start - 1].db
+      }
+
+      rest.points[at].db -= explained_db
+    }
   }
 
   rest
+}
+
+// Returns the shape of crosstalk, with as much steady noise as makes it bend most like the real
+// noise. Taking away a deeper notch than the noise has would leave a hump, which a band could join.
+fn closest_mix(noise: [Point], pure: [Point]) -> List<Point> {
+  mean_db = curve.mean(pure, point => point.db)
+  powers = pure.map(point => F64(10).pow((point.db - mean_db) / 10.0))
+
+  var closest = copy pure, least_db = misfit_db(noise, pure)
+  for own_db in own_noise_levels_db {
+    own = F64(10).pow(own_db / 10.0)
+    mix = List.filled_by(pure.size, at => Point {
+      ..pure[at],
+      db: 10.0 * (powers[at] + own).log10(),
+    })
+
+    off_db = misfit_db(noise, mix)
+    if off_db < least_db { (closest, least_db) = (mix, off_db) }
+  }
+
+  closest
+}
+
+fn misfit_db(noise: [Point], shape: [Point]) -> F64 {
+  var total_db = 0.0
+  for reach in reaches {
+    for at in reach..noise.size - reach {
+      off_db = curve.bend_db(noise, at, reach) - curve.bend_db(shape, at, reach)
+      total_db += min(off_db.abs(), max_misfit_db)
+    }
+  }
+
+  total_db
 }
 
 // Returns true if some tones that stand out from the leveled noise do so in the real noise too.
