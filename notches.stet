@@ -34,10 +34,12 @@ const patch_tones = 128
 // On wider tones, such as G.fast's, a branch's notches can be as close together as errors are.
 const max_patch_spacing_hz = 10_000.0
 
-// Two reaches to measure a patch's wiggles over, and how many times each a notch has to be deep.
-// Errors show at both. Close notches only show at the long one, and the steps between groups on a
-// notch's side only at the short one.
-const wiggle_scales = [(2, 40.0), (group_tones, 9.0)]
+// A notch has to be this many times as deep as a patch's fine wiggles, or else as its coarse ones.
+// Errors make both kinds. Close notches only make coarse ones, and the steps between groups on a
+// notch's side only fine ones.
+const min_depth_in_fine_wiggles = 40.0
+const min_depth_in_coarse_wiggles = 7.5
+const fine_reach = 2
 
 // Returns the loss that neither the cable's length nor a bad reading explains.
 pub fn ripple(tones: [Tone], profile: Profile) -> Curve {
@@ -63,7 +65,12 @@ pub fn find(ripple: Curve) -> List<Notch> {
 
 // Returns how far a typical point is from the line between its neighboring groups.
 pub fn roughness_db(points: [Point]) -> F64 {
-  typical_size(points.size, group_tones, at => curve.bend_db(points, at, group_tones))
+  var bends = List<F64>()
+  for at in group_tones..points.size - group_tones {
+    bends.push(curve.bend_db(points, at, group_tones).abs())
+  }
+
+  median(bends)
 }
 
 // Returns how far errors could swing in the roughest patch at a position.
@@ -74,32 +81,41 @@ fn local_swing_db(ripple: Curve, at: Int) -> F64 {
   for before in 0..=patch_tones by patch_tones / 4 {
     start = max(min(at - before, ripple.points.size - patch_tones), 0)
     patch = ripple.points[start..].first_items(patch_tones)
-    swings = wiggle_scales.map(((reach, times)) => times * wiggle_db(patch, reach))
-    worst_db = max(worst_db, swings.min() else panic("there are scales"))
+    fine_db = min_depth_in_fine_wiggles * median(wiggles(patch, fine_reach))
+
+    // A patch has so few groups that the median of these would sometimes be far too low.
+    coarse_db = min_depth_in_coarse_wiggles * average(wiggles(patch, group_tones))
+    worst_db = max(worst_db, min(fine_db, coarse_db))
   }
 
   worst_db
 }
 
-// Returns how much of a typical point's bend is left over from a smooth curve, which bends four
-// times as far over twice the reach.
-fn wiggle_db(points: [Point], reach: Int) -> F64 {
-  typical_size(
-    points.size,
-    2 * reach,
-    at => curve.bend_db(points, at, reach) - curve.bend_db(points, at, 2 * reach) / 4.0,
-  )
+// Returns how much of each point's bend is left over from a smooth curve, which bends four times as
+// far over twice the reach.
+fn wiggles(points: [Point], reach: Int) -> List<F64> {
+  var found = List<F64>()
+  for at in 2 * reach..points.size - 2 * reach {
+    found.push(
+      (curve.bend_db(points, at, reach) - curve.bend_db(points, at, 2 * reach) / 4.0).abs()
+    )
+  }
+
+  found
 }
 
-// Returns the median size of a measure, over all the positions but a margin at each end.
-fn typical_size(count: Int, margin: Int, measure_at: fn(Int) -> F64) -> F64 {
-  var sizes = List<F64>()
-  for at in margin..count - margin { sizes.push(measure_at(at).abs()) }
-
+// These two return 0 if there's nothing to measure.
+fn median(take sizes: List<F64>) -> F64 {
   if sizes.is_empty() { return 0.0 }
   middle = sizes.size / 2
   sorted.select_nth(edit sizes, middle, (a, b) => a < b)
   sizes[middle]
+}
+
+fn average(sizes: [F64]) -> F64 {
+  var total = 0.0
+  for size in sizes { total += size }
+  total / F64(max(sizes.size, 1))
 }
 
 // Returns the positions of the troughs and the peaks in turn, beginning and ending with a trough.

@@ -113,6 +113,10 @@ test "errors make hardly any notches, whichever part of the line has them" (roug
   expect notches_of(rough.laid_on(cable(500.0), 33)).size < 3
 }
 
+test "errors that happen to be smooth on most of a patch's groups aren't notches" {
+  expect notches_of(with_rough_part(cable(500.0), 33, 160, 1.1, 6989043689229091056, 4)).size < 3
+}
+
 // Reporting nothing would pass the test above.
 test "errors in one part of the line don't hide a deep notch in another" (rough: RoughPart) {
   tones = with_notch(cable(500.0), 200, 60, 10.0)
