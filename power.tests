@@ -20,6 +20,9 @@ fn has_right_channel(tone: Tone, profile: Profile) -> Bool {
   found = channel(tone, profile)
   if needed_dbm >= 40.0 { return found.limit == 0 }
 
+  // A need of exactly ten watts rounds up past the most there is, and floats may put it just under.
+  if needed_dbm > 40.0 - 1e-10 and found.limit == 0 { return true }
+
   is_least_above(found.first_bit, needed_dbm)
     and is_most_below(found.limit, min(width_db + tone.limit_dbm_per_hz, 40.0))
 }
@@ -55,6 +58,13 @@ test "a tone gets its exact need and limit, under any profile" (
     gap_db: scale * F64(gap),
     margin_db: scale * F64(margin),
   })
+}
+
+test "a bit that needs exactly ten watts isn't loaded, and one that needs a hair less may be" {
+  profile = Profile { ..vdsl(), tone_spacing_hz: 1e6, gap_db: 0.1 * -209.0, margin_db: 0.1 * 3.0 }
+  tone = Tone { loss_db: 0.1 * 3.0, noise_dbm_per_hz: 0.1 * 3.0, limit_dbm_per_hz: 0.0 }
+  expect has_right_channel(tone, profile) and channel(tone, profile).limit == 0
+  expect channel(Tone { ..tone, loss_db: tone.loss_db - 1e-9 }, profile).limit == max_femtowatts
 }
 
 test "every total limit is rounded down to the nearest femtowatt" {
