@@ -5,10 +5,13 @@ import (
 	"math"
 	"math/rand"
 	"reflect"
+	"runtime"
 	"slices"
 	"strings"
 	"sync"
+	"sync/atomic"
 	"testing"
+	"time"
 
 	"copperline"
 )
@@ -224,6 +227,30 @@ func TestCallsAtOnce(t *testing.T) {
 				}
 			}
 		}()
+	}
+	group.Wait()
+}
+
+// The garbage collector runs nonstop here. If it meets a bad pointer, it ends the process.
+func TestDiagnoseALineWithNoBranchWhileCollecting(t *testing.T) {
+	var isOver atomic.Bool
+	time.AfterFunc(4*time.Second, func() { isOver.Store(true) })
+
+	var group sync.WaitGroup
+	for range 4 {
+		group.Add(1)
+		go func() {
+			defer group.Done()
+			for !isOver.Load() {
+				if got, err := copperline.Diagnose(cable(64, 12), vdsl()); err != nil || got.Branch != nil {
+					t.Errorf("got %+v, %v", got.Branch, err)
+					return
+				}
+			}
+		}()
+	}
+	for !isOver.Load() {
+		runtime.GC()
 	}
 	group.Wait()
 }
