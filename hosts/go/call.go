@@ -80,7 +80,7 @@ func (c *call) load(tones []Tone, profile Profile) (Loading, error) {
 	if result.kind != C.copperline_LoadingOrProblem_ok {
 		return Loading{}, c.inputError(C.load_problem(result))
 	}
-	return loadingFromC(*C.loaded(result)), nil
+	return loadingFromC(C.loaded(result)), nil
 }
 
 func (c *call) diagnose(tones []Tone, profile Profile) (Diagnosis, error) {
@@ -91,7 +91,7 @@ func (c *call) diagnose(tones []Tone, profile Profile) (Diagnosis, error) {
 	if result.kind != C.copperline_DiagnosisOrProblem_ok {
 		return Diagnosis{}, c.inputError(C.diagnose_problem(result))
 	}
-	return diagnosisFromC(*C.diagnosed(result)), nil
+	return diagnosisFromC(C.diagnosed(result)), nil
 }
 
 func (c *call) tones(tones []Tone) C.copperline_ToneSlice {
@@ -118,21 +118,24 @@ func (c *call) profile(profile Profile) *C.copperline_Profile {
 	}
 }
 
-func loadingFromC(loading C.copperline_Loading) Loading {
+// Results are read where they lie. An absent branch's fields are unset, and in a copy Go's garbage
+// collector would follow whatever was left in them, and end the process.
+
+func loadingFromC(loading *C.copperline_Loading) Loading {
 	return Loading{
-		Bits:            integersFromC[int](loading.bits),
-		Femtowatts:      integersFromC[int64](loading.femtowatts),
+		Bits:            integersFromC[int](&loading.bits),
+		Femtowatts:      integersFromC[int64](&loading.femtowatts),
 		TotalBits:       int64(loading.total_bits),
 		TotalFemtowatts: int64(loading.total_femtowatts),
 		BitsPerSecond:   int64(loading.bits_per_second),
 	}
 }
 
-func diagnosisFromC(diagnosis C.copperline_Diagnosis) Diagnosis {
+func diagnosisFromC(diagnosis *C.copperline_Diagnosis) Diagnosis {
 	return Diagnosis{
-		Loading:                 loadingFromC(diagnosis.loading),
+		Loading:                 loadingFromC(&diagnosis.loading),
 		Notches:                 fromC(diagnosis.notches.data, diagnosis.notches.size, notchFromC),
-		Branch:                  branchFromC(diagnosis.branch),
+		Branch:                  branchFromC(&diagnosis.branch),
 		Interference:            fromC(diagnosis.interference.data, diagnosis.interference.size, interferenceFromC),
 		RateWithoutBranch:       int64(diagnosis.rate_without_branch),
 		RateWithoutInterference: int64(diagnosis.rate_without_interference),
@@ -150,7 +153,7 @@ func notchFromC(notch C.copperline_Notch) Notch {
 	}
 }
 
-func branchFromC(branch C.copperline_BranchOrNone) *Branch {
+func branchFromC(branch *C.copperline_BranchOrNone) *Branch {
 	if !branch.is_some {
 		return nil
 	}
@@ -170,7 +173,7 @@ func interferenceFromC(noise C.copperline_Interference) Interference {
 	}
 }
 
-func integersFromC[T int | int64](list C.copperline_IntList) []T {
+func integersFromC[T int | int64](list *C.copperline_IntList) []T {
 	return fromC(list.data, list.size, func(n C.int64_t) T { return T(n) })
 }
 
