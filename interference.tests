@@ -163,6 +163,25 @@ test "a step or a forbidden band beyond its quiet tones doesn't affect a band" (
   }
 }
 
+test "a step beside a band with sloping sides isn't taken for more of its slope" {
+  quiet = with_noise(long_line(), 108, 511, 27.0)
+  var tones = with_noise(quiet, 182, 216, 26.0)
+  for i in 117..165 {
+    tones[i].noise_dbm_per_hz += 18.0 * F64(25 - (i - 141).abs()) / 25.0
+  }
+
+  surveyed = survey(tones, adsl())
+  expect spans(surveyed.found) == [(121.0, 161.0), (182.0, 216.0)]
+  expect has_noise_of(surveyed.quiet_tones, quiet, 1e-6)
+}
+
+test "a band isn't measured from the far side of the next one" {
+  quiet = with_noise(long_line(), 214, 511, 4.0)
+  surveyed = survey(with_noise(with_noise(quiet, 132, 172, 27.0), 190, 213, 21.0), adsl())
+  expect spans(surveyed.found) == [(132.0, 172.0), (190.0, 213.0)]
+  expect has_noise_of(surveyed.quiet_tones[..190], quiet, 1e-6)
+}
+
 test "a band on top of wide noise is found whole, and the wide noise is left" (
   band: Drawn,
   below: Height,
