@@ -2,6 +2,9 @@
 
 ## Open questions
 - **Where does interference with sloping sides end?** It's reported as far as it's 3 dB above the background, and that part may be 128 tones wide. Its fainter tails aren't reported, but they're removed for the estimate, as far as the readings' errors let them be seen.
+- **Is three agreeing notches enough, when they can agree by chance?** Today it is. Lines with three unrelated notches get a branch about 1 time in 75, and lines with eight about 1 in 20. Asking for four would miss more of the short branches.
+- **Should readings that are too rough be refused?** Today they get an answer with no warning. Errors of 2 dB in the noise, shared by groups of eight tones, show false interference on about one sound line in nine. On G.fast, errors of 1 to 2 dB in part of the loss show a false branch on up to 3 in 100.
+- **How far over may the estimate without interference be?** No limit is set. On ADSL it can be 2% over with rough readings of a wide band, and 4% over where the background isn't crosstalk over steady noise. Leaving faint tails in would lower that, but a band would no longer be wholly removed.
 
 ## Rules that must always hold
 1. Every tone carries no bits, or a whole number of them that the profile allows.
@@ -13,6 +16,7 @@
 7. Nobody is promised more speed unless something was found to remove, and removing it never makes the estimate slower. An estimate keeps the same limits as the line.
 8. No speed is promised for a notch that the noise has too.
 9. A band of interference with quiet tones on both sides is reported whole, wherever it lies.
+10. No call ends the Go process. Go never copies a C struct that holds a pointer, since parts of a result may be unset.
 
 ## Other rules that a user would notice
 - The rate makes no allowance for framing or error correction, so a speed test will show less.

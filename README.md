@@ -59,7 +59,7 @@ Crosstalk that comes down the line has the signal's notches, and comes back when
 - The noise's trend has to be smooth over the spacing of the notches, and over at least 384 tones. A hump in the noise that lines up with a notch and cancels its dip looks like noise without a notch.
 - Rough readings leave a little chance in the answer. With errors of 0.2 dB in the loss and 0.4 dB in the noise, the tests allow it 1% over the mended line's rate, and 0.5% with none.
 
-A branch is missed if it leaves fewer than three clear notches, which on VDSL2's downstream bands means one under about 20 m or over about 250 m, and one of 27 to 30 m, whose notches are nearly all in the upstream bands. From about 240 m, the lowest notch is at the edge of the telephone's band, and that can hide a branch too.
+A branch is missed if it leaves fewer than three clear notches, which on VDSL2's downstream bands means one under about 20 m or over about 250 m, and one of 27 to 30 m, whose notches are nearly all in the upstream bands. From about 240 m, the lowest notch is at the edge of the telephone's band, and that can hide a branch too. On ADSL2+ only branches of about 115 to 260 m show, and on G.fast those of about 3 to 95 m. With two branches, about one line in five shows neither, and the estimate can be 2% over the rate with just one removed.
 
 Rough readings can make false notches, and so a false branch, if they're confined to fewer than about 128 tones. On tones that are over 10 kHz apart, such as G.fast's, they can unless most of the line is as rough. Forbid any tones whose readings you don't trust.
 
@@ -67,7 +67,7 @@ Interference is measured from the eight usable tones of background on each side 
 - If the background bends in some other way under or beside a band, the band's edges and the estimate can be off in either direction, by a few percent on ADSL.
 - A low band with gently sloping sides can pass for part of a steep background.
 - With rough readings, the faint tail of a band with gentle sides can pass for background. It stays in the estimate, which is then a little low.
-- Errors of well over 1 dB in the noise can move a band's edges, hide one that's near the limits of height or width, or make a wide hump look like one.
+- Errors of well over 1 dB in the noise can move a band's edges, hide one that's near the limits of height or width, or make a wide hump look like one. At 2 dB they can pass for a band themselves.
 
 ## What's proved
 These hold for every call that returns.
@@ -87,13 +87,13 @@ These hold for every call that returns.
 
 ## What's only tested
 - If the profile skips counts, the loading falls short of the best by less than its widest step. That's at most one bit for a profile that only leaves out 1.
-- Real branches and interference are found, the lengths and estimates are sensible, and rough readings of a sound line, or of part of one, don't suggest a branch. The tests try each whole length of branch from 20 to 240 m. They use a model of the cable, and no readings from a real modem. Notches can also agree by chance, as they did on about 3 in 100 lines that had eight at random places.
+- Real branches and interference are found, the lengths and estimates are sensible, and rough readings of a sound line, or of part of one, don't suggest a branch. The tests try each whole length of branch from 20 to 240 m. They use a model of the cable, and no readings from a real modem. Notches can also agree by chance, as they did on about 1 in 20 lines that had eight at random places.
 - Each reported notch is really there, at the depth that's given.
 - Up to three bad readings of the loss in a row make no notch and hardly move an estimate, wherever they are. They can still tip a notch that's only just deep enough.
 - No speed is promised for a notch that the noise has too, even if interference covers it. Each estimate is compared with the simulated line without its branch.
 - Interference is reported whole and wholly removed, wherever it lies. The tests draw bands beside the ends, each other, steps and forbidden tones, on top of wide noise, and on any mix of crosstalk and steady noise.
 - Noise is only removed near a reported band, and by no more than its reported height.
 - Every valid line gets an answer, without a failed check.
-- The wording of refusals, and the Go code.
+- The wording of refusals, and the Go code, including that it gives the garbage collector no bad pointer.
 
 Indexes and arithmetic that aren't proved safe are checked at run time, and a failed check comes back to Go as an error.
