@@ -1,10 +1,7 @@
 # Notes
 
 ## Open questions
-- **Where does interference with sloping sides end?** It's reported as far as it's 3 dB above the background, and that part may be 128 tones wide. Its fainter tails aren't reported, but they're removed for the estimate, as far as the readings' errors let them be seen.
-- **Is three agreeing notches enough, when they can agree by chance?** Today it is. Lines with three unrelated notches get a branch about 1 time in 75, and lines with eight about 1 in 20. Asking for four would miss more of the short branches.
-- **Should readings that are too rough be refused?** Today they get an answer with no warning. Errors of 2 dB in the noise, shared by groups of eight tones, show false interference on about one sound line in nine. On G.fast, errors of 1 to 2 dB in part of the loss show a false branch on up to 3 in 100.
-- **How far over may the estimate without interference be?** No limit is set. On ADSL it can be 2% over with rough readings of a wide band, and 4% over where the background isn't crosstalk over steady noise. Leaving faint tails in would lower that, but a band would no longer be wholly removed.
+- **Has a plan that's reached now a spare margin, if the lowest margin doesn't reach it?** Today it has, since a figure must never contradict the verdict. The same goes for the figure after repairs. It takes skipped counts of bits, and a limit so tight that it binds even at -500 dB.
 
 ## Rules that must always hold
 1. Every tone carries no bits, or a whole number of them that the profile allows.
@@ -17,6 +14,9 @@
 8. No speed is promised for a notch that the noise has too.
 9. A band of interference with quiet tones on both sides is reported whole, wherever it lies.
 10. No call ends the Go process. Go never copies a C struct that holds a pointer, since parts of a result may be unset.
+11. A plan is called possible now just when the present rate reaches it, and it then comes with a loading that carries it within every limit.
+12. A spare margin is never overstated, and never contradicts the verdict.
+13. No plan is offered after a repair unless that repair's estimate reaches it.
 
 ## Other rules that a user would notice
 - The rate makes no allowance for framing or error correction, so a speed test will show less.
@@ -27,9 +27,19 @@
 - Only the pattern of an open-ended branch suggests a fault. Its notches are at 1/2, 3/2, 5/2… of their spacing.
 - Each stray notch below the last one that agrees, and each one that's missing from usable tones, takes one more agreeing notch to make up for it. But a spacing is given up if, at a place with no notch, those outnumber the ones that agree by three.
 - A notch that's narrower than a thirtieth of the spacing doesn't agree, and no spacing under 150 kHz is tried.
+- Three agreeing notches are enough, though they can agree by chance. Lines with three unrelated notches get a branch about 1 time in 75, and lines with eight about 1 in 20.
 - At most one branch is suggested. Two branches on one line can hide each other.
 - Only the notches that agree are filled in for the estimate, and only as far as the noise doesn't have the same notch, whatever its smooth trend. The branch is suggested even if that leaves no gain.
 - Interference peaks at least 10 dB above the background, and is at most 128 tones wide. Anything wider is background, and so is noise that only slopes or steps up toward an end. With eight usable tones of background on each side, it's reported whole and wholly removed for the estimate.
+- Interference with sloping sides is reported as far as it's 3 dB above the background, and that part may be 128 tones wide. Its fainter tails aren't reported, but they're removed for the estimate, as far as the readings' errors let them be seen.
+- No limit is set on how far over the estimate without interference may be. On ADSL it can be 2% over with rough readings of a wide band, and 4% over where the background isn't crosstalk over steady noise.
 - Forbidden tones within interference split it into separate findings only if it spans more than 128 tones.
 - A hump in the noise between two notches that it shares with the signal isn't interference.
 - A notch or interference is listed even on tones that are too weak to carry bits. The rates say whether it costs anything.
+- Rough readings get an answer, with no warning. Errors of 2 dB in the noise, shared by groups of eight tones, show false interference on about one sound line in nine. On G.fast, errors of 1 to 2 dB in part of the loss show a false branch on up to 3 in 100.
+- Up to 32 plans are answered in the order given, each a rate from 1 to 10^12 bit/s. A bad line or profile is refused first, then too many plans, and then the first bad rate. Its position counts from 0, as a tone's does.
+- A plan's verdict is the first that's true of now, either repair, one repair, both repairs and out of reach. A rate reaches a plan if it's at least the plan's rate.
+- A spare margin is a whole number of tenths of a dB. Loaded afresh with that added to the profile's margin, the line reaches the plan, and with a tenth more it doesn't, or the margin is over 500 dB. If counts are skipped, several figures may fit, and any one is given.
+- A margin is tried only if `margin + tenths / 10`, in floats, is from -500 to 500 dB. A plan that's missed now, and at the lowest of those, has no figure.
+- The spare margin after repairs is the same for the estimate without both, as a diagnosis at that margin would give it. It's never below the first figure, and equals it if nothing was found.
+- A plan's loading is the full loading less its dearest bits, so it never takes more power. Among bits that cost the same, the higher tone gives its bit up first. If counts are skipped, it may keep extra bits, but no tone could be lowered with the plan still reached.

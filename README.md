@@ -65,6 +65,7 @@ Rough readings can make false notches, and so a false branch, if they're confine
 
 Interference is measured from the eight usable tones of background on each side of it. With fewer than that between it and the lowest or highest usable tone, it may be missed. The background under it can't be seen, so it's taken to be straight, or to have the shape of crosstalk over some steady noise where the noise around it clearly does. That has its limits:
 - If the background bends in some other way under or beside a band, the band's edges and the estimate can be off in either direction, by a few percent on ADSL.
+- Bands under eight tones apart can merge into the background, as a dense comb of stations does.
 - A low band with gently sloping sides can pass for part of a steep background.
 - With rough readings, the faint tail of a band with gentle sides can pass for background. It stays in the estimate, which is then a little low.
 - Errors of well over 1 dB in the noise can move a band's edges, hide one that's near the limits of height or width, or make a wide hump look like one. At 2 dB they can pass for a band themselves.
