@@ -72,6 +72,33 @@ pub fn allocate(channels: [Channel], allowed: [Int], budget: Femtowatts) -> List
   bits
 }
 
+// Gives up the dearest bits first, and passes over any that would leave fewer than `needed`. It
+// takes the steps of `allocate` backward, so ties still go to the lower tone.
+pub fn trim(channels: [Channel], allowed: [Int], full: [Bits], needed: Int) -> List<Bits> {
+  var steps = possible_steps(channels, allowed)
+  steps.sort_by_int(step => step.price)
+
+  var bits = copy full, extra = full.sum() - needed
+  for step in reverse steps {
+    below = count_below(allowed, step.bits)
+    if step.bits <= bits[step.tone] <= below + extra {
+      extra -= bits[step.tone] - below
+      bits[step.tone] = below
+    }
+  }
+
+  bits
+}
+
+// Returns the most bits that a tone may carry short of `bits`, which may be none.
+fn count_below(allowed: [Int], bits: Bits) -> Bits {
+  for count in reverse 1..bits {
+    if allowed.has(count) { return count }
+  }
+
+  0
+}
+
 // Lists each step from one allowed number of bits to the next that a tone's own limit permits.
 fn possible_steps(channels: [Channel], allowed: [Int]) -> List<Step> {
   claim are_possible(result, channels, allowed)

@@ -15,8 +15,8 @@ fn model_total(channels: [Channel], bits: [Bits]) -> Int {
   total
 }
 
-// Tries every loading, and returns the most bits that fit and the least power that carries them.
-fn best_possible(channels: [Channel], allowed: [Int], budget: Int) -> (Int, Int) {
+// Tries every loading, and returns the least power for each number of bits that fits.
+fn least_powers(channels: [Channel], allowed: [Int], budget: Int) -> Map<Int, Int> {
   var least_power = Map.of_pairs([(0, 0)])
   for each in channels {
     var next = copy least_power
@@ -32,6 +32,12 @@ fn best_possible(channels: [Channel], allowed: [Int], budget: Int) -> (Int, Int)
     least_power = next
   }
 
+  least_power
+}
+
+// Returns the most bits that fit, and the least power that carries them.
+fn best_possible(channels: [Channel], allowed: [Int], budget: Int) -> (Int, Int) {
+  least_power = least_powers(channels, allowed, budget)
   most = least_power.keys().max() else panic("the empty loading always fits")
   (most, least_power.get(most) else panic("that's one of its keys"))
 }
@@ -95,6 +101,77 @@ test "if counts are skipped, it's less than one step short of the best" (
     for count in allowed.filter(count => count > bits[tone]) {
       power = model_power(each, count)
       expect power > each.limit or power - model_power(each, bits[tone]) > left
+    }
+  }
+}
+
+test "the dearest bits are given up first" {
+  // The bits cost 1, 2, 4 on the first tone, and 3, 6 on the second.
+  channels = [channel(1), channel(3)]
+  trimmed = List.filled_by(6, needed => trim(channels, any_count, [3, 2], needed))
+  expect trimmed == [[0, 0], [1, 0], [2, 0], [2, 1], [3, 1], [3, 2]]
+}
+
+expect trim([channel(5), channel(5), channel(5)], any_count, [2, 2, 2], 4) == [2, 1, 1]
+
+test "a pair of bits that's needed stays, and a cheaper single one goes" {
+  expect trim([channel(1), channel(3)], [2, 3, 4], [3, 2], 4) == [2, 2]
+}
+
+test "a trimmed loading has just the bits that are needed, for the least power" (
+  tones: List<(SmallCost, SmallPower)>,
+  most: SmallBits,
+  budget: SmallPower,
+) {
+  channels = tones.map(((cost, limit)) => channel(cost, limit))
+  full = allocate(channels, any_count[..most], budget)
+  for needed, least in least_powers(channels, any_count[..most], budget) {
+    bits = trim(channels, any_count[..most], full, needed)
+    expect (bits.sum(), model_total(channels, bits)) == (needed, least)
+  }
+}
+
+// Raises the tone whose next bits are cheapest, or the lowest such tone, until there are enough.
+fn buy_until(channels: [Channel], allowed: [Int], budget: Int, needed: Int) -> List<Bits> {
+  var bits = List<Bits>.filled(channels.size, 0)
+  while bits.sum() < needed {
+    var offers = List<(F64, Size, Bits)>()
+    for tone, each in channels {
+      next = allowed.filter(count => count > bits[tone]).min() else continue
+      cost = model_power(each, next) - model_power(each, bits[tone])
+      if model_power(each, next) <= each.limit and model_total(channels, bits) + cost <= budget {
+        offers.push((F64(cost) / F64(next - bits[tone]), tone, next))
+      }
+    }
+
+    (_, tone, next) = offers.min_by(offer => offer.0) else panic("the full loading has enough")
+    bits[tone] = next
+  }
+
+  bits
+}
+
+test "with any counts, the cheapest bits come first and no tone could be lowered" (
+  tones: List<(SmallCost, SmallPower)>,
+  counts: List<SmallBits>,
+  budget: SmallPower,
+) {
+  channels = tones.map(((cost, limit)) => channel(cost, limit))
+  allowed = counts.map(count => Int(count))
+  full = allocate(channels, allowed, budget)
+  for needed in 0..=full.sum() {
+    bits = trim(channels, allowed, full, needed)
+    bought = buy_until(channels, allowed, budget, needed)
+    expect bits.sum() >= needed
+    for tone, count in bits {
+      expect count <= bought[tone] and (count == 0 or allowed.has(count))
+      for fewer in (allowed + [0]).filter(fewer => fewer < count) {
+        expect bits.sum() - count + fewer < needed
+      }
+
+      for lower in 0..tone {
+        if channels[lower] == channels[tone] { expect bits[lower] >= count }
+      }
     }
   }
 }
