@@ -3,6 +3,7 @@
 import ./diagnosis { Diagnosis }
 import ./line { Problem, Profile, Tone }
 import ./loading { Loading }
+import ./plans { PlanCheck }
 
 // Puts bits on the tones where they cost the least power, until no more fit within the limits.
 export fn load(tones: [Tone], profile: Profile) -> Loading fails Problem {
@@ -25,6 +26,19 @@ export fn diagnose(tones: [Tone], profile: Profile) -> Diagnosis fails Problem {
 
   if line.find_problem(tones, profile) is some(problem) { fail problem }
   diagnosis.diagnose(tones, profile)
+}
+
+// Diagnoses a line, and says whether it can carry each plan. A plan is a rate in bits per second.
+export fn check_plans(tones: [Tone], profile: Profile, rates: [Int]) -> PlanCheck fails Problem {
+  claim succeeds == (line.is_in_range(tones, profile) and line.are_plans_in_range(rates))
+  claim if fails Problem(problem) {
+    line.has_problem(tones, profile, problem)
+      or (line.is_in_range(tones, profile) and line.has_plan_problem(rates, problem))
+  }
+
+  if line.find_problem(tones, profile) is some(problem) { fail problem }
+  if line.find_plan_problem(rates) is some(problem) { fail problem }
+  plans.check(tones, profile, rates)
 }
 
 // Says in English what's wrong with the input.

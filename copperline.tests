@@ -1,4 +1,4 @@
-import ./samples { adsl, long_line, vdsl }
+import ./samples { adsl, long_line, three_tones, vdsl }
 
 // With this profile, the first bit of a `tone(db)` needs `db` dB more than a microwatt.
 fn round_profile(total_limit_dbm: F64) -> Profile {
@@ -101,6 +101,8 @@ test describe {
   :bad_gap          => "the gap must be from -500 to 500 dB"
   :bad_margin       => "the margin must be from -500 to 500 dB"
   :bad_total_limit  => "the total power limit must be from -500 to 40 dBm"
+  :too_many_plans   => "there must be no more than 32 plans"
+  :bad_plan(1)      => "plan 1 needs a rate from 1 to 1000000000000 bit/s"
 }
 
 type Tenths = Int where 0 <= it <= 1000
@@ -159,4 +161,25 @@ test "a diagnosis checks its input too" {
   expect diagnose([tone(F64.nan())], vdsl()) fails :bad_tone(0)
   expect diagnose([], Profile { ..vdsl(), allowed_bits: [] }) fails :bad_allowed_bits
   expect diagnose([], vdsl()).rate_without_both == 0
+}
+
+test "from no plans to 32 are answered, with the line's diagnosis" {
+  count = each(0, 32)
+  checked = check_plans(three_tones(), vdsl(), List.filled(count, 1_000_000_000_000))
+  expect checked.diagnosis == diagnose(three_tones(), vdsl())
+  expect checked.answers.size == count
+}
+
+test "too many plans are refused, and then the first bad rate" {
+  expect check_plans(three_tones(), vdsl(), List.filled(33, each(1, 0))) fails :too_many_plans
+  expect check_plans(three_tones(), vdsl(), [24_000, 0, -5]) fails :bad_plan(1)
+  expect check_plans(three_tones(), vdsl(), [1_000_000_000_001]) fails :bad_plan(0)
+}
+
+test "a bad line or profile is refused before bad plans" {
+  rates: List<Int> = each(List.filled(33, 1), [24_000, 0, -5], [1_000_000_000_001])
+  var tones = three_tones()
+  expect check_plans(tones, Profile { ..vdsl(), margin_db: 501.0 }, rates) fails :bad_margin
+  tones[1].loss_db = 501.0
+  expect check_plans(tones, vdsl(), rates) fails :bad_tone(1)
 }

@@ -36,6 +36,8 @@ pub type Problem =
   | bad_gap
   | bad_margin
   | bad_total_limit
+  | too_many_plans
+  | bad_plan(Size)
 
 // No instrument reads this far from 0, so such a number is a mistake or a code for "unknown".
 const max_db = 500.0
@@ -47,6 +49,9 @@ const max_total_dbm = 40.0
 const max_tone_spacing_hz = 1_000_000.0
 const max_symbols_per_second = 1_000_000
 
+const max_plans = 32
+const max_plan_rate = 1_000_000_000_000
+
 pub Problem is Shown {
   fn text(self) -> Text {
     match self {
@@ -57,6 +62,8 @@ pub Problem is Shown {
       :bad_gap => "the gap must be from -{max_db} to {max_db} dB"
       :bad_margin => "the margin must be from -{max_db} to {max_db} dB"
       :bad_total_limit => "the total power limit must be from -{max_db} to {max_total_dbm} dBm"
+      :too_many_plans => "there must be no more than {max_plans} plans"
+      :bad_plan(index) => "plan {index} needs a rate from 1 to {max_plan_rate} bit/s"
     }
   }
 }
@@ -77,6 +84,15 @@ pub fn find_problem(tones: [Tone], profile: Profile) -> Problem? {
   if not is_level(profile.margin_db) { return :bad_margin }
   if not -max_db <= profile.total_limit_dbm <= max_total_dbm { return :bad_total_limit }
   :bad_tone(try tones.find_where(tone => not tone.is_valid()))
+}
+
+// The same for a list of plans, each of which is a rate in bits per second.
+pub fn find_plan_problem(rates: [Int]) -> Problem? {
+  claim (result is none) == are_plans_in_range(rates)
+  claim if result is some(problem) { has_plan_problem(rates, problem) }
+
+  if rates.size > max_plans { return :too_many_plans }
+  :bad_plan(try rates.find_where(rate => not 1 <= rate <= max_plan_rate))
 }
 
 fn Tone.is_valid(self) -> Bool {
@@ -110,6 +126,21 @@ pub spec fn has_problem(tones: [Tone], profile: Profile, problem: Problem) -> Bo
     :bad_gap => not -500.0 <= profile.gap_db <= 500.0
     :bad_margin => not -500.0 <= profile.margin_db <= 500.0
     :bad_total_limit => not -500.0 <= profile.total_limit_dbm <= 40.0
+    :too_many_plans | :bad_plan(_) => false
+  }
+}
+
+pub spec fn are_plans_in_range(rates: [Int]) -> Bool {
+  rates.size <= 32 and every rate in rates { 1 <= rate <= 1_000_000_000_000 }
+}
+
+pub spec fn has_plan_problem(rates: [Int], problem: Problem) -> Bool {
+  match problem {
+    :too_many_plans => rates.size > 32
+    :bad_plan(at) => at < rates.size <= 32
+      and not 1 <= rates[at] <= 1_000_000_000_000
+      and are_plans_in_range(rates[..at])
+    else => false
   }
 }
 

@@ -125,6 +125,12 @@ pub fn with_crosstalk(take tones: List<Tone>, dbm_per_hz: fn(F64) -> F64) -> Lis
 // A noise that's too faint to matter.
 pub const silence = -400.0
 
+// The line in README.md, which carries 52,000 bit/s.
+pub fn three_tones() -> List<Tone> {
+  tone = Tone { loss_db: 30.0, noise_dbm_per_hz: -130.0, limit_dbm_per_hz: -58.0 }
+  [Tone { ..tone, is_forbidden: true }, tone, Tone { ..tone, loss_db: 45.0 }]
+}
+
 // A short VDSL2 line with a branch whose echo doesn't fade.
 pub fn short_line(noise_dbm_per_hz: F64, branch_meters: F64 = 25.0) -> List<Tone> {
   downstream(List.filled_by(4096, i => {

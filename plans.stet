@@ -1,0 +1,45 @@
+// Says which plans a line can carry, now or after repairs.
+
+import ./diagnosis { Diagnosis }
+import ./line { Profile, Tone }
+
+// What it takes for a line to reach a plan.
+pub type Verdict =
+  | now
+  | either
+  | without_branch
+  | without_interference
+  | without_both
+  | out_of_reach
+
+pub data Answer { verdict: Verdict }
+
+// There's an answer for each plan, in the order given.
+pub data PlanCheck { diagnosis: Diagnosis, answers: List<Answer> }
+
+pub fn check(tones: [Tone], profile: Profile, rates: [Int]) -> PlanCheck {
+  proved require line.is_in_range(tones, profile)
+
+  found = diagnosis.diagnose(tones, profile)
+  answers = rates.map(rate => Answer { verdict: verdict_for(rate, found) })
+  PlanCheck { diagnosis: found, answers }
+}
+
+fn verdict_for(rate: Int, found: Diagnosis) -> Verdict {
+  first_verdict(
+    found.loading.bits_per_second >= rate,
+    found.rate_without_branch >= rate,
+    found.rate_without_interference >= rate,
+    found.rate_without_both >= rate,
+  )
+}
+
+// Each column says whether that rate reaches the plan.
+table first_verdict(now: Bool, no_branch: Bool, no_interference: Bool, neither: Bool) -> Verdict {
+  true | _    | _    | _    => :now
+  _    | true | true | _    => :either
+  _    | true | _    | _    => :without_branch
+  _    | _    | true | _    => :without_interference
+  _    | _    | _    | true => :without_both
+  _    | _    | _    | _    => :out_of_reach
+}

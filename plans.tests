@@ -1,0 +1,48 @@
+import ./samples { adsl, long_line, short_line, three_tones, vdsl, with_noise }
+
+fn noisy_line() -> List<Tone> { with_noise(long_line(), 50, 120, 30.0) }
+
+fn line_with_both_faults() -> List<Tone> { with_noise(short_line(-125.0), 300, 420, 30.0) }
+
+fn verdicts(answers: [Answer]) -> List<Verdict> { answers.map(answer => answer.verdict) }
+
+test "plans that a sound line carries now" {
+  answers = check(three_tones(), vdsl(), [24_001, 1, 24_000, 52_000]).answers
+  expect verdicts(answers) == [:now, :now, :now, :now]
+}
+
+test "plans that are out of a sound line's reach" {
+  answers = check(three_tones(), vdsl(), [52_001, 120_000, 120_001]).answers
+  expect verdicts(answers) == [:out_of_reach, :out_of_reach, :out_of_reach]
+}
+
+test "plans on a line with interference" {
+  rates = [8_000_000, 14_652_000, 16_000_000, 17_356_000, 17_356_001]
+  PlanCheck { diagnosis: found, answers } = check(noisy_line(), adsl(), rates)
+  expect found.loading.bits_per_second == 14_652_000
+  expect found.rate_without_interference == 17_356_000
+  expect verdicts(answers)
+    == [:now, :now, :without_interference, :without_interference, :out_of_reach]
+}
+
+test "plans on a line with a branch and interference" {
+  rates = [100_000_000, 122_000_000, 128_000_000, 133_000_000, 140_000_000]
+  PlanCheck { diagnosis: found, answers } = check(line_with_both_faults(), vdsl(), rates)
+  expect found.loading.bits_per_second == 119_780_000
+  expect (found.rate_without_branch, found.rate_without_interference, found.rate_without_both)
+    == (129_720_000, 124_556_000, 134_560_000)
+
+  expect verdicts(answers) == [:now, :either, :without_branch, :without_both, :out_of_reach]
+}
+
+test "a verdict holds up to exactly its rate, and no further" {
+  (rate, up_to, beyond) = each(
+    (119_780_000, Verdict.now, Verdict.either),
+    (124_556_000, Verdict.either, Verdict.without_branch),
+    (129_720_000, Verdict.without_branch, Verdict.without_both),
+    (134_560_000, Verdict.without_both, Verdict.out_of_reach),
+  )
+
+  answers = check(line_with_both_faults(), vdsl(), [rate, rate + 1, rate]).answers
+  expect verdicts(answers) == [up_to, beyond, up_to]
+}
