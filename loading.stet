@@ -2,7 +2,7 @@
 
 part proofs/loading
 
-import ./allocation { Bits, Femtowatts }
+import ./allocation { Bits, Channel, Femtowatts }
 import ./line { Profile, Tone }
 import ./power
 
@@ -21,6 +21,17 @@ pub fn load(tones: [Tone], profile: Profile) -> Loading {
 
   channels = power.channels(tones, profile)
   bits = allocation.allocate(channels, profile.allowed_bits, power.total_limit(profile))
+  of_bits(bits, channels, profile)
+}
+
+// Cuts the line's full loading down to what a rate needs. The full loading must reach that rate.
+pub fn trim(full: Loading, tones: [Tone], profile: Profile, rate: Int) -> Loading {
+  channels = power.channels(tones, profile)
+  needed = rate.ceil_div(profile.symbols_per_second)
+  of_bits(allocation.trim(channels, profile.allowed_bits, full.bits, needed), channels, profile)
+}
+
+fn of_bits(take bits: List<Bits>, channels: [Channel], profile: Profile) -> Loading {
   femtowatts = List.filled_by(bits.size, tone => Femtowatts(channels[tone].power(bits[tone])))
   total_bits = bits.sum()
   Loading {

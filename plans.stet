@@ -2,6 +2,7 @@
 
 import ./diagnosis { Diagnosis }
 import ./line { Profile, Tone }
+import ./loading { Loading }
 
 // What it takes for a line to reach a plan.
 pub type Verdict =
@@ -12,7 +13,11 @@ pub type Verdict =
   | without_both
   | out_of_reach
 
-pub data Answer { verdict: Verdict }
+pub data Answer {
+  verdict: Verdict,
+  // Carries the plan for the least power. It's only given if the verdict is `now`.
+  loading: Loading?,
+}
 
 // There's an answer for each plan, in the order given.
 pub data PlanCheck { diagnosis: Diagnosis, answers: List<Answer> }
@@ -21,8 +26,16 @@ pub fn check(tones: [Tone], profile: Profile, rates: [Int]) -> PlanCheck {
   proved require line.is_in_range(tones, profile)
 
   found = diagnosis.diagnose(tones, profile)
-  answers = rates.map(rate => Answer { verdict: verdict_for(rate, found) })
+  answers = rates.map(rate => answer_for(rate, found, tones, profile))
   PlanCheck { diagnosis: found, answers }
+}
+
+fn answer_for(rate: Int, found: Diagnosis, tones: [Tone], profile: Profile) -> Answer {
+  verdict = verdict_for(rate, found)
+  Answer {
+    verdict,
+    loading: if verdict is :now { loading.trim(found.loading, tones, profile, rate) } else { none },
+  }
 }
 
 fn verdict_for(rate: Int, found: Diagnosis) -> Verdict {

@@ -6,14 +6,43 @@ fn line_with_both_faults() -> List<Tone> { with_noise(short_line(-125.0), 300, 4
 
 fn verdicts(answers: [Answer]) -> List<Verdict> { answers.map(answer => answer.verdict) }
 
+fn loaded(answer: Answer) -> Loading { answer.loading else panic("the plan has no loading") }
+
+fn microwatts(answer: Answer) -> Int {
+  (loaded(answer).total_femtowatts + 500_000_000) / 1_000_000_000
+}
+
 test "plans that a sound line carries now" {
   answers = check(three_tones(), vdsl(), [24_001, 1, 24_000, 52_000]).answers
   expect verdicts(answers) == [:now, :now, :now, :now]
+
+  loadings = answers.map(loaded)
+  expect loadings.map(each => each.bits) == [[0, 6, 1], [0, 1, 0], [0, 5, 1], [0, 9, 4]]
+  expect loadings.map(each => each.bits_per_second) == [28_000, 4000, 24_000, 52_000]
+  expect loadings.map(each => each.total_femtowatts)
+    == [768_643_231, 8_123_237, 508_699_647, 8_004_163_607]
+  expect loadings[3] == loading.load(three_tones(), vdsl())
 }
 
 test "plans that are out of a sound line's reach" {
   answers = check(three_tones(), vdsl(), [52_001, 120_000, 120_001]).answers
   expect verdicts(answers) == [:out_of_reach, :out_of_reach, :out_of_reach]
+  expect answers.all(answer => answer.loading is none)
+}
+
+test "of two equal tones, the lower gets a plan's odd bit" {
+  var tones = three_tones()
+  tones[2].loss_db = 30.0
+  answer = check(tones, vdsl(), [12_000]).answers[0]
+  expect answer.verdict == :now and loaded(answer).bits == [0, 2, 1]
+}
+
+test "if a tone can't carry one bit, a plan only gets extra bits that it can't do without" {
+  profile = Profile { ..vdsl(), allowed_bits: List.filled_by(14, n => n + 2) }
+  answers = check(three_tones(), profile, [4000, 28_000]).answers
+  expect verdicts(answers) == [:now, :now]
+  expect loaded(answers[0]).bits == [0, 2, 0] and loaded(answers[0]).bits_per_second == 8000
+  expect loaded(answers[1]).total_bits == 7
 }
 
 test "plans on a line with interference" {
@@ -23,6 +52,10 @@ test "plans on a line with interference" {
   expect found.rate_without_interference == 17_356_000
   expect verdicts(answers)
     == [:now, :now, :without_interference, :without_interference, :out_of_reach]
+
+  expect loaded(answers[0]).total_bits == 2000 and microwatts(answers[0]) == 6844
+  expect loaded(answers[1]) == found.loading
+  expect answers[2..].all(answer => answer.loading is none)
 }
 
 test "plans on a line with a branch and interference" {
@@ -33,6 +66,8 @@ test "plans on a line with a branch and interference" {
     == (129_720_000, 124_556_000, 134_560_000)
 
   expect verdicts(answers) == [:now, :either, :without_branch, :without_both, :out_of_reach]
+  expect loaded(answers[0]).total_bits == 25_000 and microwatts(answers[0]) == 4102
+  expect answers[1..].all(answer => answer.loading is none)
 }
 
 test "a verdict holds up to exactly its rate, and no further" {
