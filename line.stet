@@ -100,7 +100,7 @@ fn Tone.is_valid(self) -> Bool {
     or (is_level(@loss_db) and is_level(@noise_dbm_per_hz) and is_level(@limit_dbm_per_hz))
 }
 
-fn is_level(db: F64) -> Bool { -max_db <= db <= max_db }
+pub fn is_level(db: F64) -> Bool { -max_db <= db <= max_db }
 
 // The input is within the ranges that README.md gives.
 pub spec fn is_in_range(tones: [Tone], profile: Profile) -> Bool {

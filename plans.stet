@@ -3,6 +3,7 @@
 import ./diagnosis { Diagnosis }
 import ./line { Profile, Tone }
 import ./loading { Loading }
+import ./margins
 
 // What it takes for a line to reach a plan.
 pub type Verdict =
@@ -15,6 +16,9 @@ pub type Verdict =
 
 pub data Answer {
   verdict: Verdict,
+  // How far the margin could rise with the plan still reached, in tenths of a dB. A shortfall is
+  // below 0, and there's no figure if even the lowest margin doesn't make it up.
+  spare_tenths: Int?,
   // Carries the plan for the least power. It's only given if the verdict is `now`.
   loading: Loading?,
 }
@@ -34,6 +38,7 @@ fn answer_for(rate: Int, found: Diagnosis, tones: [Tone], profile: Profile) -> A
   verdict = verdict_for(rate, found)
   Answer {
     verdict,
+    spare_tenths: margins.spare(tones, profile, rate),
     loading: if verdict is :now { loading.trim(found.loading, tones, profile, rate) } else { none },
   }
 }

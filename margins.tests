@@ -1,0 +1,35 @@
+import ./samples { three_tones, vdsl }
+
+test "a figure stops at the highest margin that's allowed" {
+  perfect = Tone { loss_db: -500.0, noise_dbm_per_hz: -500.0, limit_dbm_per_hz: 0.0 }
+  for (margin_db, tenths) in [(6.0, 4940), (6.05, 4939), (500.0, 0), (-500.0, 10_000)] {
+    expect spare([perfect], Profile { ..vdsl(), margin_db }, 60_000) == tenths
+  }
+}
+
+test "the lowest margin that's allowed is tried, and none below it" {
+  // With this loss, one bit needs a margin of -499.98 dB or less.
+  tone = Tone { loss_db: 493.23, noise_dbm_per_hz: -58.0, limit_dbm_per_hz: -58.0 }
+  expect spare([tone], vdsl(), 1) == -5060
+  expect spare([tone], Profile { ..vdsl(), margin_db: 500.0 }, 1) == -10_000
+  expect spare([tone], Profile { ..vdsl(), margin_db: -500.0 }, 1) == 0
+  expect spare([tone], Profile { ..vdsl(), margin_db: 6.05 }, 1) is none
+  expect spare([Tone { ..tone, loss_db: 493.3 }], vdsl(), 1) is none
+}
+
+expect spare([], vdsl(), 1) is none
+
+test "a figure is counted from the profile's own margin" {
+  expect spare(three_tones(), Profile { ..vdsl(), margin_db: 8.1 }, 52_000) == 0
+  expect spare(three_tones(), Profile { ..vdsl(), margin_db: 8.2 }, 52_000) == -1
+}
+
+test "a rate that's reached now has a figure, even if the lowest margin misses it" {
+  // There are 15 femtowatts, and the first tone's four bits take them all. At a low margin the
+  // second tone's first bit is bought before those, and then only two bits fit.
+  strong = Tone { loss_db: 0.0, noise_dbm_per_hz: -180.0, limit_dbm_per_hz: 0.0 }
+  tones = [strong, Tone { ..strong, loss_db: 50.0 }]
+  profile = Profile { ..vdsl(), allowed_bits: [1, 4], total_limit_dbm: -108.1 }
+  expect loading.load(tones, Profile { ..profile, margin_db: -500.0 }).bits == [1, 1]
+  expect spare(tones, profile, 16_000) == 109
+}
