@@ -21,12 +21,25 @@ pub data Diagnosis {
   rate_without_both: Int,
 }
 
+// `lines` has the caller's line and each mended one, with the most mended last. The estimate
+// without both is the rate of the fastest, and they're the same lines at any margin.
+pub data Examination { diagnosis: Diagnosis, lines: List<List<Tone>> }
+
 pub fn diagnose(tones: [Tone], profile: Profile) -> Diagnosis {
   proved require line.is_in_range(tones, profile)
 
   claim keeps_rules(result, tones, profile)
   claim has_mended_rates(result, tones, profile)
   claim result.rate_without_both <= loading.top_rate(tones, profile)
+
+  examine(tones, profile).diagnosis
+}
+
+pub fn examine(tones: [Tone], profile: Profile) -> Examination {
+  proved require line.is_in_range(tones, profile)
+
+  claim keeps_rules(result.diagnosis, tones, profile)
+  claim has_mended_rates(result.diagnosis, tones, profile)
 
   loaded = loading.load(tones, profile)
   ripple = notches.ripple(tones, profile)
@@ -35,19 +48,24 @@ pub fn diagnose(tones: [Tone], profile: Profile) -> Diagnosis {
   survey = interference.survey(tones, profile)
 
   now = loaded.bits_per_second
-  quiet = if survey.found.is_empty() { now } else { estimate(survey.quiet_tones, profile, now) }
+  var lines: List<List<Tone>> = [copy tones], quiet = now
+  if not survey.found.is_empty() {
+    quiet = estimate(survey.quiet_tones, profile, now, edit lines)
+  }
+
   var without_branch = now, without_both = quiet
   if spare is some(found) {
     gains = gains_without(found, ripple, tones, survey.quiet_tones)
-    without_branch = estimate(with_less_loss(tones, gains), profile, now)
+    without_branch = estimate(with_less_loss(tones, gains), profile, now, edit lines)
     without_both = if survey.found.is_empty() {
       without_branch
     } else {
-      estimate(with_less_loss(survey.quiet_tones, gains), profile, max(without_branch, quiet))
+      both = with_less_loss(survey.quiet_tones, gains)
+      estimate(both, profile, max(without_branch, quiet), edit lines)
     }
   }
 
-  Diagnosis {
+  diagnosis = Diagnosis {
     loading: loaded,
     notches: all_notches,
     branch: spare,
@@ -56,12 +74,22 @@ pub fn diagnose(tones: [Tone], profile: Profile) -> Diagnosis {
     rate_without_interference: quiet,
     rate_without_both: without_both,
   }
+
+  Examination { diagnosis, lines }
 }
 
 // A mended line can still carry the loading that it had before. That matters where some counts of
-// bits aren't allowed, since the loader may then end a bit or so short of the best.
-fn estimate(mended: [Tone], profile: Profile, rate_before: Int) -> Int {
-  max(loading.load(mended, profile).bits_per_second, rate_before)
+// bits aren't allowed, since the loader may then end a bit or so short of the best. The mended
+// line is added to `lines`.
+fn estimate(
+  take mended: List<Tone>,
+  profile: Profile,
+  rate_before: Int,
+  edit lines: List<List<Tone>>,
+) -> Int {
+  rate = loading.load(mended, profile).bits_per_second
+  lines.push(mended)
+  max(rate, rate_before)
 }
 
 // Returns the decibels that each tone would gain if the branch's notches were level with their

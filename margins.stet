@@ -6,11 +6,34 @@ import ./loading
 // This many tenths take any margin out of its range.
 const past_range = 10_001
 
-// Returns a shortfall as a number below 0, or none if even the lowest margin doesn't make it up.
-pub fn spare(tones: [Tone], profile: Profile, rate: Int) -> Int? {
-  if reaches(tones, profile, rate, 0) { return bisect(tones, profile, rate, 0, past_range) }
+// Returns the figure for the fastest of some lines. A shortfall is below 0, and there's none if
+// even the lowest margin doesn't make it up. `at_least` is a figure that one of the lines is known
+// to have.
+pub fn spare(lines: [List<Tone>], profile: Profile, rate: Int, at_least: Int? = none) -> Int? {
+  if line_reaching(lines, profile, rate, 0) is not none {
+    return climb(lines, profile, rate, max(at_least else 0, 0), past_range)
+  }
+
+  if at_least is some(known) { return climb(lines, profile, rate, known, 0) }
   lowest = lowest_tenths(profile)
-  if reaches(tones, profile, rate, lowest) { bisect(tones, profile, rate, lowest, 0) } else { none }
+  if line_reaching(lines, profile, rate, lowest) is none { return none }
+  climb(lines, profile, rate, lowest, 0)
+}
+
+// Some line reaches the rate at `from` tenths, and none does at `to`. This follows one line as far
+// as it goes before it tries the rest, which saves loading them all at each margin.
+fn climb(lines: [List<Tone>], profile: Profile, rate: Int, from: Int, to: Int) -> Int {
+  var tenths = from
+  while line_reaching(lines, profile, rate, tenths + 1) is some(at) {
+    tenths = bisect(lines[at], profile, rate, tenths + 1, to)
+  }
+
+  tenths
+}
+
+// The last line is tried first, since it's the most mended and nearly always the fastest.
+fn line_reaching(lines: [List<Tone>], profile: Profile, rate: Int, tenths: Int) -> Size? {
+  lines.find_last_where(tones => reaches(tones, profile, rate, tenths))
 }
 
 // The line reaches the rate at `from` tenths, and not at `to`. Returns a figure between them at

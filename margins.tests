@@ -1,27 +1,31 @@
 import ./samples { three_tones, vdsl }
 
+fn spare_of(tones: [Tone], profile: Profile, rate: Int) -> Int? {
+  spare([copy tones], profile, rate)
+}
+
 test "a figure stops at the highest margin that's allowed" {
   perfect = Tone { loss_db: -500.0, noise_dbm_per_hz: -500.0, limit_dbm_per_hz: 0.0 }
   for (margin_db, tenths) in [(6.0, 4940), (6.05, 4939), (500.0, 0), (-500.0, 10_000)] {
-    expect spare([perfect], Profile { ..vdsl(), margin_db }, 60_000) == tenths
+    expect spare_of([perfect], Profile { ..vdsl(), margin_db }, 60_000) == tenths
   }
 }
 
 test "the lowest margin that's allowed is tried, and none below it" {
   // With this loss, one bit needs a margin of -499.98 dB or less.
   tone = Tone { loss_db: 493.23, noise_dbm_per_hz: -58.0, limit_dbm_per_hz: -58.0 }
-  expect spare([tone], vdsl(), 1) == -5060
-  expect spare([tone], Profile { ..vdsl(), margin_db: 500.0 }, 1) == -10_000
-  expect spare([tone], Profile { ..vdsl(), margin_db: -500.0 }, 1) == 0
-  expect spare([tone], Profile { ..vdsl(), margin_db: 6.05 }, 1) is none
-  expect spare([Tone { ..tone, loss_db: 493.3 }], vdsl(), 1) is none
+  expect spare_of([tone], vdsl(), 1) == -5060
+  expect spare_of([tone], Profile { ..vdsl(), margin_db: 500.0 }, 1) == -10_000
+  expect spare_of([tone], Profile { ..vdsl(), margin_db: -500.0 }, 1) == 0
+  expect spare_of([tone], Profile { ..vdsl(), margin_db: 6.05 }, 1) is none
+  expect spare_of([Tone { ..tone, loss_db: 493.3 }], vdsl(), 1) is none
 }
 
-expect spare([], vdsl(), 1) is none
+expect spare_of([], vdsl(), 1) is none
 
 test "a figure is counted from the profile's own margin" {
-  expect spare(three_tones(), Profile { ..vdsl(), margin_db: 8.1 }, 52_000) == 0
-  expect spare(three_tones(), Profile { ..vdsl(), margin_db: 8.2 }, 52_000) == -1
+  expect spare_of(three_tones(), Profile { ..vdsl(), margin_db: 8.1 }, 52_000) == 0
+  expect spare_of(three_tones(), Profile { ..vdsl(), margin_db: 8.2 }, 52_000) == -1
 }
 
 test "a rate that's reached now has a figure, even if the lowest margin misses it" {
@@ -31,5 +35,15 @@ test "a rate that's reached now has a figure, even if the lowest margin misses i
   tones = [strong, Tone { ..strong, loss_db: 50.0 }]
   profile = Profile { ..vdsl(), allowed_bits: [1, 4], total_limit_dbm: -108.1 }
   expect loading.load(tones, Profile { ..profile, margin_db: -500.0 }).bits == [1, 1]
-  expect spare(tones, profile, 16_000) == 109
+  expect spare_of(tones, profile, 16_000) == 109
+}
+
+test "the figure for several lines is that of the fastest, wherever it's listed" {
+  lines = List.filled_by(3, n => three_tones()
+    .map(tone => Tone { ..tone, loss_db: tone.loss_db - F64(n) }))
+  (a, b, c) = each((0, 1, 2), (2, 1, 0), (1, 2, 0))
+  listed = [lines[a], lines[b], lines[c]]
+  expect spare(listed, vdsl(), 52_000, each(none, 21)) == 41
+  expect spare(listed, vdsl(), 52_001, each(none, -7)) == 13
+  expect spare(listed, vdsl(), 120_000, each(none, -310)) == -290
 }

@@ -1,6 +1,6 @@
 // Says which plans a line can carry, now or after repairs.
 
-import ./diagnosis { Diagnosis }
+import ./diagnosis { Diagnosis, Examination }
 import ./line { Profile, Tone }
 import ./loading { Loading }
 import ./margins
@@ -19,6 +19,8 @@ pub data Answer {
   // How far the margin could rise with the plan still reached, in tenths of a dB. A shortfall is
   // below 0, and there's no figure if even the lowest margin doesn't make it up.
   spare_tenths: Int?,
+  // The same for the estimate without both.
+  spare_tenths_after_repairs: Int?,
   // Carries the plan for the least power. It's only given if the verdict is `now`.
   loading: Loading?,
 }
@@ -29,16 +31,19 @@ pub data PlanCheck { diagnosis: Diagnosis, answers: List<Answer> }
 pub fn check(tones: [Tone], profile: Profile, rates: [Int]) -> PlanCheck {
   proved require line.is_in_range(tones, profile)
 
-  found = diagnosis.diagnose(tones, profile)
-  answers = rates.map(rate => answer_for(rate, found, tones, profile))
-  PlanCheck { diagnosis: found, answers }
+  examined = diagnosis.examine(tones, profile)
+  answers = rates.map(rate => answer_for(rate, examined, tones, profile))
+  PlanCheck { diagnosis: examined.diagnosis, answers }
 }
 
-fn answer_for(rate: Int, found: Diagnosis, tones: [Tone], profile: Profile) -> Answer {
+fn answer_for(rate: Int, examined: Examination, tones: [Tone], profile: Profile) -> Answer {
+  Examination { diagnosis: found, lines } = examined
   verdict = verdict_for(rate, found)
+  spare_tenths = margins.spare(lines[..1], profile, rate)
   Answer {
     verdict,
-    spare_tenths: margins.spare(tones, profile, rate),
+    spare_tenths,
+    spare_tenths_after_repairs: margins.spare(lines, profile, rate, at_least: spare_tenths),
     loading: if verdict is :now { loading.trim(found.loading, tones, profile, rate) } else { none },
   }
 }

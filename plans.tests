@@ -8,6 +8,10 @@ fn verdicts(answers: [Answer]) -> List<Verdict> { answers.map(answer => answer.v
 
 fn spares(answers: [Answer]) -> List<Int?> { answers.map(answer => answer.spare_tenths) }
 
+fn repaired_spares(answers: [Answer]) -> List<Int?> {
+  answers.map(answer => answer.spare_tenths_after_repairs)
+}
+
 fn loaded(answer: Answer) -> Loading { answer.loading else panic("the plan has no loading") }
 
 fn microwatts(answer: Answer) -> Int {
@@ -17,7 +21,7 @@ fn microwatts(answer: Answer) -> Int {
 test "plans that a sound line carries now" {
   answers = check(three_tones(), vdsl(), [24_001, 1, 24_000, 52_000]).answers
   expect verdicts(answers) == [:now, :now, :now, :now]
-  expect spares(answers) == [112, 292, 142, 21]
+  expect spares(answers) == [112, 292, 142, 21] and repaired_spares(answers) == spares(answers)
 
   loadings = answers.map(loaded)
   expect loadings.map(each => each.bits) == [[0, 6, 1], [0, 1, 0], [0, 5, 1], [0, 9, 4]]
@@ -30,7 +34,7 @@ test "plans that a sound line carries now" {
 test "plans that are out of a sound line's reach" {
   answers = check(three_tones(), vdsl(), [52_001, 120_000, 120_001]).answers
   expect verdicts(answers) == [:out_of_reach, :out_of_reach, :out_of_reach]
-  expect spares(answers) == [-7, -310, none]
+  expect spares(answers) == [-7, -310, none] and repaired_spares(answers) == spares(answers)
   expect answers.all(answer => answer.loading is none)
 }
 
@@ -45,6 +49,7 @@ test "if a tone can't carry one bit, a plan only gets extra bits that it can't d
   profile = Profile { ..vdsl(), allowed_bits: List.filled_by(14, n => n + 2) }
   answers = check(three_tones(), profile, [4000, 28_000]).answers
   expect verdicts(answers) == [:now, :now] and spares(answers) == [244, 94]
+  expect repaired_spares(answers) == spares(answers)
   expect loaded(answers[0]).bits == [0, 2, 0] and loaded(answers[0]).bits_per_second == 8000
   expect loaded(answers[1]).total_bits == 7
 }
@@ -58,6 +63,7 @@ test "plans on a line with interference" {
     == [:now, :now, :without_interference, :without_interference, :out_of_reach]
 
   expect spares(answers) == [120, 0, -23, -45, -45]
+  expect repaired_spares(answers) == [180, 47, 23, 0, -1]
   expect loaded(answers[0]).total_bits == 2000 and microwatts(answers[0]) == 6844
   expect loaded(answers[1]) == found.loading
   expect answers[2..].all(answer => answer.loading is none)
@@ -72,6 +78,7 @@ test "plans on a line with a branch and interference" {
 
   expect verdicts(answers) == [:now, :either, :without_branch, :without_both, :out_of_reach]
   expect spares(answers) == [54, -5, -24, -36, -57]
+  expect repaired_spares(answers) == [91, 34, 15, 4, -19]
   expect loaded(answers[0]).total_bits == 25_000 and microwatts(answers[0]) == 4102
   expect answers[1..].all(answer => answer.loading is none)
 }
