@@ -47,3 +47,38 @@ test "the figure for several lines is that of the fastest, wherever it's listed"
   expect spare(listed, vdsl(), 52_001, each(none, -7)) == 13
   expect spare(listed, vdsl(), 120_000, each(none, -310)) == -290
 }
+
+type Loss = Int where 0 <= it <= 20
+type Count = Int where 1 <= it <= 6
+
+// With few tones, skipped counts and a tight limit, a higher margin often gives a faster loading,
+// and the lines overtake each other.
+test "a figure is reached, and a tenth more isn't, however the rates rise and fall" (
+  losses: List<(Loss, Loss, Loss)>,
+  counts: (Count, Count, Count),
+  bits: Count,
+) {
+  tone = Tone { loss_db: 0.0, noise_dbm_per_hz: -130.0, limit_dbm_per_hz: 0.0 }
+  lines =
+    losses.first_items(4).map(((a, b, c)) => [a, b, c].map(db => Tone { ..tone, loss_db: F64(db) }))
+  profile = Profile {
+    ..vdsl(),
+    allowed_bits: [counts.0, counts.1, counts.2],
+    total_limit_dbm: -60.0,
+  }
+
+  rate = 8000 * bits
+
+  figure = spare(lines, profile, rate)
+  expect (figure is not none) == is_reached(lines, profile, rate, -5060)
+  if figure is some(tenths) {
+    expect is_reached(lines, profile, rate, tenths)
+      and not is_reached(lines, profile, rate, tenths + 1)
+    expect (tenths >= 0) == is_reached(lines, profile, rate, 0)
+  }
+}
+
+fn is_reached(lines: [List<Tone>], profile: Profile, rate: Int, tenths: Int) -> Bool {
+  raised = Profile { ..profile, margin_db: 6.0 + F64(tenths) / 10.0 }
+  lines.any(tones => loading.load(tones, raised).bits_per_second >= rate)
+}

@@ -1,4 +1,4 @@
-import ./samples { adsl, long_line, short_line, three_tones, vdsl, with_noise }
+import ./samples { adsl, long_line, short_line, three_tones, vdsl, with_noise, with_notch }
 
 fn noisy_line() -> List<Tone> { with_noise(long_line(), 50, 120, 30.0) }
 
@@ -93,4 +93,77 @@ test "a verdict holds up to exactly its rate, and no further" {
 
   answers = check(line_with_both_faults(), vdsl(), [rate, rate + 1, rate]).answers
   expect verdicts(answers) == [up_to, beyond, up_to]
+}
+
+type Count = Int where 1 <= it <= 15
+type Level = Int where 0 <= it <= 60
+type Percent = Int where 0 <= it <= 130
+
+// A short line on which each fault may be found.
+fn small_line(has_branch: Bool, has_interference: Bool) -> List<Tone> {
+  var tones = long_line()[..300].map(tone => Tone { ..tone, loss_db: tone.loss_db / 2.0 + 30.0 })
+  for i in 0..33 { tones[i].is_forbidden = false }
+  if has_branch {
+    for middle in [50, 150, 250] { tones = with_notch(tones, middle, 15, 15.0) }
+  }
+
+  if has_interference { with_noise(tones, 90, 110, 30.0) } else { tones }
+}
+
+test "the small line has just the faults that it's given" {
+  (has_branch, has_interference) = (each(false, true), each(false, true))
+  found = diagnosis.diagnose(small_line(has_branch, has_interference), adsl())
+  expect (found.rate_without_branch > found.loading.bits_per_second) == has_branch
+  expect (found.rate_without_interference > found.loading.bits_per_second) == has_interference
+}
+
+// Checks a figure as a caller could, by asking for the rate at other margins.
+fn expect_true_figure(figure: Int?, profile: Profile, rate: Int, rate_with: fn(Profile) -> Int) {
+  tenths = figure else {
+    expect rate_with(profile) < rate and rate_with(Profile { ..profile, margin_db: -500.0 }) < rate
+    return
+  }
+
+  expect (tenths >= 0) == (rate_with(profile) >= rate)
+  expect rate_with(Profile { ..profile, margin_db: 6.0 + F64(tenths) / 10.0 }) >= rate
+  expect rate_with(Profile { ..profile, margin_db: 6.0 + F64(tenths + 1) / 10.0 }) < rate
+}
+
+test "each answer agrees with loading and diagnosing the line afresh" (
+  has_branch: Bool,
+  has_interference: Bool,
+  counts: List<Count>,
+  total: Level,
+  percent: Percent,
+) {
+  set_time_limit(120s)
+  tones = small_line(has_branch, has_interference)
+  profile = Profile {
+    ..adsl(),
+    allowed_bits: if counts.is_empty() { adsl().allowed_bits } else { counts.map(n => Int(n)) },
+    total_limit_dbm: F64(total) - 40.0,
+  }
+
+  found = diagnosis.diagnose(tones, profile)
+  rate = found.rate_without_both * (130 - percent) / 100 + 1
+  checked = check(tones, profile, [rate])
+  answer = checked.answers[0]
+  expect checked.diagnosis == found
+
+  (first, repaired) = (answer.spare_tenths, answer.spare_tenths_after_repairs)
+  expect_true_figure(first, profile, rate, other => loading.load(tones, other).bits_per_second)
+  expect_true_figure(
+    repaired,
+    profile,
+    rate,
+    other => diagnosis.diagnose(tones, other).rate_without_both,
+  )
+  if first is some(tenths) { expect repaired is some(more) and more >= tenths }
+  if not has_branch and not has_interference { expect repaired == first }
+
+  expect (answer.loading is not none) == (found.loading.bits_per_second >= rate)
+  if answer.loading is some(trimmed) {
+    expect trimmed.bits_per_second >= rate
+    for i, power in trimmed.femtowatts { expect power <= found.loading.femtowatts[i] }
+  }
 }
