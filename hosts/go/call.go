@@ -9,7 +9,10 @@ package copperline
 // static copperline_Problem *load_problem(copperline_LoadingOrProblem *r) { return &r->failed; }
 // static copperline_Diagnosis *diagnosed(copperline_DiagnosisOrProblem *r) { return &r->ok; }
 // static copperline_Problem *diagnose_problem(copperline_DiagnosisOrProblem *r) { return &r->failed; }
+// static copperline_PlanCheck *checked(copperline_PlanCheckOrProblem *r) { return &r->ok; }
+// static copperline_Problem *check_problem(copperline_PlanCheckOrProblem *r) { return &r->failed; }
 // static int64_t bad_tone(copperline_Problem *p) { return p->bad_tone; }
+// static int64_t bad_plan(copperline_Problem *p) { return p->bad_plan; }
 import "C"
 
 import (
@@ -64,10 +67,10 @@ func toC[From, To any](c *call, items []From, convert func(From) To) (*To, C.siz
 	return data, C.size_t(len(items))
 }
 
-func fromC[From, To any](data *From, size C.size_t, convert func(From) To) []To {
-	converted := make([]To, size)
-	for i, item := range unsafe.Slice(data, size) {
-		converted[i] = convert(item)
+func fromC[From, To any](data *From, size C.size_t, convert func(*From) To) []To {
+	items, converted := unsafe.Slice(data, size), make([]To, size)
+	for i := range items {
+		converted[i] = convert(&items[i])
 	}
 	return converted
 }
@@ -94,6 +97,17 @@ func (c *call) diagnose(tones []Tone, profile Profile) (Diagnosis, error) {
 	return diagnosisFromC(C.diagnosed(result)), nil
 }
 
+func (c *call) checkPlans(tones []Tone, profile Profile, plans []int64) (PlanCheck, error) {
+	result := allocate[C.copperline_PlanCheckOrProblem](c, 1)
+	if C.copperline_try_check_plans(c.heap, c.tones(tones), c.profile(profile), c.rates(plans), result) != C.copperline_RETURNED {
+		return PlanCheck{}, stopped()
+	}
+	if result.kind != C.copperline_PlanCheckOrProblem_ok {
+		return PlanCheck{}, c.inputError(C.check_problem(result))
+	}
+	return planCheckFromC(C.checked(result)), nil
+}
+
 func (c *call) tones(tones []Tone) C.copperline_ToneSlice {
 	data, size := toC(c, tones, func(tone Tone) C.copperline_Tone {
 		return C.copperline_Tone{
@@ -118,8 +132,13 @@ func (c *call) profile(profile Profile) *C.copperline_Profile {
 	}
 }
 
-// Results are read where they lie. An absent branch's fields are unset, and in a copy Go's garbage
-// collector would follow whatever was left in them, and end the process.
+func (c *call) rates(plans []int64) C.copperline_IntSlice {
+	data, size := toC(c, plans, func(rate int64) C.int64_t { return C.int64_t(rate) })
+	return C.copperline_IntSlice{data: data, size: size}
+}
+
+// Results are read where they lie. The fields of an absent branch or loading are unset, and in a
+// copy Go's garbage collector would follow whatever was left in them, and end the process.
 
 func loadingFromC(loading *C.copperline_Loading) Loading {
 	return Loading{
@@ -143,7 +162,7 @@ func diagnosisFromC(diagnosis *C.copperline_Diagnosis) Diagnosis {
 	}
 }
 
-func notchFromC(notch C.copperline_Notch) Notch {
+func notchFromC(notch *C.copperline_Notch) Notch {
 	return Notch{
 		FrequencyHz: int64(notch.frequency_hz),
 		WidthHz:     int64(notch.width_hz),
@@ -164,7 +183,7 @@ func branchFromC(branch *C.copperline_BranchOrNone) *Branch {
 	}
 }
 
-func interferenceFromC(noise C.copperline_Interference) Interference {
+func interferenceFromC(noise *C.copperline_Interference) Interference {
 	return Interference{
 		LowHz:  int64(noise.low_hz),
 		HighHz: int64(noise.high_hz),
@@ -173,8 +192,45 @@ func interferenceFromC(noise C.copperline_Interference) Interference {
 	}
 }
 
+func planCheckFromC(check *C.copperline_PlanCheck) PlanCheck {
+	return PlanCheck{
+		Diagnosis: diagnosisFromC(&check.diagnosis),
+		Answers:   fromC(check.answers.data, check.answers.size, answerFromC),
+	}
+}
+
+var verdicts = [...]Verdict{
+	C.copperline_Verdict_now:                  Now,
+	C.copperline_Verdict_either:               Either,
+	C.copperline_Verdict_without_branch:       WithoutBranch,
+	C.copperline_Verdict_without_interference: WithoutInterference,
+	C.copperline_Verdict_without_both:         WithoutBoth,
+	C.copperline_Verdict_out_of_reach:         OutOfReach,
+}
+
+func answerFromC(answer *C.copperline_Answer) Answer {
+	converted := Answer{
+		Verdict:                 verdicts[answer.verdict],
+		SpareTenths:             tenthsFromC(&answer.spare_tenths),
+		SpareTenthsAfterRepairs: tenthsFromC(&answer.spare_tenths_after_repairs),
+	}
+	if answer.loading.is_some {
+		loading := loadingFromC(&answer.loading.value)
+		converted.Loading = &loading
+	}
+	return converted
+}
+
+func tenthsFromC(figure *C.copperline_IntOrNone) *int {
+	if !figure.is_some {
+		return nil
+	}
+	tenths := int(figure.value)
+	return &tenths
+}
+
 func integersFromC[T int | int64](list *C.copperline_IntList) []T {
-	return fromC(list.data, list.size, func(n C.int64_t) T { return T(n) })
+	return fromC(list.data, list.size, func(n *C.int64_t) T { return T(*n) })
 }
 
 func (c *call) inputError(problem *C.copperline_Problem) error {
@@ -183,8 +239,13 @@ func (c *call) inputError(problem *C.copperline_Problem) error {
 		return stopped()
 	}
 	err := &InputError{Tone: -1, Message: C.GoStringN(text.data, C.int(text.size))}
-	if problem.kind == C.copperline_Problem_bad_tone {
+	switch problem.kind {
+	case C.copperline_Problem_bad_tone:
 		err.Tone = int(C.bad_tone(problem))
+	case C.copperline_Problem_too_many_plans:
+		return &PlanError{InputError: *err, Plan: -1}
+	case C.copperline_Problem_bad_plan:
+		return &PlanError{InputError: *err, Plan: int(C.bad_plan(problem))}
 	}
 	return err
 }

@@ -64,14 +64,52 @@ type Diagnosis struct {
 	RateWithoutBranch, RateWithoutInterference, RateWithoutBoth int64
 }
 
+// Verdict says what it takes for a line to reach a plan. It's the first of these that's true.
+type Verdict string
+
+const (
+	Now                 Verdict = "now"
+	Either              Verdict = "either" // Each of the two repairs is enough by itself.
+	WithoutBranch       Verdict = "without the branch"
+	WithoutInterference Verdict = "without the interference"
+	WithoutBoth         Verdict = "without both"
+	OutOfReach          Verdict = "out of reach" // This rests on estimates that are cautious.
+)
+
+// Answer says whether a line can carry a plan, how safely, and for how little power.
+type Answer struct {
+	Verdict Verdict
+
+	// SpareTenths is how far MarginDB could rise with the plan still reached, in tenths of a dB. A
+	// shortfall is below 0. It's nil if even the lowest margin doesn't make that up.
+	SpareTenths *int
+
+	SpareTenthsAfterRepairs *int     // The same for the estimate without both.
+	Loading                 *Loading // Carries the plan for the least power. It's nil unless the verdict is Now.
+}
+
+// PlanCheck has an answer for each plan, in the order given.
+type PlanCheck struct {
+	Diagnosis Diagnosis
+	Answers   []Answer
+}
+
 // InputError says that a number was out of range. Any other error means that the library ran out
 // of memory, or has a bug.
 type InputError struct {
-	Tone    int // The position of the tone that's wrong, or -1 if it's the profile.
+	Tone    int // The position of the tone that's wrong, or -1 if it's the profile or the plans.
 	Message string
 }
 
 func (e *InputError) Error() string { return "copperline: " + e.Message }
+
+// PlanError says that the plans were refused. To errors.As, it's an InputError too.
+type PlanError struct {
+	InputError
+	Plan int // The position of the first plan that's out of range, or -1 if there are too many.
+}
+
+func (e *PlanError) Unwrap() error { return &e.InputError }
 
 // Load puts bits on the tones where they cost the least power, until no more fit within the limits.
 func Load(tones []Tone, profile Profile) (Loading, error) {
@@ -86,4 +124,12 @@ func Diagnose(tones []Tone, profile Profile) (Diagnosis, error) {
 	c := startCall()
 	defer c.end()
 	return c.diagnose(tones, profile)
+}
+
+// CheckPlans diagnoses a line, and says whether it can carry each plan. There may be up to 32, and
+// each is a rate from 1 to 1e12 bits per second.
+func CheckPlans(tones []Tone, profile Profile, plans []int64) (PlanCheck, error) {
+	c := startCall()
+	defer c.end()
+	return c.checkPlans(tones, profile, plans)
 }

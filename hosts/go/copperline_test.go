@@ -190,6 +190,9 @@ func TestBadInput(t *testing.T) {
 		if _, err := copperline.Diagnose(tones, test.profile); !errors.As(err, &got) || *got != test.want {
 			t.Errorf("Diagnose: got %v, want %+v", err, test.want)
 		}
+		if _, err := copperline.CheckPlans(tones, test.profile, []int64{0}); !errors.As(err, &got) || *got != test.want {
+			t.Errorf("CheckPlans: got %v, want %+v", err, test.want)
+		}
 	}
 }
 
