@@ -10,6 +10,8 @@ import (
 	"math"
 	"math/cmplx"
 	"os"
+	"strconv"
+	"strings"
 
 	"copperline"
 )
@@ -27,17 +29,38 @@ func main() {
 	cable := flag.Float64("cable", 600, "the line's length in meters")
 	branch := flag.Float64("branch", 45, "a spare branch's length in meters, or 0 for none")
 	radio := flag.Bool("radio", true, "whether a radio station at 909 kHz is picked up")
+	planList := flag.String("plans", "", "the rates of some plans in bit/s, with commas between them")
 	flag.Parse()
 	log.SetFlags(0)
 	if *cable < 0 || *branch < 0 {
 		log.Fatal("a length can't be negative")
 	}
-
-	diagnosis, err := copperline.Diagnose(simulate(*cable, *branch, *radio), vdsl)
+	plans, err := parsePlans(*planList)
 	if err != nil {
 		log.Fatal(err)
 	}
-	report(os.Stdout, diagnosis)
+
+	check, err := copperline.CheckPlans(simulate(*cable, *branch, *radio), vdsl, plans)
+	if err != nil {
+		log.Fatal(err)
+	}
+	report(os.Stdout, check.Diagnosis)
+	reportPlans(os.Stdout, plans, check.Answers)
+}
+
+func parsePlans(list string) ([]int64, error) {
+	if list == "" {
+		return nil, nil
+	}
+	var plans []int64
+	for word := range strings.SplitSeq(list, ",") {
+		rate, err := strconv.ParseInt(strings.TrimSpace(word), 10, 64)
+		if err != nil {
+			return nil, fmt.Errorf("can't read %q as a whole number of bit/s", word)
+		}
+		plans = append(plans, rate)
+	}
+	return plans, nil
 }
 
 func report(out io.Writer, diagnosis copperline.Diagnosis) {
@@ -60,6 +83,23 @@ func report(out io.Writer, diagnosis copperline.Diagnosis) {
 	if branch != nil && hasInterference {
 		fmt.Fprintf(out, "Without both: %.2f Mbit/s\n", millions(diagnosis.RateWithoutBoth))
 	}
+}
+
+func reportPlans(out io.Writer, plans []int64, answers []copperline.Answer) {
+	for i, answer := range answers {
+		fmt.Fprintf(out, "Plan of %s Mbit/s: %s", strconv.FormatFloat(millions(plans[i]), 'f', -1, 64), answer.Verdict)
+		if answer.Loading != nil {
+			fmt.Fprintf(out, ", on %.4g mW", float64(answer.Loading.TotalFemtowatts)/1e12)
+		}
+		fmt.Fprintf(out, ". Spare margin %s, and %s after repairs.\n", decibels(answer.SpareTenths), decibels(answer.SpareTenthsAfterRepairs))
+	}
+}
+
+func decibels(tenths *int) string {
+	if tenths == nil {
+		return "none"
+	}
+	return fmt.Sprintf("%.1f dB", float64(*tenths)/10)
 }
 
 func millions(n int64) float64 { return float64(n) / 1e6 }

@@ -46,3 +46,30 @@ func Example_oneNotchSuggestsNothing() {
 	//   Interference at 0.91 MHz, 44 dB high
 	// Without the interference: 160.90 Mbit/s
 }
+
+func Example_plans() {
+	plans, _ := parsePlans("55000000,85000000,90000000, 92000000,100500000,1000000000")
+	checked, err := copperline.CheckPlans(simulate(600, 45, true), vdsl, plans)
+	if err != nil {
+		fmt.Println(err)
+	}
+	reportPlans(os.Stdout, plans, checked.Answers)
+	// Output:
+	// Plan of 55 Mbit/s: now, on 1.782 mW. Spare margin 8.2 dB, and 10.7 dB after repairs.
+	// Plan of 85 Mbit/s: either. Spare margin -0.2 dB, and 1.9 dB after repairs.
+	// Plan of 90 Mbit/s: without the branch. Spare margin -1.9 dB, and 0.7 dB after repairs.
+	// Plan of 92 Mbit/s: without both. Spare margin -2.3 dB, and 0.0 dB after repairs.
+	// Plan of 100.5 Mbit/s: out of reach. Spare margin -4.9 dB, and -2.4 dB after repairs.
+	// Plan of 1000 Mbit/s: out of reach. Spare margin none, and none after repairs.
+}
+
+func Example_listsOfPlans() {
+	for _, list := range []string{"", "5,-1,5", "18.5", "1,,2"} {
+		fmt.Println(parsePlans(list))
+	}
+	// Output:
+	// [] <nil>
+	// [5 -1 5] <nil>
+	// [] can't read "18.5" as a whole number of bit/s
+	// [] can't read "" as a whole number of bit/s
+}
