@@ -1,7 +1,7 @@
 // Shares a power budget among tones. Everything here is in whole numbers, so no rounding can take a
 // loading over a limit.
 
-part proofs/allocation
+part proofs/allocation, proofs/trimming
 
 // Ten watts is about a hundred times what any DSL modem sends.
 pub const max_femtowatts = 10_000_000_000_000_000
@@ -75,24 +75,50 @@ pub fn allocate(channels: [Channel], allowed: [Int], budget: Femtowatts) -> List
 // Gives up the dearest bits first, and passes over any that would leave fewer than `needed`. It
 // takes the steps of `allocate` backward, so ties still go to the lower tone.
 pub fn trim(channels: [Channel], allowed: [Int], full: [Bits], needed: Int) -> List<Bits> {
+  proved require is_within_limits(channels, allowed, total_power(channels, full), full)
+  proved require 0 <= needed <= full.sum()
+
+  claim is_within_limits(channels, allowed, total_power(channels, full), result)
+  claim every tone, count in result { count <= full[tone] }
+  claim result.sum() >= needed and is_as_low_as_can_be(allowed, result, needed)
+  claim if skips_no_count(allowed) and is_cheapest(channels, allowed, full) {
+    result.sum() == needed and is_cheapest(channels, allowed, result)
+  }
+
   var steps = possible_steps(channels, allowed)
   steps.sort_by_int(step => step.price)
 
   var bits = copy full, extra = full.sum() - needed
-  for step in reverse steps {
+  for at, step in reverse steps {
+    invariant is_within_limits(channels, allowed, total_power(channels, full), bits)
+    invariant extra >= 0 and bits.sum() == needed + extra
+    invariant every tone, count in bits { count <= full[tone] }
+    invariant are_settled(steps, at, allowed, bits, extra)
+    invariant if skips_no_count(allowed) and is_cheapest(channels, allowed, full) {
+      is_cheapest(channels, allowed, bits)
+    }
+
     below = count_below(allowed, step.bits)
     if step.bits <= bits[step.tone] <= below + extra {
+      proof growth(channels[step.tone], below, bits[step.tone])
+      proof power_after_change(channels, bits, step.tone, below)
+      proof stays_cheapest(channels, allowed, steps, at, bits, extra)
       extra -= bits[step.tone] - below
       bits[step.tone] = below
     }
   }
 
+  proof ends_low(channels, allowed, steps, bits, needed)
   bits
 }
 
 // Returns the most bits that a tone may carry short of `bits`, which may be none.
 fn count_below(allowed: [Int], bits: Bits) -> Bits {
+  claim result == allowed_below(allowed, bits)
+
   for count in reverse 1..bits {
+    invariant allowed_below(allowed, bits) == allowed_below(allowed, count)
+
     if allowed.has(count) { return count }
   }
 
@@ -177,6 +203,24 @@ pub spec fn is_best(channels: [Channel], allowed: [Int], budget: Int, bits: [Bit
   every other: List<Bits> {
     if is_within_limits(channels, allowed, budget, other) and other.sum() >= bits.sum() {
       other.sum() == bits.sum() and total_power(channels, other) >= total_power(channels, bits)
+    }
+  }
+}
+
+// No loading within the tones' limits has as many bits for less power.
+pub spec fn is_cheapest(channels: [Channel], allowed: [Int], bits: [Bits]) -> Bool {
+  every other: List<Bits> {
+    if is_within_limits(channels, allowed, total_power(channels, bits) - 1, other) {
+      other.sum() < bits.sum()
+    }
+  }
+}
+
+// Lowering any tone, to an allowed count or to none, would leave fewer bits than are needed.
+pub spec fn is_as_low_as_can_be(allowed: [Int], bits: [Bits], needed: Int) -> Bool {
+  every count in bits {
+    every fewer in 0..count {
+      if fewer == 0 or allowed.has(fewer) { bits.sum() - count + fewer < needed }
     }
   }
 }

@@ -26,12 +26,27 @@ pub fn load(tones: [Tone], profile: Profile) -> Loading {
 
 // Cuts the line's full loading down to what a rate needs. The full loading must reach that rate.
 pub fn trim(full: Loading, tones: [Tone], profile: Profile, rate: Int) -> Loading {
+  proved require keeps_rules(full, tones, profile) and wastes_nothing(full, tones, profile)
+  proved require profile.symbols_per_second >= 1 and 1 <= rate <= full.bits_per_second
+
+  claim keeps_rules(result, tones, profile) and carries_cheaply(result, tones, profile, rate)
+  claim result.total_femtowatts <= full.total_femtowatts
+
   channels = power.channels(tones, profile)
   needed = rate.ceil_div(profile.symbols_per_second)
-  of_bits(allocation.trim(channels, profile.allowed_bits, full.bits, needed), channels, profile)
+  proof adds_up(full, channels)
+  proof best_is_cheapest(full, tones, profile)
+  bits = allocation.trim(channels, profile.allowed_bits, full.bits, needed)
+  trimmed = of_bits(bits, channels, profile)
+  proof adds_up(trimmed, channels)
+  proof trimmed_keeps_rules(trimmed, full, tones, profile)
+  proof trimmed_is_cheap(trimmed, tones, profile, rate, needed)
+  trimmed
 }
 
 fn of_bits(take bits: List<Bits>, channels: [Channel], profile: Profile) -> Loading {
+  claim has_totals(result, channels, profile) and result.bits == old bits
+
   femtowatts = List.filled_by(bits.size, tone => Femtowatts(channels[tone].power(bits[tone])))
   total_bits = bits.sum()
   Loading {
@@ -72,9 +87,39 @@ pub spec fn wastes_nothing(loading: Loading, tones: [Tone], profile: Profile) ->
     and every i, channel in channels {
       loading.femtowatts[i] == allocation.needed_power(channel, loading.bits[i])
     }
+    and allocation.is_within_limits(channels, allowed, budget, loading.bits)
     and allocation.is_full(channels, allowed, budget, loading.bits)
     and (if allocation.skips_no_count(allowed) {
       allocation.is_best(channels, allowed, budget, loading.bits)
+    })
+}
+
+// The loading reaches the rate, each tone has just the power that its bits need, and none could be
+// lowered. If no count is skipped, one bit fewer wouldn't do, and nor would any less power.
+pub spec fn carries_cheaply(loading: Loading, tones: [Tone], profile: Profile, rate: Int) -> Bool {
+  channels = power.channels(tones, profile)
+  (allowed, symbols) = (profile.allowed_bits, profile.symbols_per_second)
+
+  power.are_stated(channels, tones, profile)
+    and loading.bits_per_second >= rate
+    and allocation.is_within_limits(channels, allowed, loading.total_femtowatts, loading.bits)
+    and loading.femtowatts.size == channels.size
+    and every i, channel in channels {
+      loading.femtowatts[i] == allocation.needed_power(channel, loading.bits[i])
+    }
+    and every count in loading.bits {
+      every fewer in 0..count {
+        if fewer == 0 or allowed.has(fewer) {
+          (loading.total_bits - count + fewer) * symbols < rate
+        }
+      }
+    }
+    and (if allocation.skips_no_count(allowed) {
+      (loading.total_bits - 1) * symbols < rate and every other: List<Bits> {
+        if allocation.is_within_limits(channels, allowed, loading.total_femtowatts - 1, other) {
+          other.sum() * symbols < rate
+        }
+      }
     })
 }
 

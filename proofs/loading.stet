@@ -27,3 +27,67 @@ proof fn under_top_bits(bits: [Bits], tones: [Tone], most_bits: Int, count: Size
 
   if count > 0 { under_top_bits(bits, tones, most_bits, count - 1) }
 }
+
+// Everything else in the loading follows from its bits.
+spec fn has_totals(loading: Loading, channels: [Channel], profile: Profile) -> Bool {
+  loading.femtowatts.size == loading.bits.size <= channels.size
+    and every i, bits in loading.bits {
+      loading.femtowatts[i] == allocation.needed_power(channels[i], bits)
+    }
+    and loading.total_bits == loading.bits.sum()
+    and loading.total_femtowatts == loading.femtowatts.sum()
+    and loading.bits_per_second == loading.bits.sum() * profile.symbols_per_second
+}
+
+proof fn adds_up(loading: Loading, channels: [Channel]) {
+  require loading.bits.size == channels.size, loading.femtowatts.size == channels.size
+  require every i, channel in channels {
+    loading.femtowatts[i] == allocation.needed_power(channel, loading.bits[i])
+  }
+
+  claim loading.femtowatts.sum() == allocation.total_power(channels, loading.bits)
+}
+
+proof fn best_is_cheapest(full: Loading, tones: [Tone], profile: Profile) {
+  require wastes_nothing(full, tones, profile)
+
+  claim if allocation.skips_no_count(profile.allowed_bits) {
+    allocation.is_cheapest(power.channels(tones, profile), profile.allowed_bits, full.bits)
+  }
+}
+
+proof fn trimmed_keeps_rules(trimmed: Loading, full: Loading, tones: [Tone], profile: Profile) {
+  spec channels = power.channels(tones, profile)
+
+  require keeps_rules(full, tones, profile), has_totals(trimmed, channels, profile)
+  require allocation.is_within_limits(
+    channels, profile.allowed_bits, full.total_femtowatts, trimmed.bits,
+  )
+  require trimmed.total_femtowatts <= full.total_femtowatts
+
+  claim keeps_rules(trimmed, tones, profile)
+}
+
+proof fn trimmed_is_cheap(
+  trimmed: Loading,
+  tones: [Tone],
+  profile: Profile,
+  rate: Int,
+  needed: Int,
+) {
+  spec channels = power.channels(tones, profile)
+  spec allowed = profile.allowed_bits
+  spec symbols = profile.symbols_per_second
+
+  require symbols >= 1, (needed - 1) * symbols < rate <= needed * symbols
+  require has_totals(trimmed, channels, profile),
+    trimmed.total_femtowatts == allocation.total_power(channels, trimmed.bits)
+  require allocation.is_within_limits(channels, allowed, trimmed.total_femtowatts, trimmed.bits)
+  require trimmed.bits.sum() >= needed,
+    allocation.is_as_low_as_can_be(allowed, trimmed.bits, needed)
+  require if allocation.skips_no_count(allowed) {
+    trimmed.bits.sum() == needed and allocation.is_cheapest(channels, allowed, trimmed.bits)
+  }
+
+  claim carries_cheaply(trimmed, tones, profile, rate)
+}
