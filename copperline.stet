@@ -36,6 +36,8 @@ export fn check_plans(tones: [Tone], profile: Profile, rates: [Int]) -> PlanChec
       or (line.is_in_range(tones, profile) and line.has_plan_problem(rates, problem))
   }
 
+  claim if succeeds { plans.keeps_rules(result, tones, profile, rates) }
+
   if line.find_problem(tones, profile) is some(problem) { fail problem }
   if line.find_plan_problem(rates) is some(problem) { fail problem }
   plans.check(tones, profile, rates)

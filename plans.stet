@@ -29,7 +29,9 @@ pub data Answer {
 pub data PlanCheck { diagnosis: Diagnosis, answers: List<Answer> }
 
 pub fn check(tones: [Tone], profile: Profile, rates: [Int]) -> PlanCheck {
-  proved require line.is_in_range(tones, profile)
+  proved require line.is_in_range(tones, profile), line.are_plans_in_range(rates)
+
+  claim keeps_rules(result, tones, profile, rates)
 
   examined = diagnosis.examine(tones, profile)
   answers = rates.map(rate => answer_for(rate, examined, tones, profile))
@@ -37,6 +39,12 @@ pub fn check(tones: [Tone], profile: Profile, rates: [Int]) -> PlanCheck {
 }
 
 fn answer_for(rate: Int, examined: Examination, tones: [Tone], profile: Profile) -> Answer {
+  proved require line.is_in_range(tones, profile), rate >= 1
+  proved require diagnosis.keeps_rules(examined.diagnosis, tones, profile)
+
+  claim has_right_verdict(result, rate, examined.diagnosis)
+  claim has_right_loading(result, rate, examined.diagnosis, tones, profile)
+
   Examination { diagnosis: found, lines } = examined
   verdict = verdict_for(rate, found)
   spare_tenths = margins.spare(lines[..1], profile, rate)
@@ -65,4 +73,48 @@ table first_verdict(now: Bool, no_branch: Bool, no_interference: Bool, neither: 
   _    | _    | true | _    => :without_interference
   _    | _    | _    | true => :without_both
   _    | _    | _    | _    => :out_of_reach
+}
+
+// The diagnosis is the line's own, and each answer keeps the last three rules in NOTES.md.
+pub spec fn keeps_rules(checked: PlanCheck, tones: [Tone], profile: Profile, rates: [Int]) -> Bool {
+  require line.is_in_range(tones, profile)
+
+  found = checked.diagnosis
+
+  identical(found, diagnosis.diagnose(tones, profile))
+    and checked.answers.size == rates.size
+    and every i, answer in checked.answers {
+      has_right_verdict(answer, rates[i], found)
+        and has_right_loading(answer, rates[i], found, tones, profile)
+    }
+}
+
+// Each verdict is given for just the rates in its own range.
+spec fn has_right_verdict(answer: Answer, rate: Int, found: Diagnosis) -> Bool {
+  now = found.loading.bits_per_second
+  (level, quiet) = (found.rate_without_branch, found.rate_without_interference)
+
+  match answer.verdict {
+    :now => rate <= now
+    :either => now < rate <= min(level, quiet)
+    :without_branch => max(now, quiet) < rate <= level
+    :without_interference => max(now, level) < rate <= quiet
+    :without_both => max(now, max(level, quiet)) < rate <= found.rate_without_both
+    :out_of_reach => max(now, max(level, quiet)) < rate and found.rate_without_both < rate
+  }
+}
+
+spec fn has_right_loading(
+  answer: Answer,
+  rate: Int,
+  found: Diagnosis,
+  tones: [Tone],
+  profile: Profile,
+) -> Bool {
+  (answer.loading is not none) == (answer.verdict is :now)
+    and (if answer.loading is some(trimmed) {
+      loading.keeps_rules(trimmed, tones, profile)
+        and loading.carries_cheaply(trimmed, tones, profile, rate)
+        and trimmed.total_femtowatts <= found.loading.total_femtowatts
+    })
 }
