@@ -40,6 +40,8 @@ pub fn examine(tones: [Tone], profile: Profile) -> Examination {
 
   claim keeps_rules(result.diagnosis, tones, profile)
   claim has_mended_rates(result.diagnosis, tones, profile)
+  claim has_mended_lines(result, tones, profile)
+  claim has_rates_of_lines(result, tones, profile)
 
   loaded = loading.load(tones, profile)
   ripple = notches.ripple(tones, profile)
@@ -175,6 +177,35 @@ pub spec fn has_mended_rates(diagnosis: Diagnosis, tones: [Tone], profile: Profi
           profile,
         )
     })
+}
+
+// The lines are the caller's, and then those of has_mended_rates for what was found.
+pub spec fn has_mended_lines(examined: Examination, tones: [Tone], profile: Profile) -> Bool {
+  Examination { diagnosis, lines } = examined
+  quiet = interference.survey(tones, profile).quiet_tones
+  count = if diagnosis.interference.is_empty() { 1 } else { 2 }
+
+  lines.size == (if diagnosis.branch is none { count } else { 2 * count })
+    and identical(lines[0], tones)
+    and (if count == 2 { identical(lines[1], quiet) })
+    and (if diagnosis.branch is some(spare) {
+      gains = gains_without(spare, notches.ripple(tones, profile), tones, quiet)
+      identical(lines[count], with_less_loss(tones, gains))
+        and (if count == 2 { identical(lines[3], with_less_loss(quiet, gains)) })
+    })
+}
+
+// The present rate is that of the first line, and the estimate without both is that of the fastest.
+pub spec fn has_rates_of_lines(examined: Examination, tones: [Tone], profile: Profile) -> Bool {
+  Examination { diagnosis, lines } = examined
+  fastest = diagnosis.rate_without_both
+
+  lines.size >= 1
+    and identical(lines[0], tones)
+    and (if diagnosis.branch is none and diagnosis.interference.is_empty() { lines.size == 1 })
+    and loading.load(lines[0], profile).bits_per_second == diagnosis.loading.bits_per_second
+    and every each in lines { loading.load(each, profile).bits_per_second <= fastest }
+    and any each in lines { loading.load(each, profile).bits_per_second == fastest }
 }
 
 // The mended line is loaded within the limits of the caller's own tones. The estimate is the rate

@@ -41,9 +41,9 @@ pub fn check(tones: [Tone], profile: Profile, rates: [Int]) -> PlanCheck {
 fn answer_for(rate: Int, examined: Examination, tones: [Tone], profile: Profile) -> Answer {
   proved require line.is_in_range(tones, profile), rate >= 1
   proved require diagnosis.keeps_rules(examined.diagnosis, tones, profile)
+  proved require diagnosis.has_rates_of_lines(examined, tones, profile)
 
-  claim has_right_verdict(result, rate, examined.diagnosis)
-  claim has_right_loading(result, rate, examined.diagnosis, tones, profile)
+  claim is_right(result, rate, examined, tones, profile)
 
   Examination { diagnosis: found, lines } = examined
   verdict = verdict_for(rate, found)
@@ -75,18 +75,32 @@ table first_verdict(now: Bool, no_branch: Bool, no_interference: Bool, neither: 
   _    | _    | _    | _    => :out_of_reach
 }
 
-// The diagnosis is the line's own, and each answer keeps the last three rules in NOTES.md.
+// The diagnosis is the line's own, and each answer keeps rules 11 to 13 in NOTES.md.
 pub spec fn keeps_rules(checked: PlanCheck, tones: [Tone], profile: Profile, rates: [Int]) -> Bool {
   require line.is_in_range(tones, profile)
 
-  found = checked.diagnosis
+  examined = diagnosis.examine(tones, profile)
 
-  identical(found, diagnosis.diagnose(tones, profile))
+  identical(checked.diagnosis, examined.diagnosis)
+    and identical(checked.diagnosis, diagnosis.diagnose(tones, profile))
+    and diagnosis.has_mended_lines(examined, tones, profile)
     and checked.answers.size == rates.size
-    and every i, answer in checked.answers {
-      has_right_verdict(answer, rates[i], found)
-        and has_right_loading(answer, rates[i], found, tones, profile)
-    }
+    and every i, answer in checked.answers { is_right(answer, rates[i], examined, tones, profile) }
+}
+
+// It's opaque so that the proof about the list doesn't look inside each answer.
+spec fn is_right(
+  answer: Answer,
+  rate: Int,
+  examined: Examination,
+  tones: [Tone],
+  profile: Profile,
+) -> Bool {
+  opaque
+
+  has_right_verdict(answer, rate, examined.diagnosis)
+    and has_right_loading(answer, rate, examined.diagnosis, tones, profile)
+    and has_right_margins(answer, rate, examined, tones, profile)
 }
 
 // Each verdict is given for just the rates in its own range.
@@ -117,4 +131,24 @@ spec fn has_right_loading(
         and loading.carries_cheaply(trimmed, tones, profile, rate)
         and trimmed.total_femtowatts <= found.loading.total_femtowatts
     })
+}
+
+spec fn has_right_margins(
+  answer: Answer,
+  rate: Int,
+  examined: Examination,
+  tones: [Tone],
+  profile: Profile,
+) -> Bool {
+  Examination { diagnosis: found, lines } = examined
+  (first, repaired) = (answer.spare_tenths, answer.spare_tenths_after_repairs)
+
+  lines.size >= 1
+    and identical(lines[0], tones)
+    and margins.is_figure(first, lines[..1], profile, rate)
+    and margins.is_figure(repaired, lines, profile, rate)
+    and (first is some(tenths) and tenths >= 0) == (answer.verdict is :now)
+    and (repaired is some(tenths) and tenths >= 0) == (answer.verdict is not :out_of_reach)
+    and (if first is some(tenths) { repaired is some(more) and more >= tenths })
+    and (if found.branch is none and found.interference.is_empty() { repaired == first })
 }
