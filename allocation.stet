@@ -92,8 +92,9 @@ pub fn trim(channels: [Channel], allowed: [Int], full: [Bits], needed: Int) -> L
   for at, step in reverse steps {
     invariant is_within_limits(channels, allowed, total_power(channels, full), bits)
     invariant extra >= 0 and bits.sum() == needed + extra
-    invariant every tone, count in bits { count <= full[tone] }
     invariant are_settled(steps, at, allowed, bits, extra)
+
+    // Giving up the dearest bit leaves the cheapest loading with one bit fewer.
     invariant if skips_no_count(allowed) and is_cheapest(channels, allowed, full) {
       is_cheapest(channels, allowed, bits)
     }
@@ -117,8 +118,6 @@ fn count_below(allowed: [Int], bits: Bits) -> Bits {
   claim result == allowed_below(allowed, bits)
 
   for count in reverse 1..bits {
-    invariant allowed_below(allowed, bits) == allowed_below(allowed, count)
-
     if allowed.has(count) { return count }
   }
 

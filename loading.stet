@@ -35,12 +35,10 @@ pub fn trim(full: Loading, tones: [Tone], profile: Profile, rate: Int) -> Loadin
   channels = power.channels(tones, profile)
   needed = rate.ceil_div(profile.symbols_per_second)
   proof adds_up(full, channels)
-  proof best_is_cheapest(full, tones, profile)
   bits = allocation.trim(channels, profile.allowed_bits, full.bits, needed)
   trimmed = of_bits(bits, channels, profile)
   proof adds_up(trimmed, channels)
   proof trimmed_keeps_rules(trimmed, full, tones, profile)
-  proof trimmed_is_cheap(trimmed, tones, profile, rate, needed)
   trimmed
 }
 

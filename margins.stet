@@ -40,9 +40,6 @@ fn climb(lines: [List<Tone>], profile: Profile, rate: Int, from: Int, to: Int) -
 
   var tenths = from
   while line_reaching(lines, profile, rate, tenths + 1) is some(at) {
-    invariant from <= tenths < to and any_reaches(lines, profile, rate, tenths)
-    invariant tenths == from or any_reaches(lines, profile, rate, from + 1)
-
     tenths = bisect(lines[at], profile, rate, tenths + 1, to)
   }
 

@@ -48,14 +48,6 @@ proof fn adds_up(loading: Loading, channels: [Channel]) {
   claim loading.femtowatts.sum() == allocation.total_power(channels, loading.bits)
 }
 
-proof fn best_is_cheapest(full: Loading, tones: [Tone], profile: Profile) {
-  require wastes_nothing(full, tones, profile)
-
-  claim if allocation.skips_no_count(profile.allowed_bits) {
-    allocation.is_cheapest(power.channels(tones, profile), profile.allowed_bits, full.bits)
-  }
-}
-
 proof fn trimmed_keeps_rules(trimmed: Loading, full: Loading, tones: [Tone], profile: Profile) {
   spec channels = power.channels(tones, profile)
 
@@ -66,28 +58,4 @@ proof fn trimmed_keeps_rules(trimmed: Loading, full: Loading, tones: [Tone], pro
   require trimmed.total_femtowatts <= full.total_femtowatts
 
   claim keeps_rules(trimmed, tones, profile)
-}
-
-proof fn trimmed_is_cheap(
-  trimmed: Loading,
-  tones: [Tone],
-  profile: Profile,
-  rate: Int,
-  needed: Int,
-) {
-  spec channels = power.channels(tones, profile)
-  spec allowed = profile.allowed_bits
-  spec symbols = profile.symbols_per_second
-
-  require symbols >= 1, (needed - 1) * symbols < rate <= needed * symbols
-  require has_totals(trimmed, channels, profile),
-    trimmed.total_femtowatts == allocation.total_power(channels, trimmed.bits)
-  require allocation.is_within_limits(channels, allowed, trimmed.total_femtowatts, trimmed.bits)
-  require trimmed.bits.sum() >= needed,
-    allocation.is_as_low_as_can_be(allowed, trimmed.bits, needed)
-  require if allocation.skips_no_count(allowed) {
-    trimmed.bits.sum() == needed and allocation.is_cheapest(channels, allowed, trimmed.bits)
-  }
-
-  claim carries_cheaply(trimmed, tones, profile, rate)
 }

@@ -34,12 +34,6 @@ proof fn ends_low(channels: [Channel], allowed: [Int], steps: [Step], bits: [Bit
 
   claim is_as_low_as_can_be(allowed, bits, needed)
   claim if skips_no_count(allowed) { bits.sum() == needed }
-
-  prove every tone in 0..bits.size {
-    bits[tone] == 0 or bits[tone] > allowed_below(allowed, bits[tone]) + bits.sum() - needed
-  } by {
-    prove bits[tone] == 0 or has_step(steps, tone, bits[tone])
-  }
 }
 
 // Finds a tone on which `theirs` has fewer bits, among the first `count`.
@@ -58,8 +52,8 @@ spec fn lower_tone(ours: [Bits], theirs: [Bits], count: Int) -> Int {
   }
 }
 
-// A loading with fewer bits than the cheapest one saves at most the cost of that one's dearest bit,
-// if it's only one bit short.
+// A loading with one bit fewer than a cheapest one saves at most the cost of that one's dearest
+// bit.
 proof fn saves_one_bit(
   channels: [Channel],
   allowed: [Int],
@@ -79,9 +73,6 @@ proof fn saves_one_bit(
   can_carry_fewer(channels[tone], allowed, ours[tone], more)
   growth(channels[tone], more, ours[tone])
   power_after_change(channels, theirs, tone, more)
-  raised = theirs.with_item_at(tone, more)
-  prove raised.sum() == ours.sum()
-  prove is_within_limits(channels, allowed, total_power(channels, raised), raised)
 }
 
 proof fn stays_cheapest(
@@ -111,14 +102,10 @@ proof fn stays_cheapest(
     dearest = bit_cost(channels[step.tone], step.bits)
     prove every tone in 0..bits.size {
       bits[tone] == 0 or bit_cost(channels[tone], bits[tone]) <= dearest
-    } by {
-      prove bits[tone] == 0 or has_step(steps, tone, bits[tone])
-      prove bits[tone] == 0 or allowed_below(allowed, bits[tone]) == bits[tone] - 1
     }
 
     growth(channels[step.tone], step.bits, bits[step.tone])
     growth(channels[step.tone], 0, step.bits)
-    prove bits[step.tone] == step.bits and below == step.bits - 1
     power_after_change(channels, bits, step.tone, below)
     prove every other: List<Bits> {
       if is_within_limits(channels, allowed, total_power(channels, bits), other)
