@@ -4,15 +4,16 @@ Tells a Go backend what a copper broadband line can carry, and what's slowing it
 
 - `Load` takes the loss, noise and power limit of each tone, and puts bits where they cost the least power.
 - `Diagnose` also finds notches, a spare wiring branch that explains them, and narrow interference, and estimates the rate without them.
+- `CheckPlans` also says which plans the line can carry, how safely, and for how little power.
 
-For 8,192 tones, they take about 7 ms and 30 ms. Any number of goroutines may call at once.
+For 8,192 tones, the first two take about 7 ms and 30 ms. Six plans on 4,096 tones take 0.2 to 0.4 s, and 32 plans on 8,192 take 2 to 3 s. Any number of goroutines may call at once.
 
 ## Run it
 It needs Go 1.24 or later, and a C compiler for cgo.
 ```sh
 stet release copperline.stet --lib c -o hosts/go/lib
 cd hosts/go
-go run ./cmd/linecheck -cable 600 -branch 45
+go run ./cmd/linecheck -cable 600 -branch 45 -plans 55000000,90000000,100000000
 ```
 ```text
 The line can carry 84.50 Mbit/s.
@@ -26,7 +27,11 @@ The line can carry 84.50 Mbit/s.
 Without the branch: 91.26 Mbit/s
 Without the interference: 85.37 Mbit/s
 Without both: 92.14 Mbit/s
+Plan of 55 Mbit/s: now, on 1.782 mW. Spare margin 8.2 dB, and 10.7 dB after repairs.
+Plan of 90 Mbit/s: without the branch. Spare margin -1.9 dB, and 0.7 dB after repairs.
+Plan of 100 Mbit/s: out of reach. Spare margin -4.7 dB, and -2.2 dB after repairs.
 ```
+The list of plans is optional, and its rates are in bit/s.
 
 ## Call it
 Build it as above, and point your module at it with `go mod edit -require copperline@v0.0.0 -replace copperline=PATH/hosts/go`.
@@ -37,14 +42,15 @@ tones := []copperline.Tone{
 	{LossDB: 30, NoiseDBmPerHz: -130, LimitDBmPerHz: -58},
 	{LossDB: 45, NoiseDBmPerHz: -130, LimitDBmPerHz: -58},
 }
-diagnosis, err := copperline.Diagnose(tones, copperline.Profile{
+profile := copperline.Profile{
 	ToneSpacingHz:    4312.5,
 	SymbolsPerSecond: 4000,
 	AllowedBits:      []int{1, 2, 3, 4, 5, 6, 7, 8, 9, 10, 11, 12, 13, 14, 15},
 	GapDB:            6.75,
 	MarginDB:         6,
 	TotalLimitDBm:    14.5,
-})
+}
+diagnosis, err := copperline.Diagnose(tones, profile)
 if err != nil {
 	log.Fatal(err)
 }
@@ -70,13 +76,29 @@ Interference is measured from the eight usable tones of background on each side 
 - With rough readings, the faint tail of a band with gentle sides can pass for background. It stays in the estimate, which is then a little low.
 - Errors of well over 1 dB in the noise can move a band's edges, hide one that's near the limits of height or width, or make a wide hump look like one. At 2 dB they can pass for a band themselves.
 
+## Plans
+```go
+check, err := copperline.CheckPlans(tones, profile, []int64{24_000, 52_001})
+if err != nil {
+	log.Fatal(err)
+}
+slow, fast := check.Answers[0], check.Answers[1]
+fmt.Println(slow.Verdict, *slow.SpareTenths, slow.Loading.Bits) // now 142 [0 5 1]
+fmt.Println(fast.Verdict, *fast.SpareTenths)                    // out of reach -7
+```
+It takes up to 32 plans, each a rate from 1 to 10^12 bit/s, and returns the diagnosis and an answer for each plan in the order given. A bad line or profile is refused first. Bad plans give a `*PlanError`, which has the position of the first bad rate, counted from 0, and is an `*InputError` too.
+- **The verdict** is the first that's true of *now*, *either* (each repair is enough by itself), *without the branch* or *without the interference*, *without both* and *out of reach*. *Out of reach* rests on the cautious estimates above, so a repaired line may still carry the plan.
+- **The spare margin** is how far the profile's margin could rise, in tenths of a dB, with the line still reaching the plan when it's loaded afresh. A shortfall is below 0, and the figure is nil if even the lowest margin doesn't make it up. Only margins from -500 to 500 dB are tried. If the profile skips counts of bits, several figures may fit, and one of them is given.
+- **The spare margin after repairs** is the same, for the estimate without both.
+- **The loading** carries the plan at the profile's margin for the least power. It's nil unless the verdict is *now*.
+
 ## What's proved
 These hold for every call that returns.
-- Input is refused if, and only if, a number is outside the ranges above or no count of bits is listed. The refusal names a field that's really wrong, or the first bad tone.
+- Input is refused if, and only if, a number is outside the ranges above, no count of bits is listed or there are over 32 plans. The refusal names a field that's really wrong, or the first bad tone. Only if there's none does it name too many plans, or else the first bad one.
 - Each tone carries no bits or an allowed number of them, and the rate is exactly their sum times the symbols per second.
 - A forbidden tone gets no bits and no power.
 - No tone's power is over its limit, and their sum isn't over the total limit.
-- Each tone gets just the power that its bits need, and what's left over can't raise any tone. If the profile allows every count from 1 to its largest, no loading within the limits has more bits, or as many for less power.
+- Each tone gets just the power that its bits need. In the line's full loading, what's left over can't raise any tone, and if the profile allows every count from 1 to its largest, no loading within the limits has more bits, or as many for less power.
 - Those needs and limits are whole femtowatts, given by the formulas at the end of power.stet, which share no code with the loader. That the formulas are right in decibels, and round to the safe side, is only tested.
 - A branch is suggested only if at least three different notches, of those that are reported, each lie within a tenth of its spacing of an odd multiple of half that spacing. Finding the notches is only tested.
 - A branch is always suggested if the lowest three reported notches are at 1/2, 3/2 and 5/2 of a spacing of 150 kHz or more, to within a twentieth of it, and are at least a thirtieth of it wide. That they're reported in order, and that the suggested length is right, is only tested.
@@ -85,9 +107,16 @@ These hold for every call that returns.
   - Without the branch, it differs only in its loss, which is lowered only inside the notches that agree. By how much is only tested.
   - Without both, it has both of those changes.
 - No estimate is below the present rate, or above the rate with the most allowed bits on every usable tone. None is above the present rate unless what it removes was found.
+- Plans come with the same diagnosis that `Diagnose` gives, and each verdict is the first that's true of its rates. So a plan is *now* just when the present rate reaches it, and is only offered after a repair whose estimate reaches it.
+- A plan has a loading just when it's *now*. That reaches the plan within every limit, for no more power than the full loading, and no tone could be lowered with the plan still reached. If no count is skipped, it has the fewest bits that reach the plan, and no loading within the limits does so for less power.
+- The line reaches a plan at its spare margin, and a tenth more misses the plan or is out of range. The figure is 0 or more just when the plan is *now*. There's none just when the plan is missed both now and at the lowest margin.
+- The same holds after repairs, for the fastest of the line and the mended lines above. That figure is 0 or more just when the plan isn't *out of reach*, is at least the first figure, and equals it if nothing was found.
 
 ## What's only tested
 - If the profile skips counts, the loading falls short of the best by less than its widest step. That's at most one bit for a profile that only leaves out 1.
+- Among bits that cost the same, the lower tone gets its bit first. If counts are skipped, a plan's loading has no bit beyond those that buying the cheapest first would give it.
+- Diagnosing the line afresh, with the spare margin after repairs added, gives an estimate that reaches the plan, and a tenth more doesn't.
+- Six plans on 4,096 tones take under a second.
 - Real branches and interference are found, the lengths and estimates are sensible, and rough readings of a sound line, or of part of one, don't suggest a branch. The tests try each whole length of branch from 20 to 240 m. They use a model of the cable, and no readings from a real modem. Notches can also agree by chance, as they did on about 1 in 20 lines that had eight at random places.
 - Each reported notch is really there, at the depth that's given.
 - Up to three bad readings of the loss in a row make no notch and hardly move an estimate, wherever they are. They can still tip a notch that's only just deep enough.
