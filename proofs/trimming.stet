@@ -69,6 +69,9 @@ proof fn saves_one_bit(
   claim total_power(channels, theirs) + dearest >= total_power(channels, ours)
 
   tone = lower_tone(ours, theirs, ours.size)
+
+  // That tone has room for one more bit.
+  prove 0 <= tone < ours.size and theirs[tone] < ours[tone]
   more = theirs[tone] + 1
   can_carry_fewer(channels[tone], allowed, ours[tone], more)
   growth(channels[tone], more, ours[tone])
@@ -100,10 +103,9 @@ proof fn stays_cheapest(
 
   if skips_no_count(allowed) and is_cheapest(channels, allowed, bits) {
     dearest = bit_cost(channels[step.tone], step.bits)
-    prove every tone in 0..bits.size {
-      bits[tone] == 0 or bit_cost(channels[tone], bits[tone]) <= dearest
-    }
 
+    // A dearer bit's step would come later in the list, and so would have been given up already.
+    prove paid_at_most(dearest, channels, bits)
     growth(channels[step.tone], step.bits, bits[step.tone])
     growth(channels[step.tone], 0, step.bits)
     power_after_change(channels, bits, step.tone, below)
