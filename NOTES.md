@@ -1,13 +1,14 @@
 # Notes
 
 ## Open questions
-- **Has a plan that's reached now a spare margin, if the lowest margin doesn't reach it?** Today it has, since a figure must never contradict the verdict. The same goes for the figure after repairs. It takes skipped counts of bits, and a limit so tight that it binds even at -500 dB.
+- **What if the pilots alone need more than the total limit?** The ticket sends each at its own limit, and rule 4 forbids that here. Today all three calls refuse the line. Turning the pilots down would give an answer, but with a rate of 0 and pilots that the modems may not hear, and nothing to say why.
+- **Is a tone that's both forbidden and a pilot sent?** Today it isn't, by rule 3. It's treated as any forbidden tone, so the backend has to stop forbidding the tones that it marks.
 
 ## Rules that must always hold
 1. Every tone carries no bits, or a whole number of them that the profile allows.
 2. The reported rate is exactly the sum of the bits times the symbols per second.
 3. A forbidden tone carries no bits and no power.
-4. No tone gets more power than its own limit, and all together get no more than the total limit.
+4. No tone gets more power than its own limit, and all together, with the pilots, get no more than the total limit.
 5. Bits go where they cost the least power, so a line isn't called slower than it is.
 6. A wiring fault is suggested only when at least three notches agree on its spacing.
 7. Nobody is promised more speed unless something was found to remove, and removing it never makes the estimate slower. An estimate keeps the same limits as the line.
@@ -17,12 +18,18 @@
 11. A plan is called possible now just when the present rate reaches it, and it then comes with a loading that carries it within every limit.
 12. A spare margin is never overstated, and never contradicts the verdict.
 13. No plan is offered after a repair unless that repair's estimate reaches it.
+14. A pilot carries no data, in any loading or estimate.
+15. Marking a pilot never changes the notches, the branch or the interference that's found.
+16. A line with no pilot gets the answers that it got before tones could be pilots.
 
 ## Other rules that a user would notice
 - The rate makes no allowance for framing or error correction, so a speed test will show less.
 - A tone with b bits needs (2^b − 1) times the power of its first bit. That bit has to arrive above the noise by the gap plus the margin.
 - Needs round up to a femtowatt and limits round down, so a bit that would meet a limit exactly in decibels isn't loaded.
 - Among bits that cost the same, the lower tone gets its bit first.
+- A pilot is sent at its tone's own limit, rounded down, whatever its loss, its noise and the margin. That shows in every loading, however slow the plan, and the other tones share what's left of the total limit.
+- A pilot's readings are checked like any other tone's, and count in finding faults. It stays a pilot after any repair and at any margin.
+- Pilots that are over the total limit are refused after a bad profile or tone, and before bad plans. They may take all of it.
 - A notch is at least 3 dB deep, and deeper if the measurement is rough, either over most of the line or over the 128 tones around it. A spike of up to three tones is a bad reading, even at an end or beside forbidden tones, if the line has ten usable tones or more. A notch that's more than a quarter in forbidden tones isn't reported.
 - Only the pattern of an open-ended branch suggests a fault. Its notches are at 1/2, 3/2, 5/2… of their spacing.
 - Each stray notch below the last one that agrees, and each one that's missing from usable tones, takes one more agreeing notch to make up for it. But a spacing is given up if, at a place with no notch, those outnumber the ones that agree by three.
@@ -40,6 +47,6 @@
 - Up to 32 plans are answered in the order given, each a rate from 1 to 10^12 bit/s. A bad line or profile is refused first, then too many plans, and then the first bad rate. Its position counts from 0, as a tone's does.
 - A plan's verdict is the first that's true of now, either repair, one repair, both repairs and out of reach. A rate reaches a plan if it's at least the plan's rate.
 - A spare margin is a whole number of tenths of a dB. Loaded afresh with that added to the profile's margin, the line reaches the plan, and with a tenth more it doesn't, or the margin is over 500 dB. If counts are skipped, several figures may fit, and any one is given.
-- A margin is tried only if `margin + tenths / 10`, in floats, is from -500 to 500 dB. A plan that's missed now, and at the lowest of those, has no figure.
+- A margin is tried only if `margin + tenths / 10`, in floats, is from -500 to 500 dB. A plan that's missed now, and at the lowest of those, has no figure. One that's reached now has a figure even if the lowest margin would miss it, and so does one that's reached after repairs.
 - The spare margin after repairs is the same for the estimate without both, as a diagnosis at that margin would give it. It's never below the first figure, and equals it if nothing was found.
 - A plan's loading is the full loading less its dearest bits, so it never takes more power. Among bits that cost the same, the higher tone gives its bit up first. If counts are skipped, it may keep extra bits, but no tone could be lowered with the plan still reached.
