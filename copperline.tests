@@ -1,4 +1,4 @@
-import ./samples { adsl, long_line, three_tones, vdsl }
+import ./samples { adsl, long_line, three_tones, vdsl, with_pilots }
 
 // With this profile, the first bit of a `tone(db)` needs `db` dB more than a microwatt.
 fn round_profile(total_limit_dbm: F64) -> Profile {
@@ -35,6 +35,19 @@ test "a forbidden tone carries nothing, whatever its numbers are" {
   loaded = load([forbidden, tone(0.0)], round_profile(-10.0))
   expect loaded.bits == [0, 6]
   expect loaded.femtowatts[0] == 0
+}
+
+test "a pilot carries no bits" {
+  loaded = load(with_pilots(three_tones(), [2]), vdsl())
+  expect loaded.bits == [0, 9, 0] and loaded.bits_per_second == 36_000
+}
+
+test "a pilot's readings are checked" {
+  var tones = with_pilots(three_tones(), [2])
+  tones[2].loss_db = 501.0
+  expect load(tones, vdsl()) fails :bad_tone(2)
+  expect diagnose(tones, vdsl()) fails :bad_tone(2)
+  expect check_plans(tones, vdsl(), [1]) fails :bad_tone(2)
 }
 
 expect load([], vdsl()).bits_per_second == 0

@@ -1,6 +1,6 @@
 import ./samples {
   adsl, branch_db, cable, downstream, long_line, short_line, silence, vdsl, with_branch,
-  with_background, with_crosstalk, with_jitter, with_noise, with_notch,
+  with_background, with_crosstalk, with_jitter, with_noise, with_notch, with_pilots,
 }
 
 fn rate(tones: [Tone]) -> Int { loading.load(tones, vdsl()).bits_per_second }
@@ -374,6 +374,42 @@ test "a forbidden tone's numbers change nothing" {
 
   scrambled = tones.map(tone => if tone.is_forbidden { unknown } else { tone })
   expect diagnose(scrambled, vdsl()) == diagnose(tones, vdsl())
+}
+
+fn has_same_findings(a: Diagnosis, b: Diagnosis) -> Bool {
+  a.notches == b.notches and a.branch == b.branch and a.interference == b.interference
+}
+
+test "no estimate counts bits on a pilot, and the same faults are found" {
+  tones = with_noise(short_line(-125.0), 300, 420, 30.0)
+  unmarked = diagnose(tones, vdsl())
+  expect unmarked.branch is not none
+  expect unmarked.interference.map(band => (band.low_hz, band.high_hz)) == [(1_293_750, 1_811_250)]
+
+  rows: List<(List<Int>, (Int, Int, Int, Int))> = [
+    ([], (119_780_000, 129_720_000, 124_556_000, 134_560_000)),
+    ([64], (119_720_000, 129_660_000, 124_496_000, 134_500_000)),
+    ([300], (119_764_000, 129_700_000, 124_500_000, 134_500_000)),
+  ]
+
+  for (pilots, rates) in rows {
+    found = diagnose(with_pilots(tones, pilots), vdsl())
+    expect has_same_findings(found, unmarked)
+    expect rates
+      == (
+        found.loading.bits_per_second,
+        found.rate_without_branch,
+        found.rate_without_interference,
+        found.rate_without_both,
+      )
+  }
+}
+
+test "faults are found on a line of nothing but pilots, but nothing is promised" {
+  tones = with_noise(short_line(-125.0), 300, 420, 30.0)
+  found = diagnose(tones.map(tone => Tone { ..tone, is_pilot: true }), vdsl())
+  expect has_same_findings(found, diagnose(tones, vdsl()))
+  expect found.rate_without_both == 0
 }
 
 type Spacing = Int where 1 <= it <= 1_000_000

@@ -12,6 +12,9 @@ pub data Tone {
   limit_dbm_per_hz: F64,
   // Set this if the tone mustn't be used, or wasn't measured. Its numbers are then ignored.
   is_forbidden: Bool = false,
+  // Set this if the tone is sent steadily at its limit, and carries no data. It has no effect on a
+  // tone that's forbidden.
+  is_pilot: Bool = false,
 }
 
 // The rules of the service that runs on the line.

@@ -56,7 +56,7 @@ fn of_bits(take bits: List<Bits>, channels: [Channel], profile: Profile) -> Load
   }
 }
 
-// These are the first four rules in NOTES.md.
+// These are rules 1 to 4 and 14 in NOTES.md.
 pub spec fn keeps_rules(loading: Loading, tones: [Tone], profile: Profile) -> Bool {
   loading.bits.size == tones.size
     and loading.femtowatts.size == tones.size
@@ -65,6 +65,9 @@ pub spec fn keeps_rules(loading: Loading, tones: [Tone], profile: Profile) -> Bo
     and loading.bits_per_second == loading.bits.sum() * profile.symbols_per_second
     and every i, tone in tones {
       if tone.is_forbidden { loading.bits[i] == 0 and loading.femtowatts[i] == 0 }
+    }
+    and every i, tone in tones {
+      if tone.is_pilot { loading.bits[i] == 0 }
     }
     and every i, tone in tones {
       loading.femtowatts[i] <= power.stated_tone_limit(tone, profile)
@@ -121,8 +124,10 @@ pub spec fn carries_cheaply(loading: Loading, tones: [Tone], profile: Profile, r
     })
 }
 
-// The most that the service could ever give, with every usable tone as full as the profile allows.
+// The most that the service could ever give, with every data tone as full as the profile allows.
 pub spec fn top_rate(tones: [Tone], profile: Profile) -> Int {
   most_bits = profile.allowed_bits.max() else 0
-  tones.count(tone => not tone.is_forbidden) * most_bits * profile.symbols_per_second
+  tones.count(is_for_data) * most_bits * profile.symbols_per_second
 }
+
+spec fn is_for_data(tone: Tone) -> Bool { not tone.is_forbidden and not tone.is_pilot }

@@ -15,12 +15,12 @@ pub fn channels(tones: [Tone], profile: Profile) -> List<Channel> {
   tones.map(tone => channel(tone, profile))
 }
 
-// Returns what a tone needs and may be given. A forbidden one may be given nothing.
+// Returns what a tone needs and may be given for bits. A forbidden one or a pilot may have none.
 fn channel(tone: Tone, profile: Profile) -> Channel {
   claim result == stated_channel(tone, profile)
 
   unusable = Channel { first_bit: 1, limit: 0 }
-  if tone.is_forbidden { return unusable }
+  if tone.is_forbidden or tone.is_pilot { return unusable }
   Channel {
     first_bit: first_bit(tone, profile) else return unusable,
     limit: limit(femtowatts(tone.limit_dbm_per_hz) * profile.tone_spacing_hz),
@@ -55,11 +55,11 @@ pub spec fn are_stated(found: [Channel], tones: [Tone], profile: Profile) -> Boo
   found.size == tones.size and every i, tone in tones { found[i] == stated_channel(tone, profile) }
 }
 
-// A tone is only ruled out if it's forbidden, or its first bit needs over ten watts.
+// A tone is only ruled out if it's forbidden or a pilot, or its first bit needs over ten watts.
 spec fn stated_channel(tone: Tone, profile: Profile) -> Channel {
   dbm_per_hz = tone.noise_dbm_per_hz + tone.loss_db + profile.gap_db + profile.margin_db
   needed = stated_femtowatts(dbm_per_hz) * profile.tone_spacing_hz
-  if not tone.is_forbidden and rounded_up(needed) is some(first) {
+  if not tone.is_forbidden and not tone.is_pilot and rounded_up(needed) is some(first) {
     Channel { first_bit: first, limit: stated_tone_limit(tone, profile) }
   } else {
     Channel { first_bit: 1, limit: 0 }

@@ -104,6 +104,11 @@ pub fn with_noise(take tones: List<Tone>, first: Int, last: Int, db: F64) -> Lis
   tones
 }
 
+pub fn with_pilots(take tones: List<Tone>, pilots: [Int]) -> List<Tone> {
+  for i in pilots { tones[i].is_pilot = true }
+  tones
+}
+
 // Sets the noise to a level that depends on the frequency in MHz.
 pub fn with_background(take tones: List<Tone>, dbm_per_hz: fn(F64) -> F64) -> List<Tone> {
   for i in 1..tones.size { tones[i].noise_dbm_per_hz = dbm_per_hz(megahertz(i)) }

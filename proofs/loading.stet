@@ -20,10 +20,10 @@ proof fn under_top_bits(bits: [Bits], tones: [Tone], most_bits: Int, count: Size
   decreases count
   require count <= tones.size, bits.size == tones.size
   require every i, tone in tones {
-    bits[i] <= if tone.is_forbidden { 0 } else { most_bits }
+    bits[i] <= if is_for_data(tone) { most_bits } else { 0 }
   }
 
-  claim bits[..count].sum() <= tones[..count].count(tone => not tone.is_forbidden) * most_bits
+  claim bits[..count].sum() <= tones[..count].count(is_for_data) * most_bits
 
   if count > 0 { under_top_bits(bits, tones, most_bits, count - 1) }
 }
