@@ -37,9 +37,63 @@ test "a forbidden tone carries nothing, whatever its numbers are" {
   expect loaded.femtowatts[0] == 0
 }
 
-test "a pilot carries no bits" {
-  loaded = load(with_pilots(three_tones(), [2]), vdsl())
+test "a pilot carries no bits, and is sent at its limit" {
+  tones = with_pilots(three_tones(), [2])
+  loaded = load(tones, vdsl())
   expect loaded.bits == [0, 9, 0] and loaded.bits_per_second == 36_000
+  expect loaded.femtowatts == [0, 4_150_974_107, 6_834_851_892]
+  expect loaded.total_femtowatts == 10_985_825_999
+
+  found = diagnose(tones, vdsl())
+  expect found.loading == loaded
+  expect (found.rate_without_branch, found.rate_without_interference, found.rate_without_both)
+    == (36_000, 36_000, 36_000)
+}
+
+// With a loss of 500 dB, a first bit would need over ten watts.
+test "a pilot is sent at its own limit, whatever its loss" {
+  var tones = with_pilots(three_tones(), [2])
+  tones[2] = Tone { ..tones[2], loss_db: each(90.0, 500.0, -500.0), limit_dbm_per_hz: -63.0 }
+  loaded = load(tones, vdsl())
+  expect loaded.bits == [0, 9, 0]
+  expect loaded.femtowatts[2] == 2_161_369_945 and loaded.total_femtowatts == 6_312_344_052
+}
+
+test "a forbidden tone isn't sent, even as a pilot" {
+  var tones = with_pilots(three_tones(), [0])
+  tones[0].limit_dbm_per_hz = each(-58.0, 500.0, F64.nan())
+  expect load(tones, vdsl()) == load(three_tones(), vdsl())
+}
+
+test "the other tones share what the pilots leave of the total limit" {
+  // Of 100 microwatts, the pilot takes 10, and the others 1 + 2 + 4 + 8 + 16, and 10 + 20.
+  tones = with_pilots([tone(0.0), tone(10.0), tone(20.0, -50.0)], [2])
+  expect load(tones, round_profile(-10.0)).bits == [5, 2, 0]
+}
+
+test "the pilots may take all of the total limit, but not a femtowatt more" {
+  tones = with_pilots(three_tones(), [2])
+  profile = Profile { ..vdsl(), total_limit_dbm: 10.0 * F64(6_834_851_892.5).log10() - 120.0 }
+  expect load(tones, profile).femtowatts == [0, 0, 6_834_851_892]
+
+  lower = Profile { ..vdsl(), total_limit_dbm: 10.0 * F64(6_834_851_891.5).log10() - 120.0 }
+  expect load(tones, lower) fails :pilots_over_limit
+  expect diagnose(tones, lower) fails :pilots_over_limit
+  expect check_plans(tones, lower, [1]) fails :pilots_over_limit
+  expect load(with_pilots(tones, [1]), profile) fails :pilots_over_limit
+}
+
+test "pilots of over ten watts are refused under the highest limit, however many there are" {
+  tones = List.filled(each(1, 8192), Tone { ..tone(0.0, each(10.1, 500.0)), is_pilot: true })
+  expect load(tones, round_profile(40.0)) fails :pilots_over_limit
+}
+
+test "pilots over the limit are refused after a bad profile or tone, and before bad plans" {
+  var tones = with_pilots([tone(0.0), tone(0.0)], [0])
+  expect check_plans(tones, vdsl(), [0]) fails :pilots_over_limit
+  expect load(tones, Profile { ..vdsl(), margin_db: 501.0 }) fails :bad_margin
+  tones[1].loss_db = 501.0
+  expect load(tones, vdsl()) fails :bad_tone(1)
 }
 
 test "a pilot's readings are checked" {
@@ -107,15 +161,16 @@ test "a profile is accepted at each end of a range, and refused just beyond it" 
 }
 
 test describe {
-  :bad_tone(7)      => "tone 7 needs a loss, noise and limit from -500 to 500 dB"
-  :bad_tone_spacing => "the tone spacing must be from 1 to 1000000 Hz"
-  :bad_symbol_rate  => "the symbols per second must be from 1 to 1000000"
-  :bad_allowed_bits => "the allowed bits must be one or more numbers from 0 to 15"
-  :bad_gap          => "the gap must be from -500 to 500 dB"
-  :bad_margin       => "the margin must be from -500 to 500 dB"
-  :bad_total_limit  => "the total power limit must be from -500 to 40 dBm"
-  :too_many_plans   => "there must be no more than 32 plans"
-  :bad_plan(1)      => "plan 1 needs a rate from 1 to 1000000000000 bit/s"
+  :bad_tone(7)       => "tone 7 needs a loss, noise and limit from -500 to 500 dB"
+  :bad_tone_spacing  => "the tone spacing must be from 1 to 1000000 Hz"
+  :bad_symbol_rate   => "the symbols per second must be from 1 to 1000000"
+  :bad_allowed_bits  => "the allowed bits must be one or more numbers from 0 to 15"
+  :bad_gap           => "the gap must be from -500 to 500 dB"
+  :bad_margin        => "the margin must be from -500 to 500 dB"
+  :bad_total_limit   => "the total power limit must be from -500 to 40 dBm"
+  :too_many_plans    => "there must be no more than 32 plans"
+  :bad_plan(1)       => "plan 1 needs a rate from 1 to 1000000000000 bit/s"
+  :pilots_over_limit => "the pilots together must be within the total power limit"
 }
 
 type Tenths = Int where 0 <= it <= 1000
@@ -146,7 +201,13 @@ test "each tone's power carries its bits, and is within the limits in decibels" 
 // Lists what every bit costs in milliwatts, and buys the cheapest until the power runs out.
 fn plain_bit_count(tones: [Tone], profile: Profile) -> Int {
   var costs = List<F64>()
+  var left = F64(10).pow(profile.total_limit_dbm / 10.0)
   for each in tones.filter(each => not each.is_forbidden) {
+    if each.is_pilot {
+      left -= F64(10).pow(each.limit_dbm_per_hz / 10.0) * profile.tone_spacing_hz
+      continue
+    }
+
     first_db = each.loss_db + each.noise_dbm_per_hz + profile.gap_db + profile.margin_db
     for bits in 1..=15 {
       if first_db + 10.0 * F64(2.pow(bits) - 1).log10() > each.limit_dbm_per_hz { break }
@@ -154,7 +215,6 @@ fn plain_bit_count(tones: [Tone], profile: Profile) -> Int {
     }
   }
 
-  var left = F64(10).pow(profile.total_limit_dbm / 10.0)
   for bought, cost in costs.sorted_by(cost => cost) {
     left -= cost
     if left < 0.0 { return bought }
@@ -168,6 +228,10 @@ test "a long line is as fast as a plain count of its bits says" {
   tones = long_line().map(each => Tone { ..each, loss_db: times * each.loss_db, noise_dbm_per_hz })
   profile = Profile { ..adsl(), total_limit_dbm: each(0.0, 20.4, 40.0) }
   expect load(tones, profile).total_bits == plain_bit_count(tones, profile)
+
+  // Each of these takes 0.43 mW, except the one that's forbidden.
+  marked = with_pilots(tones, [10, 64, 511])
+  expect load(marked, profile).total_bits == plain_bit_count(marked, profile)
 }
 
 test "a diagnosis checks its input too" {

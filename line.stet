@@ -1,6 +1,7 @@
 // What the caller says about a line, and the check that it makes sense.
 
 import ./allocation { max_bits }
+import ./power
 
 // One narrow band of frequencies. A line's tones are listed in order from 0 Hz, with none left out.
 pub data Tone {
@@ -41,6 +42,7 @@ pub type Problem =
   | bad_total_limit
   | too_many_plans
   | bad_plan(Size)
+  | pilots_over_limit
 
 // No instrument reads this far from 0, so such a number is a mistake or a code for "unknown".
 const max_db = 500.0
@@ -67,6 +69,7 @@ pub Problem is Shown {
       :bad_total_limit => "the total power limit must be from -{max_db} to {max_total_dbm} dBm"
       :too_many_plans => "there must be no more than {max_plans} plans"
       :bad_plan(index) => "plan {index} needs a rate from 1 to {max_plan_rate} bit/s"
+      :pilots_over_limit => "the pilots together must be within the total power limit"
     }
   }
 }
@@ -86,7 +89,9 @@ pub fn find_problem(tones: [Tone], profile: Profile) -> Problem? {
   if not is_level(profile.gap_db) { return :bad_gap }
   if not is_level(profile.margin_db) { return :bad_margin }
   if not -max_db <= profile.total_limit_dbm <= max_total_dbm { return :bad_total_limit }
-  :bad_tone(try tones.find_where(tone => not tone.is_valid()))
+  if tones.find_where(tone => not tone.is_valid()) is some(at) { return :bad_tone(at) }
+  if power.left_for_bits(tones, profile) is none { return :pilots_over_limit }
+  none
 }
 
 // The same for a list of plans, each of which is a rate in bits per second.
@@ -114,6 +119,7 @@ pub spec fn is_in_range(tones: [Tone], profile: Profile) -> Bool {
     and not has_problem(tones, profile, :bad_margin)
     and not has_problem(tones, profile, :bad_total_limit)
     and every tone in tones { has_good_readings(tone) }
+    and power.stated_left_for_bits(tones, profile) >= 0
 }
 
 // The ranges are written out again here, so that a slip in the check can't change its claims too.
@@ -129,6 +135,8 @@ pub spec fn has_problem(tones: [Tone], profile: Profile, problem: Problem) -> Bo
     :bad_gap => not -500.0 <= profile.gap_db <= 500.0
     :bad_margin => not -500.0 <= profile.margin_db <= 500.0
     :bad_total_limit => not -500.0 <= profile.total_limit_dbm <= 40.0
+    :pilots_over_limit => power.stated_pilots(tones, profile) > power.stated_total_limit(profile)
+      and every tone in tones { has_good_readings(tone) }
     :too_many_plans | :bad_plan(_) => false
   }
 }

@@ -20,8 +20,9 @@ pub fn load(tones: [Tone], profile: Profile) -> Loading {
   claim keeps_rules(result, tones, profile) and wastes_nothing(result, tones, profile)
 
   channels = power.channels(tones, profile)
-  bits = allocation.allocate(channels, profile.allowed_bits, power.total_limit(profile))
-  of_bits(bits, channels, profile)
+  budget = power.left_for_bits(tones, profile) else panic("the pilots were checked")
+  bits = allocation.allocate(channels, profile.allowed_bits, budget)
+  of_bits(bits, channels, tones, profile)
 }
 
 // Cuts the line's full loading down to what a rate needs. The full loading must reach that rate.
@@ -34,18 +35,23 @@ pub fn trim(full: Loading, tones: [Tone], profile: Profile, rate: Int) -> Loadin
 
   channels = power.channels(tones, profile)
   needed = rate.ceil_div(profile.symbols_per_second)
-  proof adds_up(full, channels)
+  proof adds_up(full, channels, tones, profile)
   bits = allocation.trim(channels, profile.allowed_bits, full.bits, needed)
-  trimmed = of_bits(bits, channels, profile)
-  proof adds_up(trimmed, channels)
+  trimmed = of_bits(bits, channels, tones, profile)
+  proof adds_up(trimmed, channels, tones, profile)
   proof trimmed_keeps_rules(trimmed, full, tones, profile)
   trimmed
 }
 
-fn of_bits(take bits: List<Bits>, channels: [Channel], profile: Profile) -> Loading {
-  claim has_totals(result, channels, profile) and result.bits == old bits
+fn of_bits(take bits: List<Bits>, channels: [Channel], tones: [Tone], profile: Profile) -> Loading {
+  proved require bits.size == channels.size == tones.size
 
-  femtowatts = List.filled_by(bits.size, tone => Femtowatts(channels[tone].power(bits[tone])))
+  claim has_totals(result, channels, tones, profile) and result.bits == old bits
+
+  femtowatts = List.filled_by(
+    bits.size,
+    i => Femtowatts(channels[i].power(bits[i]) + power.pilot(tones[i], profile)),
+  )
   total_bits = bits.sum()
   Loading {
     bits,
@@ -56,7 +62,7 @@ fn of_bits(take bits: List<Bits>, channels: [Channel], profile: Profile) -> Load
   }
 }
 
-// These are rules 1 to 4 and 14 in NOTES.md.
+// These are rules 1 to 4 and 14 in NOTES.md, and each pilot is sent at its limit.
 pub spec fn keeps_rules(loading: Loading, tones: [Tone], profile: Profile) -> Bool {
   loading.bits.size == tones.size
     and loading.femtowatts.size == tones.size
@@ -67,7 +73,9 @@ pub spec fn keeps_rules(loading: Loading, tones: [Tone], profile: Profile) -> Bo
       if tone.is_forbidden { loading.bits[i] == 0 and loading.femtowatts[i] == 0 }
     }
     and every i, tone in tones {
-      if tone.is_pilot { loading.bits[i] == 0 }
+      if tone.is_pilot and not tone.is_forbidden {
+        loading.bits[i] == 0 and loading.femtowatts[i] == power.stated_tone_limit(tone, profile)
+      }
     }
     and every i, tone in tones {
       loading.femtowatts[i] <= power.stated_tone_limit(tone, profile)
@@ -76,18 +84,14 @@ pub spec fn keeps_rules(loading: Loading, tones: [Tone], profile: Profile) -> Bo
     and loading.total_femtowatts <= power.stated_total_limit(profile)
 }
 
-// Each tone has just the power that its bits need, and the fifth rule in NOTES.md holds.
+// Each tone has just the power that it needs, and the fifth rule in NOTES.md holds.
 pub spec fn wastes_nothing(loading: Loading, tones: [Tone], profile: Profile) -> Bool {
   channels = power.channels(tones, profile)
   allowed = profile.allowed_bits
-  budget = power.stated_total_limit(profile)
+  budget = power.stated_left_for_bits(tones, profile)
 
   power.are_stated(channels, tones, profile)
-    and loading.bits.size == channels.size
-    and loading.femtowatts.size == channels.size
-    and every i, channel in channels {
-      loading.femtowatts[i] == allocation.needed_power(channel, loading.bits[i])
-    }
+    and has_needed_powers(loading, channels, tones, profile)
     and allocation.is_within_limits(channels, allowed, budget, loading.bits)
     and allocation.is_full(channels, allowed, budget, loading.bits)
     and (if allocation.skips_no_count(allowed) {
@@ -95,19 +99,17 @@ pub spec fn wastes_nothing(loading: Loading, tones: [Tone], profile: Profile) ->
     })
 }
 
-// The loading reaches the rate, each tone has just the power that its bits need, and none could be
+// The loading reaches the rate, each tone has just the power that it needs, and none could be
 // lowered. If no count is skipped, one bit fewer wouldn't do, and nor would any less power.
 pub spec fn carries_cheaply(loading: Loading, tones: [Tone], profile: Profile, rate: Int) -> Bool {
   channels = power.channels(tones, profile)
   (allowed, symbols) = (profile.allowed_bits, profile.symbols_per_second)
+  spent = loading.total_femtowatts - power.stated_pilots(tones, profile)
 
   power.are_stated(channels, tones, profile)
     and loading.bits_per_second >= rate
-    and allocation.is_within_limits(channels, allowed, loading.total_femtowatts, loading.bits)
-    and loading.femtowatts.size == channels.size
-    and every i, channel in channels {
-      loading.femtowatts[i] == allocation.needed_power(channel, loading.bits[i])
-    }
+    and allocation.is_within_limits(channels, allowed, spent, loading.bits)
+    and has_needed_powers(loading, channels, tones, profile)
     and every count in loading.bits {
       every fewer in 0..count {
         if fewer == 0 or allowed.has(fewer) {
@@ -117,11 +119,25 @@ pub spec fn carries_cheaply(loading: Loading, tones: [Tone], profile: Profile, r
     }
     and (if allocation.skips_no_count(allowed) {
       (loading.total_bits - 1) * symbols < rate and every other: List<Bits> {
-        if allocation.is_within_limits(channels, allowed, loading.total_femtowatts - 1, other) {
+        if allocation.is_within_limits(channels, allowed, spent - 1, other) {
           other.sum() * symbols < rate
         }
       }
     })
+}
+
+// A tone has the power that its bits need, or that it's sent at as a pilot.
+spec fn has_needed_powers(
+  loading: Loading,
+  channels: [Channel],
+  tones: [Tone],
+  profile: Profile,
+) -> Bool {
+  loading.bits.size == loading.femtowatts.size == channels.size == tones.size
+    and every i, channel in channels {
+      loading.femtowatts[i]
+        == allocation.needed_power(channel, loading.bits[i]) + power.stated_pilot(tones[i], profile)
+    }
 }
 
 // The most that the service could ever give, with every data tone as full as the profile allows.

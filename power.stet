@@ -23,11 +23,32 @@ fn channel(tone: Tone, profile: Profile) -> Channel {
   if tone.is_forbidden or tone.is_pilot { return unusable }
   Channel {
     first_bit: first_bit(tone, profile) else return unusable,
-    limit: limit(femtowatts(tone.limit_dbm_per_hz) * profile.tone_spacing_hz),
+    limit: tone_limit(tone, profile),
   }
 }
 
-pub fn total_limit(profile: Profile) -> Femtowatts {
+// Returns the power that a tone is sent at as a pilot, which is 0 if it isn't one.
+pub fn pilot(tone: Tone, profile: Profile) -> Femtowatts {
+  claim result == stated_pilot(tone, profile)
+
+  if tone.is_pilot and not tone.is_forbidden { tone_limit(tone, profile) } else { 0 }
+}
+
+// Returns what the pilots leave of the total limit, or none if they're over it.
+pub fn left_for_bits(tones: [Tone], profile: Profile) -> Femtowatts? {
+  claim (result is not none) == (stated_left_for_bits(tones, profile) >= 0)
+  claim if result is some(left) { left == stated_left_for_bits(tones, profile) }
+
+  var left = total_limit(profile)
+  for tone in tones { left = try Femtowatts.of(left - pilot(tone, profile)) }
+  left
+}
+
+fn tone_limit(tone: Tone, profile: Profile) -> Femtowatts {
+  limit(femtowatts(tone.limit_dbm_per_hz) * profile.tone_spacing_hz)
+}
+
+fn total_limit(profile: Profile) -> Femtowatts {
   claim result == stated_total_limit(profile)
 
   limit(femtowatts(profile.total_limit_dbm))
@@ -41,8 +62,8 @@ fn first_bit(tone: Tone, profile: Profile) -> Femtowatts? {
   try needed.ceil().to_int(1, max_femtowatts)
 }
 
-// A tone's limit may be above max_femtowatts, but the total limit never is, so capping it changes
-// no loading.
+// A tone's limit may be above max_femtowatts, but the total limit is always below that. So capping
+// it changes no loading, and a pilot that's capped is still over the total limit.
 fn limit(exact: F64) -> Femtowatts {
   (exact * (1.0 - float_allowance)).floor().to_int_clamped(0, max_femtowatts)
 }
@@ -64,6 +85,18 @@ spec fn stated_channel(tone: Tone, profile: Profile) -> Channel {
   } else {
     Channel { first_bit: 1, limit: 0 }
   }
+}
+
+pub spec fn stated_pilot(tone: Tone, profile: Profile) -> Int {
+  if tone.is_forbidden or not tone.is_pilot { 0 } else { stated_tone_limit(tone, profile) }
+}
+
+pub spec fn stated_pilots(tones: [Tone], profile: Profile) -> Int {
+  tones.sum(tone => stated_pilot(tone, profile))
+}
+
+pub spec fn stated_left_for_bits(tones: [Tone], profile: Profile) -> Int {
+  stated_total_limit(profile) - stated_pilots(tones, profile)
 }
 
 pub spec fn stated_tone_limit(tone: Tone, profile: Profile) -> Int {

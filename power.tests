@@ -60,6 +60,20 @@ test "a tone gets its exact need and limit, under any profile" (
   })
 }
 
+test "a pilot gets its exact limit, whatever its loss, its noise and the margin" (
+  loss: Level,
+  noise: Level,
+  limit_level: Level,
+  margin: Level,
+  spacing: Spacing,
+) {
+  limit_dbm_per_hz = each(1.0, 0.1) * F64(limit_level)
+  tone = Tone { loss_db: F64(loss), noise_dbm_per_hz: F64(noise), limit_dbm_per_hz, is_pilot: true }
+  profile = Profile { ..vdsl(), tone_spacing_hz: F64(spacing), margin_db: F64(margin) }
+  exact_dbm = min(10.0 * F64(spacing).log10() + limit_dbm_per_hz, 40.0)
+  expect is_most_below(pilot(tone, profile), exact_dbm) and channel(tone, profile).limit == 0
+}
+
 test "a bit that needs exactly ten watts isn't loaded, and one that needs a hair less may be" {
   profile = Profile { ..vdsl(), tone_spacing_hz: 1e6, gap_db: 0.1 * -209.0, margin_db: 0.1 * 3.0 }
   tone = Tone { loss_db: 0.1 * 3.0, noise_dbm_per_hz: 0.1 * 3.0, limit_dbm_per_hz: 0.0 }

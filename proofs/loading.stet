@@ -29,29 +29,24 @@ proof fn under_top_bits(bits: [Bits], tones: [Tone], most_bits: Int, count: Size
 }
 
 // Everything else in the loading follows from its bits.
-spec fn has_totals(loading: Loading, channels: [Channel], profile: Profile) -> Bool {
-  loading.femtowatts.size == loading.bits.size <= channels.size
-    and every i, bits in loading.bits {
-      loading.femtowatts[i] == allocation.needed_power(channels[i], bits)
-    }
+spec fn has_totals(loading: Loading, channels: [Channel], tones: [Tone], profile: Profile) -> Bool {
+  has_needed_powers(loading, channels, tones, profile)
     and loading.total_bits == loading.bits.sum()
     and loading.total_femtowatts == loading.femtowatts.sum()
     and loading.bits_per_second == loading.bits.sum() * profile.symbols_per_second
 }
 
-proof fn adds_up(loading: Loading, channels: [Channel]) {
-  require loading.bits.size == channels.size, loading.femtowatts.size == channels.size
-  require every i, channel in channels {
-    loading.femtowatts[i] == allocation.needed_power(channel, loading.bits[i])
-  }
+proof fn adds_up(loading: Loading, channels: [Channel], tones: [Tone], profile: Profile) {
+  require has_needed_powers(loading, channels, tones, profile)
 
-  claim loading.femtowatts.sum() == allocation.total_power(channels, loading.bits)
+  claim loading.femtowatts.sum()
+    == allocation.total_power(channels, loading.bits) + power.stated_pilots(tones, profile)
 }
 
 proof fn trimmed_keeps_rules(trimmed: Loading, full: Loading, tones: [Tone], profile: Profile) {
   spec channels = power.channels(tones, profile)
 
-  require keeps_rules(full, tones, profile), has_totals(trimmed, channels, profile)
+  require keeps_rules(full, tones, profile), has_totals(trimmed, channels, tones, profile)
   require allocation.is_within_limits(
     channels, profile.allowed_bits, full.total_femtowatts, trimmed.bits,
   )
