@@ -1,4 +1,6 @@
-import ./samples { adsl, long_line, short_line, three_tones, vdsl, with_noise, with_notch }
+import ./samples {
+  adsl, long_line, short_line, three_tones, vdsl, with_noise, with_notch, with_pilots,
+}
 
 fn noisy_line() -> List<Tone> { with_noise(long_line(), 50, 120, 30.0) }
 
@@ -95,6 +97,39 @@ test "a verdict holds up to exactly its rate, and no further" {
   expect verdicts(answers) == [up_to, beyond, up_to]
 }
 
+test "a line with two pilots and no other tone reaches no plan" {
+  PlanCheck { diagnosis: found, answers } = check(with_pilots(three_tones(), [1, 2]), vdsl(), [1])
+  expect found.loading.bits_per_second == 0
+  expect found.loading.femtowatts == [0, 6_834_851_892, 6_834_851_892]
+  expect verdicts(answers) == [:out_of_reach]
+  expect spares(answers) == [none] and repaired_spares(answers) == [none]
+}
+
+test "plans on a sound line with a pilot" {
+  tones = with_pilots(three_tones(), [2])
+  answers = check(tones, vdsl(), [24_000, 36_000, 36_001, 60_001]).answers
+  expect verdicts(answers) == [:now, :now, :out_of_reach, :out_of_reach]
+  expect spares(answers) == [112, 21, -9, none] and repaired_spares(answers) == spares(answers)
+  expect loaded(answers[0]).bits == [0, 6, 0]
+  expect loaded(answers[0]).total_femtowatts == 7_346_615_823
+  expect loaded(answers[1]) == loading.load(tones, vdsl())
+  expect answers[2..].all(answer => answer.loading is none)
+}
+
+test "the slowest plan's loading still has the pilot" {
+  answer = check(with_pilots(three_tones(), [2]), vdsl(), [1]).answers[0]
+  expect loaded(answer).femtowatts == [0, 8_123_237, 6_834_851_892]
+}
+
+test "plans on a line with a branch, interference and a pilot" {
+  tones = with_pilots(line_with_both_faults(), [64])
+  answers = check(tones, vdsl(), [100_000_000, 119_780_000]).answers
+  expect verdicts(answers) == [:now, :either]
+  expect spares(answers) == [54, -1] and repaired_spares(answers) == [90, 38]
+  expect loaded(answers[0]).total_bits == 25_000 and microwatts(answers[0]) == 4122
+  expect loaded(answers[0]).femtowatts[64] == 6_834_851_892
+}
+
 type Count = Int where 1 <= it <= 15
 type Level = Int where 0 <= it <= 60
 type Percent = Int where 0 <= it <= 130
@@ -166,4 +201,44 @@ test "each answer agrees with loading and diagnosing the line afresh" (
     expect trimmed.bits_per_second >= rate
     for i, power in trimmed.femtowatts { expect power <= found.loading.femtowatts[i] }
   }
+}
+
+type Position = Int where 0 <= it < 300
+
+// The pilots take from none to nearly all of a total limit that's tight enough to bind.
+test "pilots anywhere change no finding, carry no bits and stay within the total limit" (
+  has_branch: Bool,
+  has_interference: Bool,
+  positions: List<Position>,
+  left_db: Level,
+  percent: Percent,
+) {
+  set_time_limit(120s)
+  unmarked = small_line(has_branch, has_interference)
+  tones = with_pilots(unmarked, positions.map(at => Int(at)))
+  pilots = tones.count(tone => tone.is_pilot)
+
+  // Each pilot takes 0.43125 mW, less the rounding.
+  total_milliwatts = 0.43125 * F64(pilots) + F64(10).pow(F64(left_db) / 10.0 - 4.0)
+  profile = Profile { ..adsl(), total_limit_dbm: 10.0 * total_milliwatts.log10() }
+  rate = loading.load(tones, profile).bits_per_second * percent / 100 + 1
+  PlanCheck { diagnosis: found, answers } = check(tones, profile, [rate])
+
+  plain = diagnosis.diagnose(unmarked, profile)
+  expect found.notches == plain.notches and found.branch == plain.branch
+  expect found.interference == plain.interference
+
+  for each in [found.loading, answers[0].loading else found.loading] {
+    expect F64(each.total_femtowatts) <= 1e12 * total_milliwatts
+    for at in positions {
+      expect each.bits[at] == 0 and each.femtowatts[at] == 431_249_999_999
+    }
+  }
+
+  expect_true_figure(
+    answers[0].spare_tenths_after_repairs,
+    profile,
+    rate,
+    other => diagnosis.diagnose(tones, other).rate_without_both,
+  )
 }
