@@ -115,6 +115,7 @@ func (c *call) tones(tones []Tone) C.copperline_ToneSlice {
 			noise_dbm_per_hz: C.double(tone.NoiseDBmPerHz),
 			limit_dbm_per_hz: C.double(tone.LimitDBmPerHz),
 			is_forbidden:     C.bool(tone.Forbidden),
+			is_pilot:         C.bool(tone.Pilot),
 		}
 	})
 	return C.copperline_ToneSlice{data: data, size: size}

@@ -11,6 +11,10 @@ type Tone struct {
 
 	// Set Forbidden if the tone mustn't be used, or wasn't measured. Its numbers are then ignored.
 	Forbidden bool
+
+	// Set Pilot if the tone is sent steadily at its limit, and carries no data. Its power counts
+	// toward TotalLimitDBm. It has no effect on a tone that's forbidden.
+	Pilot bool
 }
 
 // Profile has the rules of the service that runs on the line.
@@ -94,10 +98,10 @@ type PlanCheck struct {
 	Answers   []Answer
 }
 
-// InputError says that a number was out of range. Any other error means that the library ran out
-// of memory, or has a bug.
+// InputError says that a number was out of range, or that the pilots alone are over the total
+// limit. Any other error means that the library ran out of memory, or has a bug.
 type InputError struct {
-	Tone    int // The position of the tone that's wrong, or -1 if it's the profile or the plans.
+	Tone    int // The position of the tone that's wrong, or -1 if no one tone is.
 	Message string
 }
 
