@@ -22,7 +22,9 @@ pub fn load(tones: [Tone], profile: Profile) -> Loading {
   channels = power.channels(tones, profile)
   budget = power.left_for_bits(tones, profile) else panic("the pilots were checked")
   bits = allocation.allocate(channels, profile.allowed_bits, budget)
-  of_bits(bits, channels, tones, profile)
+  loaded = of_bits(bits, channels, tones, profile)
+  proof adds_up(loaded, channels, tones, profile)
+  loaded
 }
 
 // Cuts the line's full loading down to what a rate needs. The full loading must reach that rate.

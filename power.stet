@@ -40,7 +40,12 @@ pub fn left_for_bits(tones: [Tone], profile: Profile) -> Femtowatts? {
   claim if result is some(left) { left == stated_left_for_bits(tones, profile) }
 
   var left = total_limit(profile)
-  for tone in tones { left = try Femtowatts.of(left - pilot(tone, profile)) }
+  for at, tone in tones {
+    invariant left == stated_left_for_bits(tones[..at], profile)
+
+    left = try Femtowatts.of(left - pilot(tone, profile))
+  }
+
   left
 }
 
@@ -88,6 +93,10 @@ spec fn stated_channel(tone: Tone, profile: Profile) -> Channel {
 }
 
 pub spec fn stated_pilot(tone: Tone, profile: Profile) -> Int {
+  opaque
+
+  claim 0 <= result <= 10_000_000_000_000_000
+
   if tone.is_forbidden or not tone.is_pilot { 0 } else { stated_tone_limit(tone, profile) }
 }
 

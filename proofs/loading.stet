@@ -28,6 +28,28 @@ proof fn under_top_bits(bits: [Bits], tones: [Tone], most_bits: Int, count: Size
   if count > 0 { under_top_bits(bits, tones, most_bits, count - 1) }
 }
 
+// The rules don't depend on the loss or the noise, so a mended line's loading keeps the line's own.
+pub proof fn keeps_rules_unmended(
+  loading: Loading,
+  mended: [Tone],
+  tones: [Tone],
+  profile: Profile,
+) {
+  about keeps_rules(loading, mended, profile), keeps_rules(loading, tones, profile)
+
+  claim if differ_only_in_readings(mended, tones) and keeps_rules(loading, mended, profile) {
+    keeps_rules(loading, tones, profile)
+  }
+}
+
+pub spec fn differ_only_in_readings(mended: [Tone], tones: [Tone]) -> Bool {
+  mended.size == tones.size and every i, tone in tones {
+    identical(mended[i].limit_dbm_per_hz, tone.limit_dbm_per_hz)
+      and mended[i].is_forbidden == tone.is_forbidden
+      and mended[i].is_pilot == tone.is_pilot
+  }
+}
+
 // Everything else in the loading follows from its bits.
 spec fn has_totals(loading: Loading, channels: [Channel], tones: [Tone], profile: Profile) -> Bool {
   has_needed_powers(loading, channels, tones, profile)
