@@ -22,6 +22,7 @@ export fn diagnose(tones: [Tone], profile: Profile) -> Diagnosis fails Problem {
   claim if fails Problem(problem) { line.has_problem(tones, profile, problem) }
   claim if succeeds { diagnosis.keeps_rules(result, tones, profile) }
   claim if succeeds { diagnosis.has_mended_rates(result, tones, profile) }
+  claim if succeeds { identical(result, diagnosis.diagnose(tones, profile)) }
   claim if succeeds { result.rate_without_both <= loading.top_rate(tones, profile) }
 
   if line.find_problem(tones, profile) is some(problem) { fail problem }

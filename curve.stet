@@ -2,18 +2,29 @@
 
 part proofs/curve
 
-import ./line { Tone }
+import ./line { Profile, Tone }
 
 // The points are in order of frequency. Forbidden tones leave gaps between them.
 pub data Curve { points: List<Point>, tone_spacing_hz: F64 }
 pub data Point { tone: Size, hz: Int, db: F64 }
 
+pub fn loss(tones: [Tone], profile: Profile) -> Curve {
+  of(tones, profile.tone_spacing_hz, tone => tone.loss_db)
+}
+
+pub fn noise(tones: [Tone], profile: Profile) -> Curve {
+  of(tones, profile.tone_spacing_hz, tone => tone.noise_dbm_per_hz)
+}
+
 pub fn of(tones: [Tone], tone_spacing_hz: F64, reading: fn(Tone) -> F64) -> Curve {
   claim identical(result.tone_spacing_hz, tone_spacing_hz)
   claim if 1.0 <= tone_spacing_hz <= 1e6 { result.is_in_order() }
+  claim identical(result.points, points_of(tones, tone_spacing_hz, reading))
 
   var points = List<Point>()
   for index, tone in tones {
+    invariant identical(points, points_of(tones[..index], tone_spacing_hz, reading))
+
     proof comes_last(points, index, tone_spacing_hz)
     if tone.is_forbidden { continue }
     hz = (F64(index) * tone_spacing_hz).round().to_int() else panic("the spacing was checked")

@@ -1,5 +1,7 @@
 // Finds what's slowing a line, and estimates its rate without that.
 
+part proofs/diagnosis
+
 import ./branch { Branch }
 import ./curve { Curve }
 import ./interference { Interference }
@@ -30,6 +32,7 @@ pub fn diagnose(tones: [Tone], profile: Profile) -> Diagnosis {
 
   claim keeps_rules(result, tones, profile)
   claim has_mended_rates(result, tones, profile)
+  claim has_findings(result, tones, profile)
   claim result.rate_without_both <= loading.top_rate(tones, profile)
 
   examine(tones, profile).diagnosis
@@ -40,6 +43,7 @@ pub fn examine(tones: [Tone], profile: Profile) -> Examination {
 
   claim keeps_rules(result.diagnosis, tones, profile)
   claim has_mended_rates(result.diagnosis, tones, profile)
+  claim has_findings(result.diagnosis, tones, profile)
   claim has_mended_lines(result, tones, profile)
   claim has_rates_of_lines(result, tones, profile)
 
@@ -150,6 +154,17 @@ pub spec fn keeps_rules(diagnosis: Diagnosis, tones: [Tone], profile: Profile) -
       diagnosis.rate_without_interference == now
         and diagnosis.rate_without_both == diagnosis.rate_without_branch
     })
+}
+
+// The findings are those of the line's own readings.
+spec fn has_findings(diagnosis: Diagnosis, tones: [Tone], profile: Profile) -> Bool {
+  ripple = notches.ripple(tones, profile)
+
+  notches.ripple(tones, profile) returns _
+    and interference.survey(tones, profile) returns _
+    and identical(diagnosis.notches, notches.find(ripple))
+    and identical(diagnosis.branch, branch.find(diagnosis.notches, ripple))
+    and identical(diagnosis.interference, interference.survey(tones, profile).found)
 }
 
 // Says which line each estimate is the rate of. Without the interference only the noise differs

@@ -2,7 +2,7 @@
 
 import ./bands
 import ./crosstalk
-import ./curve
+import ./curve { Curve, Point }
 import ./line { Profile, Tone }
 
 pub data Interference {
@@ -20,19 +20,28 @@ pub data Survey { found: List<Interference>, quiet_tones: List<Tone> }
 pub fn survey(tones: [Tone], profile: Profile) -> Survey {
   claim is_only_quieter(result.quiet_tones, tones)
   claim if result.found.is_empty() { identical(result.quiet_tones, tones) }
+  claim is_found_in_curves(result.found, tones, profile)
 
-  noise = curve.of(tones, profile.tone_spacing_hz, tone => tone.noise_dbm_per_hz)
-  loss = curve.of(tones, profile.tone_spacing_hz, tone => tone.loss_db)
+  (found, rises) = find(curve.noise(tones, profile), curve.loss(tones, profile))
 
-  var found = List<Interference>(), quiet_tones = copy tones
+  var quiet_tones = copy tones
+  for point in rises {
+    quiet_tones[point.tone].noise_dbm_per_hz -= max(point.db, 0.0)
+  }
+
+  Survey { found, quiet_tones }
+}
+
+// Returns what was found, and how far it raises the noise on each tone that it touches.
+fn find(noise: Curve, loss: Curve) -> (List<Interference>, List<Point>) {
+  claim if result.0.is_empty() { result.1.is_empty() }
+
+  var found = List<Interference>(), rises = List<Point>()
   for band in bands.find(crosstalk.leveled(noise, loss)) {
     runs = band.runs()
     if not runs.any(run => crosstalk.is_really_raised(noise, run)) { continue }
 
-    for point in band.rises {
-      quiet_tones[point.tone].noise_dbm_per_hz -= max(point.db, 0.0)
-    }
-
+    rises.extend(band.rises)
     for run in runs {
       peak = run.max_by(point => point.db) else panic("a run has a point")
       high_hz = run[run.size - 1].hz
@@ -40,7 +49,15 @@ pub fn survey(tones: [Tone], profile: Profile) -> Survey {
     }
   }
 
-  Survey { found, quiet_tones }
+  (found, rises)
+}
+
+// What's found depends on nothing but the two curves.
+spec fn is_found_in_curves(found: [Interference], tones: [Tone], profile: Profile) -> Bool {
+  curve.noise(tones, profile) returns _
+    and curve.loss(tones, profile) returns _
+    and find(curve.noise(tones, profile), curve.loss(tones, profile)) returns _
+    and identical(found, find(curve.noise(tones, profile), curve.loss(tones, profile)).0)
 }
 
 // The two lines differ only in their noise, which is nowhere louder on the first.

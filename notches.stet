@@ -46,8 +46,7 @@ pub fn ripple(tones: [Tone], profile: Profile) -> Curve {
   claim identical(result.tone_spacing_hz, profile.tone_spacing_hz)
   claim if line.is_in_range(tones, profile) { result.is_in_order() }
 
-  loss = curve.of(tones, profile.tone_spacing_hz, tone => tone.loss_db)
-  loss.without_cable_slope(max_spike_tones).without_spikes(max_spike_tones)
+  curve.loss(tones, profile).without_cable_slope(max_spike_tones).without_spikes(max_spike_tones)
 }
 
 // Returns the notches in order of frequency.

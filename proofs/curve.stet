@@ -29,3 +29,15 @@ proof fn rounds_in_order(low: Size, high: Size, tone_spacing_hz: F64) {
   prove F64(low) * tone_spacing_hz <= F64(high) * tone_spacing_hz
   prove (F64(low) * tone_spacing_hz).round() <= (F64(high) * tone_spacing_hz).round()
 }
+
+// Of each tone, a curve only has the reading and whether it's forbidden.
+pub spec fn points_of(tones: [Tone], tone_spacing_hz: F64, reading: fn(Tone) -> F64) -> [Point] {
+  last = tones.last() else return []
+  tone = tones.size - 1
+  before = points_of(tones[..tone], tone_spacing_hz, reading)
+  if not last.is_forbidden and hz_of(tone, tone_spacing_hz) is some(hz) {
+    before + [Point { tone, hz, db: reading(last) }]
+  } else {
+    before
+  }
+}

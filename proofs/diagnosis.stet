@@ -1,0 +1,75 @@
+// Why marking a pilot changes nothing that's found. Faults are found from two curves, the loss and
+// the noise, and those are the same whichever tones are pilots.
+
+part of diagnosis
+
+// This is rule 15 in NOTES.md.
+pub proof fn pilots_change_no_finding(a: [Tone], b: [Tone], profile: Profile) {
+  require differ_only_in_pilots(a, b), line.is_in_range(a, profile), line.is_in_range(b, profile)
+
+  claim if diagnose(a, profile) returns x {
+    if diagnose(b, profile) returns y {
+      identical(x.notches, y.notches)
+        and identical(x.branch, y.branch)
+        and identical(x.interference, y.interference)
+    }
+  }
+
+  same_ripple(a, b, profile)
+  same_interference(a, b, profile)
+}
+
+spec fn differ_only_in_pilots(a: [Tone], b: [Tone]) -> Bool {
+  a.size == b.size
+    and every i, tone in a { identical(b[i], Tone { ..tone, is_pilot: b[i].is_pilot }) }
+}
+
+proof fn same_points(a: [Tone], b: [Tone], spacing_hz: F64) {
+  decreases a.size
+  require differ_only_in_pilots(a, b)
+
+  claim identical(
+    curve.points_of(a, spacing_hz, tone => tone.loss_db),
+    curve.points_of(b, spacing_hz, tone => tone.loss_db),
+  )
+  claim identical(
+    curve.points_of(a, spacing_hz, tone => tone.noise_dbm_per_hz),
+    curve.points_of(b, spacing_hz, tone => tone.noise_dbm_per_hz),
+  )
+
+  if a.size > 0 { same_points(a[..a.size - 1], b[..b.size - 1], spacing_hz) }
+}
+
+proof fn same_curves(a: [Tone], b: [Tone], profile: Profile) {
+  require differ_only_in_pilots(a, b), 1.0 <= profile.tone_spacing_hz <= 1e6
+
+  claim if curve.loss(a, profile) returns x {
+    if curve.loss(b, profile) returns y { identical(x, y) }
+  }
+
+  claim if curve.noise(a, profile) returns x {
+    if curve.noise(b, profile) returns y { identical(x, y) }
+  }
+
+  same_points(a, b, profile.tone_spacing_hz)
+}
+
+proof fn same_ripple(a: [Tone], b: [Tone], profile: Profile) {
+  require differ_only_in_pilots(a, b), 1.0 <= profile.tone_spacing_hz <= 1e6
+
+  claim if notches.ripple(a, profile) returns x {
+    if notches.ripple(b, profile) returns y { identical(x, y) }
+  }
+
+  same_curves(a, b, profile)
+}
+
+proof fn same_interference(a: [Tone], b: [Tone], profile: Profile) {
+  require differ_only_in_pilots(a, b), 1.0 <= profile.tone_spacing_hz <= 1e6
+
+  claim if interference.survey(a, profile) returns x {
+    if interference.survey(b, profile) returns y { identical(x.found, y.found) }
+  }
+
+  same_curves(a, b, profile)
+}
