@@ -425,3 +425,25 @@ test "any valid line gets an answer" (runs: List<(Level, Level, u8, Bool)>, spac
   found = diagnose(tones, Profile { ..vdsl(), tone_spacing_hz: F64(spacing) })
   expect found.loading.bits.size == tones.size
 }
+
+// Each mended line is loaded too, and its pilots have to fit as the caller's did.
+test "any line whose pilots just fit gets an answer" (runs: List<(Level, Level, u8, Bool, Bool)>) {
+  tones = runs.flat_map(
+    ((loss, noise, length, is_forbidden, is_pilot)) => List.filled(length % 16, Tone {
+      loss_db: F64(loss),
+      noise_dbm_per_hz: F64(noise),
+      limit_dbm_per_hz: -58.0,
+      is_forbidden,
+      is_pilot,
+    })
+  )
+
+  femtowatts = 6_834_851_892 * tones.count(tone => tone.is_pilot and not tone.is_forbidden)
+  total_limit_dbm = 10.0 * (F64(femtowatts) * (1.0 + 1e-11) + 0.5).log10() - 120.0
+  found = diagnose(tones, Profile { ..vdsl(), total_limit_dbm })
+  for i, tone in tones {
+    if not tone.is_pilot { continue }
+    expect found.loading.bits[i] == 0
+    expect found.loading.femtowatts[i] == if tone.is_forbidden { 0 } else { 6_834_851_892 }
+  }
+}
