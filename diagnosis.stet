@@ -53,6 +53,7 @@ pub fn examine(tones: [Tone], profile: Profile) -> Examination {
   spare = branch.find(all_notches, ripple)
   survey = interference.survey(tones, profile)
 
+  prove loading.differ_only_in_readings(survey.quiet_tones, tones)
   now = loaded.bits_per_second
   var lines: List<List<Tone>> = [copy tones], quiet = now
   if not survey.found.is_empty() {
@@ -67,6 +68,7 @@ pub fn examine(tones: [Tone], profile: Profile) -> Examination {
       without_branch
     } else {
       both = with_less_loss(survey.quiet_tones, gains)
+      prove loading.differ_only_in_readings(both, tones)
       estimate(both, profile, max(without_branch, quiet), edit lines)
     }
   }
@@ -129,6 +131,7 @@ fn gains_without(spare: Branch, ripple: Curve, tones: [Tone], quiet_tones: [Tone
 }
 
 fn with_less_loss(tones: [Tone], gains: [F64]) -> List<Tone> {
+  claim loading.differ_only_in_readings(result, tones)
   claim result.size == tones.size and every i, tone in tones {
     identical(result[i], Tone { ..tone, loss_db: tone.loss_db - gains[i] })
   }

@@ -43,6 +43,8 @@ pub proof fn keeps_rules_unmended(
 }
 
 pub spec fn differ_only_in_readings(mended: [Tone], tones: [Tone]) -> Bool {
+  opaque
+
   mended.size == tones.size and every i, tone in tones {
     identical(mended[i].limit_dbm_per_hz, tone.limit_dbm_per_hz)
       and mended[i].is_forbidden == tone.is_forbidden
