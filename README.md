@@ -92,21 +92,39 @@ It takes up to 32 plans, each a rate from 1 to 10^12 bit/s, and returns the diag
 - **The spare margin after repairs** is the same, for the estimate without both.
 - **The loading** carries the plan at the profile's margin for the least power. It's nil unless the verdict is *now*.
 
+## Pilots
+A pilot is a tone that's sent steadily and carries no data. Any tones may be marked, in all three calls.
+```go
+tones[2].Pilot = true
+loading, err := copperline.Load(tones, profile)
+if err != nil {
+	log.Fatal(err)
+}
+fmt.Println(loading.Bits, loading.Femtowatts) // [0 9 0] [0 4150974107 6834851892]
+```
+- A pilot is sent at its tone's own limit, rounded down to a femtowatt, whatever its loss, its noise and the margin. That shows in every loading, even the slowest plan's.
+- The other tones share what the pilots leave of the total limit. If the pilots alone are over it, the line is refused with an `*InputError`.
+- It stays a pilot after any repair and at any margin, so no estimate, verdict or spare margin counts bits on it.
+- Its readings are checked like any other tone's, and count in finding notches, a branch and interference.
+- Don't forbid it as well. A forbidden tone isn't sent and its readings are ignored, even if it's marked.
+
 ## What's proved
 These hold for every call that returns.
-- Input is refused if, and only if, a number is outside the ranges above, no count of bits is listed or there are over 32 plans. The refusal names a field that's really wrong, or the first bad tone. Only if there's none does it name too many plans, or else the first bad one.
+- Input is refused if, and only if, a number is outside the ranges above, no count of bits is listed, the pilots alone are over the total limit or there are over 32 plans. The refusal names a field that's really wrong, the first bad tone or, if no tone is bad, pilots that are really over the limit. Only if there's none of those does it name too many plans, or else the first bad one.
 - Each tone carries no bits or an allowed number of them, and the rate is exactly their sum times the symbols per second.
 - A forbidden tone gets no bits and no power.
-- No tone's power is over its limit, and their sum isn't over the total limit.
-- Each tone gets just the power that its bits need. In the line's full loading, what's left over can't raise any tone, and if the profile allows every count from 1 to its largest, no loading within the limits has more bits, or as many for less power.
+- A pilot gets no bits, and exactly its own limit unless it's forbidden. That holds in the line's loading, in each plan's, and in those behind the estimates and the spare margins.
+- No tone's power is over its limit, and their sum, with the pilots', isn't over the total limit.
+- Each tone but a pilot gets just the power that its bits need. In the line's full loading, what's left over can't raise any tone, and if the profile allows every count from 1 to its largest, no loading within the limits has more bits, or as many for less power.
 - Those needs and limits are whole femtowatts, given by the formulas at the end of power.stet, which share no code with the loader. That the formulas are right in decibels, and round to the safe side, is only tested.
 - A branch is suggested only if at least three different notches, of those that are reported, each lie within a tenth of its spacing of an odd multiple of half that spacing. Finding the notches is only tested.
 - A branch is always suggested if the lowest three reported notches are at 1/2, 3/2 and 5/2 of a spacing of 150 kHz or more, to within a twentieth of it, and are at least a thirtieth of it wide. That they're reported in order, and that the suggested length is right, is only tested.
+- Two lines that differ only in which tones are pilots get the same notches, branch and interference, if neither is refused.
 - Each estimate is the rate of a mended line, loaded by the rules above within the caller's own limits. It's only higher than that where the line was faster with less mended, and then it's that rate.
   - Without the interference, the line differs only in its noise, which is nowhere louder. Where it's quieter, and by how much, is only tested.
   - Without the branch, it differs only in its loss, which is lowered only inside the notches that agree. By how much is only tested.
   - Without both, it has both of those changes.
-- No estimate is below the present rate, or above the rate with the most allowed bits on every usable tone. None is above the present rate unless what it removes was found.
+- No estimate is below the present rate, or above the rate with the most allowed bits on every usable tone that isn't a pilot. None is above the present rate unless what it removes was found.
 - Plans come with the same diagnosis that `Diagnose` gives, and each verdict is the first that's true of its rates. So a plan is *now* just when the present rate reaches it, and is only offered after a repair whose estimate reaches it.
 - A plan has a loading just when it's *now*. That reaches the plan within every limit, for no more power than the full loading, and no tone could be lowered with the plan still reached. If no count is skipped, it has the fewest bits that reach the plan, and no loading within the limits does so for less power.
 - The line reaches a plan at its spare margin, and a tenth more misses the plan or is out of range. The figure is 0 or more just when the plan is *now*. There's none just when the plan is missed both now and at the lowest margin.
@@ -116,6 +134,7 @@ These hold for every call that returns.
 - If the profile skips counts, the loading falls short of the best by less than its widest step. That's at most one bit for a profile that only leaves out 1.
 - Among bits that cost the same, the lower tone gets its bit first. If counts are skipped, a plan's loading has no bit beyond those that buying the cheapest first would give it.
 - Diagnosing the line afresh, with the spare margin after repairs added, gives an estimate that reaches the plan, and a tenth more doesn't.
+- A line with no pilot gets the answers that it got before tones could be pilots.
 - Six plans on 4,096 tones take under a second.
 - Real branches and interference are found, the lengths and estimates are sensible, and rough readings of a sound line, or of part of one, don't suggest a branch. The tests try each whole length of branch from 20 to 240 m. They use a model of the cable, and no readings from a real modem. Notches can also agree by chance, as they did on about 1 in 20 lines that had eight at random places.
 - Each reported notch is really there, at the depth that's given.
