@@ -90,7 +90,7 @@ It takes up to 32 plans, each a rate from 1 to 10^12 bit/s, and returns the diag
 - **The verdict** is the first that's true of *now*, *either* (each repair is enough by itself), *without the branch* or *without the interference*, *without both* and *out of reach*. *Out of reach* rests on the cautious estimates above, so a repaired line may still carry the plan.
 - **The spare margin** is how far the profile's margin could rise, in tenths of a dB, with the line still reaching the plan when it's loaded afresh. A shortfall is below 0, and the figure is nil if even the lowest margin doesn't make it up. Only margins from -500 to 500 dB are tried. If the profile skips counts of bits, several figures may fit, and one of them is given.
 - **The spare margin after repairs** is the same, for the estimate without both.
-- **The loading** carries the plan at the profile's margin for the least power. It's nil unless the verdict is *now*.
+- **The loading** carries the plan at the profile's margin for the least power. If the profile skips counts of bits, it may have extra bits and take more. It's nil unless the verdict is *now*.
 
 ## Pilots
 A pilot is a tone that's sent steadily and carries no data. Any tones may be marked, in all three calls.
@@ -109,26 +109,46 @@ fmt.Println(loading.Bits, loading.Femtowatts) // [0 9 0] [0 4150974107 683485189
 - Don't forbid it as well. A forbidden tone isn't sent and its readings are ignored, even if it's marked.
 
 ## What's proved
-These hold for every call that returns.
-- Input is refused if, and only if, a number is outside the ranges above, no count of bits is listed, the pilots alone are over the total limit or there are over 32 plans. The refusal names a field that's really wrong, the first bad tone or, if no tone is bad, pilots that are really over the limit. Only if there's none of those does it name too many plans, or else the first bad one.
+These hold for every call that returns. The proofs cover the library, and stop at three places:
+- **The Go code** that passes your input in and the answers out is only tested.
+- **Finding notches and interference** is only tested, and so is how much a repair gains. No proof says that a fault on the line is reported, that a reported one is real, or that a repaired line will reach its estimate. REVIEWS.md has lines whose faults are missed or made up.
+- **A tone's need and its limit** are whole femtowatts, given by the formulas at the end of power.stet. That those are right in decibels, and round to the safe side, is only tested.
+
+A profile *skips no count* if it allows every number of bits from 1 to its largest. One that allows 2 to 15 skips a count, so the rules on the most bits and the least power aren't proved for it.
+
+**Refusals**
+- Input is refused just when a number is outside the ranges above, no count of bits is listed, the pilots alone are over the total limit, or there are over 32 plans.
+- A refusal names something that's really wrong, and if that's a tone or a plan, it's the first bad one. Pilots are only blamed if no tone is bad, and plans only if the line and the profile are good.
+
+**Every loading,** whether it's the line's, a plan's, or one behind an estimate or a spare margin
 - Each tone carries no bits or an allowed number of them, and the rate is exactly their sum times the symbols per second.
-- A forbidden tone gets no bits and no power.
-- A pilot gets no bits, and exactly its own limit unless it's forbidden. That holds in the line's loading, in each plan's, and in those behind the estimates and the spare margins.
+- A forbidden tone gets no bits and no power, even if it's marked as a pilot.
+- Any other pilot gets no bits, and exactly its own limit.
+- The rest of the tones get just the power that their bits need.
 - No tone's power is over its limit, and their sum, with the pilots', isn't over the total limit.
-- Each tone but a pilot gets just the power that its bits need. In the line's full loading, what's left over can't raise any tone, and if the profile allows every count from 1 to its largest, no loading within the limits has more bits, or as many for less power.
-- Those needs and limits are whole femtowatts, given by the formulas at the end of power.stet, which share no code with the loader. That the formulas are right in decibels, and round to the safe side, is only tested.
-- A branch is suggested only if at least three different notches, of those that are reported, each lie within a tenth of its spacing of an odd multiple of half that spacing. Finding the notches is only tested.
-- A branch is always suggested if the lowest three reported notches are at 1/2, 3/2 and 5/2 of a spacing of 150 kHz or more, to within a twentieth of it, and are at least a thirtieth of it wide. That they're reported in order, and that the suggested length is right, is only tested.
-- Two lines that differ only in which tones are pilots get the same notches, branch and interference, if neither is refused.
-- Each estimate is the rate of a mended line, loaded by the rules above within the caller's own limits. It's only higher than that where the line was faster with less mended, and then it's that rate.
-  - Without the interference, the line differs only in its noise, which is nowhere louder. Where it's quieter, and by how much, is only tested.
-  - Without the branch, it differs only in its loss, which is lowered only inside the notches that agree. By how much is only tested.
-  - Without both, it has both of those changes.
-- No estimate is below the present rate, or above the rate with the most allowed bits on every usable tone that isn't a pilot. None is above the present rate unless what it removes was found.
-- Plans come with the same diagnosis that `Diagnose` gives, and each verdict is the first that's true of its rates. So a plan is *now* just when the present rate reaches it, and is only offered after a repair whose estimate reaches it.
-- A plan has a loading just when it's *now*. That reaches the plan within every limit, for no more power than the full loading, and no tone could be lowered with the plan still reached. If no count is skipped, it has the fewest bits that reach the plan, and no loading within the limits does so for less power.
-- The line reaches a plan at its spare margin, and a tenth more misses the plan or is out of range. The figure is 0 or more just when the plan is *now*. There's none just when the plan is missed both now and at the lowest margin.
-- The same holds after repairs, for the fastest of the line and the mended lines above. That figure is 0 or more just when the plan isn't *out of reach*, is at least the first figure, and equals it if nothing was found.
+
+**The line's full loading**
+- The power that's left over can't raise any tone to more bits.
+- If the profile skips no count, no loading within the limits has more bits, or as many for less power.
+
+**Findings**
+- A branch is suggested only if at least three of the reported notches agree on its spacing. Each is at 1/2, 3/2, 5/2… of that spacing, to within a tenth of it. The length that's given is only tested.
+- A branch is always suggested if the first three reported notches are at 1/2, 3/2 and 5/2 of a spacing of 150 kHz or more. Each has to be within a twentieth of the spacing of its place, and at least a thirtieth of it wide. This rests on the notches being listed in order, which is only tested.
+- Marking pilots changes no notch, branch or interference, unless it gets the line refused.
+
+**Estimates**
+- Each is the rate of a mended copy of the line, fully loaded within your own limits. If the line was faster with less mended, it's that faster rate.
+- Mending interference only lowers the noise. Mending a branch only lowers the loss, and only inside the notches that agree. The estimate without both has both changes.
+- None is below the present rate, and none is above it unless what it removes was found.
+- None is above the rate with the most allowed bits on every usable tone that isn't a pilot.
+
+**Plans**
+- They come with the same diagnosis that `Diagnose` gives, and each verdict is the first that's true of its rates. So a plan is *now* just when the present rate reaches it, and is only offered after a repair whose estimate reaches it.
+- A plan has a loading just when it's *now*. That loading reaches the plan for no more power than the full loading, and would miss it if any tone had fewer bits.
+- If the profile skips no count, that loading has the fewest bits that reach the plan, and no loading within the limits reaches it for less power.
+- With its spare margin added to the profile's margin, the line reaches the plan. With a tenth of a dB more, it misses the plan or the margin is out of range.
+- The spare margin is 0 or more just when the plan is *now*. It's nil just when the plan is missed both now and at the lowest margin.
+- The spare margin after repairs is found in the same way, for the fastest of the line and its mended copies. It's 0 or more just when the plan isn't *out of reach*. It's never below the plain spare margin, and equals it if nothing was found.
 
 ## What's only tested
 - If the profile skips counts, the loading falls short of the best by less than its widest step. That's at most one bit for a profile that only leaves out 1.
