@@ -1,8 +1,7 @@
 # Notes
 
 ## Open questions
-- **What if the pilots alone need more than the total limit?** The ticket sends each at its own limit, and rule 4 forbids that here. Today all three calls refuse the line. Turning the pilots down would give an answer, but with a rate of 0 and pilots that the modems may not hear, and nothing to say why.
-- **Is a tone that's both forbidden and a pilot sent?** Today it isn't, by rule 3. It's treated as any forbidden tone, so the backend has to stop forbidding the tones that it marks.
+There are none.
 
 ## Rules that must always hold
 1. Every tone carries no bits, or a whole number of them that the profile allows.
@@ -29,7 +28,8 @@
 - Among bits that cost the same, the lower tone gets its bit first.
 - A pilot is sent at its tone's own limit, rounded down, whatever its loss, its noise and the margin. That shows in every loading, however slow the plan, and the other tones share what's left of the total limit.
 - A pilot's readings are checked like any other tone's, and count in finding faults. It stays a pilot after any repair and at any margin.
-- Pilots that are over the total limit are refused after a bad profile or tone, and before bad plans. They may take all of it.
+- A tone that's both forbidden and a pilot is just forbidden, so it isn't sent.
+- Pilots that are over the total limit by themselves are refused, after a bad profile or tone, and before bad plans. They may take all of it.
 - A notch is at least 3 dB deep, and deeper if the measurement is rough, either over most of the line or over the 128 tones around it. A spike of up to three tones is a bad reading, even at an end or beside forbidden tones, if the line has ten usable tones or more. A notch that's more than a quarter in forbidden tones isn't reported.
 - Only the pattern of an open-ended branch suggests a fault. Its notches are at 1/2, 3/2, 5/2… of their spacing.
 - Each stray notch below the last one that agrees, and each one that's missing from usable tones, takes one more agreeing notch to make up for it. But a spacing is given up if, at a place with no notch, those outnumber the ones that agree by three.

@@ -36,6 +36,33 @@ func TestAPilotInAllThreeCalls(t *testing.T) {
 	}
 }
 
+func TestAForbiddenPilotInAllThreeCalls(t *testing.T) {
+	tones := threeTones()
+	tones[2].Forbidden, tones[2].Pilot = true, true
+	want := copperline.Loading{
+		Bits:            []int{0, 9, 0},
+		Femtowatts:      []int64{0, 4_150_974_107, 0},
+		TotalBits:       9,
+		TotalFemtowatts: 4_150_974_107,
+		BitsPerSecond:   36_000,
+	}
+
+	if got, err := copperline.Load(tones, vdsl()); err != nil || !reflect.DeepEqual(got, want) {
+		t.Errorf("Load: got %+v, %v, want %+v", got, err, want)
+	}
+	if got, err := copperline.Diagnose(tones, vdsl()); err != nil || !reflect.DeepEqual(got.Loading, want) {
+		t.Errorf("Diagnose: got %+v, %v, want %+v", got, err, want)
+	}
+
+	got, err := copperline.CheckPlans(tones, vdsl(), []int64{24_000})
+	if err != nil || !reflect.DeepEqual(got.Diagnosis.Loading, want) || got.Answers[0].Verdict != copperline.Now {
+		t.Fatalf("CheckPlans: got %+v, %v", got, err)
+	}
+	if slow := got.Answers[0].Loading; !slices.Equal(slow.Bits, []int{0, 6, 0}) || slow.TotalFemtowatts != 511_763_931 {
+		t.Errorf("CheckPlans: got %+v", slow)
+	}
+}
+
 func TestPilotsOverTheTotalLimit(t *testing.T) {
 	// Each pilot takes -21.7 dBm.
 	tones, profile := threeTones(), vdsl()
