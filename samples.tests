@@ -33,9 +33,12 @@ pub fn cable(meters: F64) -> List<Tone> {
 // The loss that a branch with an open end adds, from the equations of a transmission line. The
 // cable weakens the echo, and delays it more at low frequencies.
 pub fn branch_db(meters: F64, tone: Int) -> F64 {
-  nepers = cable_db(2.0 * meters, megahertz(tone)) / 8.686
+  echo_db(meters, cable_db(2.0 * meters, megahertz(tone)) / 8.686, megahertz(tone))
+}
+
+fn echo_db(meters: F64, nepers: F64, mhz: F64) -> F64 {
   echo = (-nepers).exp()
-  in_phase = echo * (4.0 * pi * megahertz(tone) * meters / 200.0 + nepers).cos()
+  in_phase = echo * (4.0 * pi * mhz * meters / 200.0 + nepers).cos()
   10.0 * ((9.0 + 6.0 * in_phase + echo * echo) / (4.0 + 8.0 * in_phase + 4.0 * echo * echo)).log10()
 }
 
@@ -136,15 +139,18 @@ pub fn three_tones() -> List<Tone> {
   [Tone { ..tone, is_forbidden: true }, tone, Tone { ..tone, loss_db: 45.0 }]
 }
 
-// A short VDSL2 line with a branch whose echo doesn't fade.
+// The loss of a short line with a branch whose echo doesn't fade.
+pub fn unfading_db(branch_meters: F64, mhz: F64) -> F64 {
+  c = (pi * mhz * branch_meters / 50.0).cos()
+  6.0 * mhz.sqrt() + 10.0 * ((9.49 + 4.2 * c) / (5.96 + 5.6 * c)).log10()
+}
+
+// That line, on VDSL2.
 pub fn short_line(noise_dbm_per_hz: F64, branch_meters: F64 = 25.0) -> List<Tone> {
-  downstream(List.filled_by(4096, i => {
-    c = (pi * megahertz(i) * branch_meters / 50.0).cos()
-    Tone {
-      loss_db: 6.0 * megahertz(i).sqrt() + 10.0 * ((9.49 + 4.2 * c) / (5.96 + 5.6 * c)).log10(),
-      noise_dbm_per_hz,
-      limit_dbm_per_hz: -58.0,
-    }
+  downstream(List.filled_by(4096, i => Tone {
+    loss_db: unfading_db(branch_meters, megahertz(i)),
+    noise_dbm_per_hz,
+    limit_dbm_per_hz: -58.0,
   }))
 }
 
@@ -181,5 +187,36 @@ pub fn jagged(stretches: [Stretch]) -> List<Tone> {
     tones.grow_by((stretch.forbidden else 0) / 8, Tone { ..last, is_forbidden: true })
   }
 
+  tones
+}
+
+pub fn gfast() -> Profile {
+  Profile {
+    ..vdsl(),
+    tone_spacing_hz: 51_750.0,
+    symbols_per_second: 48_000,
+    allowed_bits: List.filled_by(12, n => n + 1),
+    total_limit_dbm: 4.0,
+  }
+}
+
+// A G.fast line whose loss depends on the frequency in MHz.
+pub fn gfast_line(loss_db: fn(F64) -> F64) -> List<Tone> {
+  List.filled_by(2048, i => Tone {
+    loss_db: loss_db(F64(i) * 0.05175),
+    noise_dbm_per_hz: -140.0,
+    limit_dbm_per_hz: -76.0,
+    is_forbidden: i < 43,
+  })
+}
+
+// The loss that linecheck's model gives a cable, which has a branch unless that length is 0.
+pub fn modeled_db(meters: F64, branch_meters: F64, mhz: F64) -> F64 {
+  nepers = 2.2e-3 * mhz.sqrt()
+  20.0 / F64(10).ln() * nepers * meters + echo_db(branch_meters, 2.0 * nepers * branch_meters, mhz)
+}
+
+pub fn with_forbidden(take tones: List<Tone>, first: Int, last: Int) -> List<Tone> {
+  for i in first..=last { tones[i].is_forbidden = true }
   tones
 }

@@ -1,0 +1,40 @@
+// Whole answers for lines that the owner has given, as a customer would be told them.
+
+import ./copperline
+import ./diagnosis { Diagnosis }
+import ./line { Profile, Tone }
+import ./plans { Verdict }
+import ./samples { gfast, gfast_line, modeled_db, unfading_db, with_forbidden }
+
+fn answer(tones: [Tone], profile: Profile, plan: Int) -> (Diagnosis, Verdict) {
+  checked = copperline.check_plans(tones, profile, [plan])
+  (checked.diagnosis, checked.answers[0].verdict)
+}
+
+fn has_branch(found: Diagnosis, shortest: F64, longest: F64) -> Bool {
+  found.branch is some(spare) and shortest <= spare.length_meters <= longest
+}
+
+test "a branch of 34 m is reported on G.fast" {
+  (found, verdict) = answer(gfast_line(mhz => unfading_db(34.0, mhz)), gfast(), 300_000_000)
+  expect found.loading.bits_per_second == 268_992_000
+  expect 33 <= found.notches.size <= 35
+  expect has_branch(found, 0.95 * 34.0, 1.05 * 34.0)
+  expect 310_000_000 <= found.rate_without_branch <= 332_208_000
+  expect verdict == :without_branch
+}
+
+test "a branch of 58 m is reported on G.fast, though its notches fade" {
+  found = copperline.diagnose(gfast_line(mhz => modeled_db(200.0, 58.0, mhz)), gfast())
+  expect found.loading.bits_per_second == 624_720_000
+  expect has_branch(found, 55.0, 62.0)
+  expect 624_720_000 < found.rate_without_branch <= 728_496_000
+}
+
+test "a branch of 45 m is reported from G.fast's lowest 30 MHz" {
+  tones = with_forbidden(gfast_line(mhz => modeled_db(200.0, 45.0, mhz)), 580, 2047)
+  found = copperline.diagnose(tones, gfast())
+  expect found.loading.bits_per_second == 264_672_000
+  expect has_branch(found, 43.0, 48.0)
+  expect 264_672_000 < found.rate_without_branch <= 289_104_000
+}
