@@ -1,9 +1,12 @@
 import random
-import ./line { Tone }
-import ./samples { cable, downstream, vdsl, with_branch, with_jitter, with_notch, with_rough_part }
+import ./line { Profile, Tone }
+import ./samples {
+  cable, downstream, gfast, gfast_line, modeled_db, unfading_db, vdsl, with_branch, with_jitter,
+  with_notch, with_rough_part,
+}
 
-fn branch_of(tones: [Tone]) -> Branch? {
-  ripple = notches.ripple(tones, vdsl())
+fn branch_of(tones: [Tone], profile: Profile = vdsl()) -> Branch? {
+  ripple = notches.ripple(tones, profile)
   find(notches.find(ripple), ripple)
 }
 
@@ -116,6 +119,17 @@ test "branches of every length from 20 to 240 m are found, from the downstream b
 }
 
 expect branch_of(downstream(with_branch(cable(500.0), each(250.0, 260.0)))) is not none
+
+test "branches of every length from 5 to 90 m are found on G.fast, whether or not they fade" {
+  for whole_meters in 5..=90 {
+    meters = F64(whole_meters)
+    unfading = branch_of(gfast_line(mhz => unfading_db(meters, mhz)), gfast())
+    expect unfading is some(found) and found.length_meters.is_near(meters, 0.05 * meters)
+
+    fading = branch_of(gfast_line(mhz => modeled_db(200.0, meters, mhz)), gfast())
+    expect fading is some(found) and found.length_meters.is_near(meters, 0.05 * meters)
+  }
+}
 
 // Whoever is told of a fault may pay an engineer to look for it.
 test "a sound line isn't called faulty, however roughly it's measured" {

@@ -1,5 +1,6 @@
 import ./samples {
-  Stretch, cable, downstream, jagged, vdsl, with_branch, with_jitter, with_notch, with_rough_part,
+  Stretch, cable, downstream, jagged, unfading_db, vdsl, with_branch, with_forbidden, with_jitter,
+  with_notch, with_rough_part,
 }
 
 fn notches_of(tones: [Tone]) -> List<Notch> { find(ripple(tones, vdsl())) }
@@ -94,6 +95,39 @@ test "every notch that's reported is there, and is reported once" (stretches: Li
     peak_db = inside.map(point => point.db).max() else panic("a notch has tones")
     expect notch.depth_db == peak_db - max(inside[0].db, inside[inside.size - 1].db)
     expect notch.depth_db >= 3.0
+  }
+}
+
+// From 20 to 200 tones.
+type PeriodTenths = Int where 200 <= it <= 2000
+
+test "deep and regular notches in exact readings are all reported, on tones of any width" (
+  period: PeriodTenths,
+  width: u8,
+  gap: (u8, u8)?,
+) {
+  tone_spacing_hz = [4312.5, 8625.0, 51_750.0, 103_500.0][width % 4]
+  period_tones = F64(period) / 10.0
+  meters = 1e8 / (period_tones * tone_spacing_hz)
+  var tones = List.filled_by(1024, i => Tone {
+    loss_db: unfading_db(meters, F64(i) * tone_spacing_hz / 1e6),
+    noise_dbm_per_hz: -140.0,
+    limit_dbm_per_hz: -76.0,
+    is_forbidden: i < 43,
+  })
+
+  if gap is some((first, count)) {
+    tones = with_forbidden(tones, 3 * Int(first), 3 * Int(first) + Int(count % 100))
+  }
+
+  found = find(ripple(tones, Profile { ..vdsl(), tone_spacing_hz }))
+    .map(notch => F64(notch.frequency_hz) / tone_spacing_hz)
+
+  // Each notch that's wholly on usable tones is found in its place.
+  for place in 0..10_230 / period {
+    (first, last) = (place * period / 10, (place + 1) * period / 10)
+    if tones[first..last + 1].any(tone => tone.is_forbidden) { continue }
+    expect found.any(tone => tone.is_near((F64(place) + 0.5) * period_tones, 1.5))
   }
 }
 
