@@ -2,6 +2,7 @@
 
 part proofs/curve
 
+import sorted
 import ./line { Profile, Tone }
 
 // The points are in order of frequency. Forbidden tones leave gaps between them.
@@ -188,6 +189,20 @@ fn total(points: [Point], term: fn(Point) -> F64) -> F64 {
   var sum = 0.0
   for point in points { sum += term(point) }
   sum
+}
+
+// These two return 0 if there's nothing to measure.
+pub fn median(take sizes: List<F64>) -> F64 {
+  if sizes.is_empty() { return 0.0 }
+  middle = sizes.size / 2
+  sorted.select_nth(edit sizes, middle, (a, b) => a < b)
+  sizes[middle]
+}
+
+pub fn average(sizes: [F64]) -> F64 {
+  var total = 0.0
+  for size in sizes { total += size }
+  total / F64(max(sizes.size, 1))
 }
 
 // Each point is at its tone's frequency, and none is below an earlier one.

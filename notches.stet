@@ -1,8 +1,8 @@
 // Finds the frequencies at which a line loses much more signal than it does on either side.
 
-import sorted
-import ./curve { Curve, Point }
+import ./curve { Curve, Point, average, median }
 import ./line { Profile, Tone }
+import ./repeats { Pattern }
 
 pub data Notch {
   // The middle of the notch.
@@ -28,6 +28,11 @@ pub const group_tones = 8
 // Random errors seldom swing by this many times their roughness, even over thousands of tones.
 const min_depth_in_roughness = 10.0
 
+// Close notches are as rough as errors, but they repeat. So it's also enough for a notch to be this
+// many times as deep as the ripple misses its pattern by, over the whole line and in each patch.
+const min_depth_in_median_misses = 12.0
+const min_depth_in_mean_misses = 8.0
+
 // Part of a line may be far rougher than the rest, so each run of this many tones is judged too.
 const patch_tones = 128
 
@@ -51,12 +56,17 @@ pub fn ripple(tones: [Tone], profile: Profile) -> Curve {
 
 // Returns the notches in order of frequency.
 pub fn find(ripple: Curve) -> List<Notch> {
-  min_swing_db = max(min_depth_db, min_depth_in_roughness * roughness_db(ripple.points))
-  turns = turning_points(ripple.points, min_swing_db)
+  pattern = Pattern.of(ripple.points)
+  swing_db = min(
+    min_depth_in_roughness * roughness_db(ripple.points),
+    min_depth_in_median_misses * pattern.median_miss_db(ripple.points),
+  )
+
+  turns = turning_points(ripple.points, max(min_depth_db, swing_db))
   var found = List<Notch>()
   for i in 1..turns.size - 1 by 2 {
     notch = measure(ripple, turns[i - 1], turns[i], turns[i + 1]) else continue
-    if notch.depth_db >= local_swing_db(ripple, turns[i]) { found.push(notch) }
+    if notch.depth_db >= local_swing_db(ripple, pattern, turns[i]) { found.push(notch) }
   }
 
   found
@@ -73,7 +83,7 @@ pub fn roughness_db(points: [Point]) -> F64 {
 }
 
 // Returns how far errors could swing in the roughest patch at a position.
-fn local_swing_db(ripple: Curve, at: Int) -> F64 {
+fn local_swing_db(ripple: Curve, pattern: Pattern, at: Int) -> F64 {
   if ripple.tone_spacing_hz > max_patch_spacing_hz { return 0.0 }
 
   var worst_db = 0.0
@@ -84,7 +94,8 @@ fn local_swing_db(ripple: Curve, at: Int) -> F64 {
 
     // A patch has so few groups that the median of these would sometimes be far too low.
     coarse_db = min_depth_in_coarse_wiggles * average(wiggles(patch, group_tones))
-    worst_db = max(worst_db, min(fine_db, coarse_db))
+    irregular_db = min_depth_in_mean_misses * pattern.mean_miss_db(patch)
+    worst_db = max(worst_db, min(min(fine_db, coarse_db), irregular_db))
   }
 
   worst_db
@@ -101,20 +112,6 @@ fn wiggles(points: [Point], reach: Int) -> List<F64> {
   }
 
   found
-}
-
-// These two return 0 if there's nothing to measure.
-fn median(take sizes: List<F64>) -> F64 {
-  if sizes.is_empty() { return 0.0 }
-  middle = sizes.size / 2
-  sorted.select_nth(edit sizes, middle, (a, b) => a < b)
-  sizes[middle]
-}
-
-fn average(sizes: [F64]) -> F64 {
-  var total = 0.0
-  for size in sizes { total += size }
-  total / F64(max(sizes.size, 1))
 }
 
 // Returns the positions of the troughs and the peaks in turn, beginning and ending with a trough.
