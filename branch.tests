@@ -148,6 +148,32 @@ test "a sound line isn't called faulty if only its lowest band is measured rough
   }
 }
 
+// A backend may draw straight lines between the readings of its groups.
+test "a sound G.fast line is seldom called faulty for errors that glide from group to group" {
+  (last, db) = each((250, 2.0), (599, 1.0), (599, 2.0), (1100, 1.5))
+  sound = gfast_line(mhz => modeled_db(100.0, 0.0, mhz))
+  var rng = random.new(1), mistakes = 0
+  for _ in 0..100 {
+    errors = List.filled_by(last / 8 + 2, _ => db * rng.normal())
+    var tones = copy sound
+    for i in 40..=last {
+      tones[i].loss_db += errors[i / 8] + (errors[i / 8 + 1] - errors[i / 8]) * F64(i % 8) / 8.0
+    }
+
+    if branch_of(tones, gfast()) is not none { mistakes += 1 }
+  }
+
+  expect mistakes <= 3
+}
+
+// Suggesting nothing would pass the test above.
+test "errors on G.fast's highest tones don't hide a branch" {
+  meters = each(10.0, 34.0, 90.0)
+  tones = with_rough_part(gfast_line(mhz => unfading_db(meters, mhz)), 1500, 2047, 2.0, 1, 4)
+  expect branch_of(tones, gfast()) is some(found)
+    and found.length_meters.is_near(meters, 0.05 * meters)
+}
+
 test "a branch is found among close or steep notches that are read in groups" {
   meters = each(20.0, 100.0, 200.0, 270.0)
   exact = with_branch(cable(500.0), meters)

@@ -1,6 +1,6 @@
 import ./samples {
-  Stretch, cable, downstream, jagged, unfading_db, vdsl, with_branch, with_forbidden, with_jitter,
-  with_notch, with_rough_part,
+  Stretch, cable, downstream, gfast, gfast_line, jagged, unfading_db, vdsl, with_branch,
+  with_forbidden, with_jitter, with_notch, with_rough_part,
 }
 
 fn notches_of(tones: [Tone]) -> List<Notch> { find(ripple(tones, vdsl())) }
@@ -137,14 +137,20 @@ type Tenths = Int where 0 <= it <= 50
 type RoughPart { offset: u16, extra_tones: u16, errors: Tenths, grouping: u8, seed: u64 }
 
 fn RoughPart.laid_on(self, tones: [Tone], from: Int) -> List<Tone> {
-  first = from + Int(@offset) % (4096 - 128 - from)
-  last = min(first + 127 + Int(@extra_tones) % 2000, 4095)
+  first = from + Int(@offset) % (tones.size - 128 - from)
+  last = min(first + 127 + Int(@extra_tones) % 2000, tones.size - 1)
   with_rough_part(copy tones, first, last, F64(@errors) / 10.0, @seed, 1 << (@grouping % 4))
 }
 
 // Any one error may happen to be large, but it takes three notches to suggest a fault.
 test "errors make hardly any notches, whichever part of the line has them" (rough: RoughPart) {
   expect notches_of(rough.laid_on(cable(500.0), 33)).size < 3
+}
+
+test "errors make hardly any notches on tones of any width" (rough: RoughPart, width: u8) {
+  profile = Profile { ..gfast(), tone_spacing_hz: [8625.0, 17_250.0, 51_750.0][width % 3] }
+  sound = gfast_line(mhz => 6.0 * mhz.sqrt())
+  expect find(ripple(rough.laid_on(sound, 40), profile)).size < 3
 }
 
 test "errors that happen to be smooth on most of a patch's groups aren't notches" {
