@@ -101,12 +101,8 @@ test "every notch that's reported is there, and is reported once" (stretches: Li
 // From 20 to 200 tones.
 type PeriodTenths = Int where 200 <= it <= 2000
 
-test "deep and regular notches in exact readings are all reported, on tones of any width" (
-  period: PeriodTenths,
-  width: u8,
-  gap: (u8, u8)?,
-) {
-  tone_spacing_hz = [4312.5, 8625.0, 51_750.0, 103_500.0][width % 4]
+// Returns true if each notch that's wholly on usable tones is found in its place.
+fn are_all_found(period: PeriodTenths, tone_spacing_hz: F64, gap: (Int, Int)?) -> Bool {
   period_tones = F64(period) / 10.0
   meters = 1e8 / (period_tones * tone_spacing_hz)
   var tones = List.filled_by(1024, i => Tone {
@@ -116,19 +112,31 @@ test "deep and regular notches in exact readings are all reported, on tones of a
     is_forbidden: i < 43,
   })
 
-  if gap is some((first, count)) {
-    tones = with_forbidden(tones, 3 * Int(first), 3 * Int(first) + Int(count % 100))
-  }
+  if gap is some((first, last)) { tones = with_forbidden(tones, first, last) }
 
   found = find(ripple(tones, Profile { ..vdsl(), tone_spacing_hz }))
     .map(notch => F64(notch.frequency_hz) / tone_spacing_hz)
 
-  // Each notch that's wholly on usable tones is found in its place.
   for place in 0..10_230 / period {
     (first, last) = (place * period / 10, (place + 1) * period / 10)
     if tones[first..last + 1].any(tone => tone.is_forbidden) { continue }
-    expect found.any(tone => tone.is_near((F64(place) + 0.5) * period_tones, 1.5))
+    if not found.any(tone => tone.is_near((F64(place) + 0.5) * period_tones, 1.5)) { return false }
   }
+
+  true
+}
+
+test "deep and regular notches in exact readings are all reported, on tones of any width" (
+  period: PeriodTenths,
+  width: u8,
+  gap: (u8, u8)?,
+) {
+  forbidden = gap.map(((first, count)) => (3 * Int(first), 3 * Int(first) + Int(count % 100)))
+  expect are_all_found(period, [4312.5, 8625.0, 51_750.0, 103_500.0][width % 4], forbidden)
+}
+
+test "notches are reported where their best period leads into a gap" {
+  expect are_all_found(222, 51_750.0, (126, 217))
 }
 
 type Tenths = Int where 0 <= it <= 50

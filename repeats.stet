@@ -11,10 +11,10 @@ const max_period_tones = 128
 // About this many points are enough to choose a period.
 const search_points = 400
 
-// A curve's level on each tone that was measured, and the period at which it repeats best.
-pub type Pattern { levels: List<F64?>, period: Int }
+// A curve's level on each tone that was measured, and its periods, with the one at which it repeats
+// best first. They're whole numbers of tones, so that may be a multiple of the notches' own.
+pub type Pattern { levels: List<F64?>, periods: List<Int> }
 
-// The period is a whole number of tones, so it may be a multiple of the notches' own.
 pub fn Pattern.of(points: [Point]) -> Pattern {
   var levels = List<F64?>.filled((points.last()?.tone else 0) + 1, none)
   for point in points { levels[point.tone] = point.db }
@@ -23,28 +23,34 @@ pub fn Pattern.of(points: [Point]) -> Pattern {
   stride = 2 * (points.size / (2 * search_points)) + 1
   sampled = points.chunks(stride).map(chunk => chunk[0])
 
-  var best = min_period_tones, least_db = F64.infinity()
+  var ranked = List<(F64, Int)>()
   for period in min_period_tones..=max_period_tones {
-    miss_db = curve.average(misses(levels, period, sampled) else continue)
-    if miss_db < least_db { (best, least_db) = (period, miss_db) }
+    ranked.push((curve.average(misses(levels, [period], sampled) else continue), period))
   }
 
-  Pattern { levels, period: best }
+  Pattern { levels, periods: ranked.sorted_by(((db, _)) => db).map(((_, period)) => period) }
 }
 
 // These two say how far some of the curve's points are from repeating. That's without limit if most
 // of them have nothing to be compared with.
 pub fn Pattern.median_miss_db(self, points: [Point]) -> F64 {
-  curve.median(misses(@levels, @period, points) else return F64.infinity())
+  curve.median(misses(@levels, @periods, points) else return F64.infinity())
 }
 
 pub fn Pattern.mean_miss_db(self, points: [Point]) -> F64 {
-  curve.average(misses(@levels, @period, points) else return F64.infinity())
+  curve.average(misses(@levels, @periods, points) else return F64.infinity())
 }
 
-fn misses(levels: [F64?], period: Int, points: [Point]) -> List<F64>? {
-  found =
-    points.filter_map(point => (point.db - (try expected_db(levels, period, point.tone))).abs())
+// Each point is judged by the first period that doesn't lead into a gap.
+fn misses(levels: [F64?], periods: [Int], points: [Point]) -> List<F64>? {
+  var found = List<F64>()
+  for point in points {
+    for period in periods {
+      found.push((point.db - (expected_db(levels, period, point.tone) else continue)).abs())
+      break
+    }
+  }
+
   if 2 * found.size > points.size { found } else { none }
 }
 
