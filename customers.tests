@@ -7,7 +7,10 @@ import ./diagnosis { Diagnosis }
 import ./line { Profile, Tone }
 import ./notches
 import ./plans { Verdict }
-import ./samples { gfast, gfast_line, modeled_db, unfading_db, with_forbidden }
+import ./samples {
+  cable, downstream, gfast, gfast_line, modeled, modeled_db, unfading_db, vdsl, with_forbidden,
+  within_range,
+}
 
 fn answer(tones: [Tone], profile: Profile, plan: Int) -> (Diagnosis, Verdict) {
   checked = copperline.check_plans(tones, profile, [plan])
@@ -58,4 +61,24 @@ test "at most 3 in 100 sound G.fast lines get a branch from errors on their lowe
   }
 
   expect mistakes <= 3
+}
+
+test "a loss that stops at 96 dB doesn't hide a branch" {
+  tones = within_range(modeled(downstream(cable(0.0)), 2200.0, 130.0))
+  (found, verdict) = answer(tones, vdsl(), 8_500_000)
+  expect found.loading.bits_per_second == 7_540_000
+  expect found.notches.size == 5 and has_branch(found, 135.0, 137.0)
+  expect 8_700_000 <= found.rate_without_branch <= 9_452_000
+  expect verdict == :without_branch
+
+  forbidden = copperline.diagnose(with_forbidden(tones, 1206, 4095), vdsl())
+  expect found.notches == forbidden.notches and found.branch == forbidden.branch
+}
+
+test "a loss that stops at 96 dB makes no notch on a sound line" {
+  found = copperline.diagnose(within_range(modeled(downstream(cable(0.0)), 3400.0)), vdsl())
+  expect found.notches == []
+  expect found.loading.bits_per_second == 3_016_000
+  expect (found.rate_without_branch, found.rate_without_interference, found.rate_without_both)
+    == (3_016_000, 3_016_000, 3_016_000)
 }

@@ -220,3 +220,14 @@ pub fn with_forbidden(take tones: List<Tone>, first: Int, last: Int) -> List<Ton
   for i in first..=last { tones[i].is_forbidden = true }
   tones
 }
+
+// Lays linecheck's model on another line's tones.
+pub fn modeled(take tones: List<Tone>, meters: F64, branch_meters: F64 = 0.0) -> List<Tone> {
+  for i in 0..tones.size { tones[i].loss_db = modeled_db(meters, branch_meters, megahertz(i)) }
+  tones
+}
+
+// A modem gives any loss over 96 dB as 96.
+pub fn within_range(tones: [Tone]) -> List<Tone> {
+  tones.map(tone => Tone { ..tone, loss_db: min(tone.loss_db, 96.0) })
+}
