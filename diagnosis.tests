@@ -1,6 +1,6 @@
 import ./samples {
   adsl, branch_db, cable, downstream, long_line, short_line, silence, vdsl, with_branch,
-  with_background, with_crosstalk, with_jitter, with_noise, with_notch, with_pilots,
+  with_background, with_crosstalk, with_jitter, with_noise, with_notch, with_pilots, within_range,
 }
 
 fn rate(tones: [Tone]) -> Int { loading.load(tones, vdsl()).bits_per_second }
@@ -374,6 +374,23 @@ test "a forbidden tone's numbers change nothing" {
 
   scrambled = tones.map(tone => if tone.is_forbidden { unknown } else { tone })
   expect diagnose(scrambled, vdsl()) == diagnose(tones, vdsl())
+}
+
+// On the longer lines, the loss is over 96 dB in the notches before it is between them.
+test "a loss that wasn't measured adds nothing to what's promised" (site: Site, is_shared: Bool) {
+  sound = cable(between(2000.0, 5000.0, site.cable))[..870]
+  branched = with_branch(copy sound, between(100.0, 240.0, site.branch))
+  crosstalk_db = if is_shared { -85.0 } else { silence }
+  found = diagnose(within_range(with_crosstalk(branched, _ => crosstalk_db)), vdsl())
+  expect F64(found.rate_without_branch)
+    <= 1.005 * F64(rate(with_crosstalk(copy sound, _ => crosstalk_db)))
+}
+
+test "a tone whose loss wasn't measured is still loaded, and searched for interference" {
+  tones = with_noise(with_background(within_range(cable(6000.0)), _ => -190.0), 1000, 1010, 30.0)
+  found = diagnose(tones, vdsl())
+  expect tones[1000].loss_db == 96.0 and found.loading.bits[999] > 0
+  expect found.interference.map(band => (band.low_hz, band.high_hz)) == [(4_312_500, 4_355_625)]
 }
 
 fn has_same_findings(a: Diagnosis, b: Diagnosis) -> Bool {

@@ -1,5 +1,5 @@
-// Why marking a pilot changes nothing that's found. Faults are found from two curves, the loss and
-// the noise, and those are the same whichever tones are pilots.
+// What has no say in the findings. Faults are found from curves of the readings, and two lines that
+// give the same curves have the same faults.
 
 part of diagnosis
 
@@ -18,6 +18,29 @@ pub proof fn pilots_change_no_finding(a: [Tone], b: [Tone], profile: Profile) {
   same_ripple(a, b, profile)
   same_interference(a, b, profile)
 }
+
+// This is rule 19 in NOTES.md. A tone that wasn't measured may be forbidden, or have any other loss
+// that wasn't.
+pub proof fn only_measured_losses_make_notches(a: [Tone], b: [Tone], profile: Profile) {
+  require have_same_measured_losses(a, b)
+  require line.is_in_range(a, profile), line.is_in_range(b, profile)
+
+  claim if diagnose(a, profile) returns x {
+    if diagnose(b, profile) returns y {
+      identical(x.notches, y.notches) and identical(x.branch, y.branch)
+    }
+  }
+}
+
+spec fn have_same_measured_losses(a: [Tone], b: [Tone]) -> Bool {
+  a.size == b.size and every i, tone in a {
+    if is_measured(tone) or is_measured(b[i]) {
+      is_measured(tone) and is_measured(b[i]) and identical(tone.loss_db, b[i].loss_db)
+    }
+  }
+}
+
+spec fn is_measured(tone: Tone) -> Bool { not tone.is_forbidden and tone.loss_db < 96.0 }
 
 spec fn differ_only_in_pilots(a: [Tone], b: [Tone]) -> Bool {
   a.size == b.size
