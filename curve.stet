@@ -5,7 +5,7 @@ part proofs/curve
 import sorted
 import ./line { Profile, Tone }
 
-// The points are in order of frequency. Forbidden tones leave gaps between them.
+// The points are in order of frequency. Tones that are forbidden or have no reading leave gaps.
 pub data Curve { points: List<Point>, tone_spacing_hz: F64 }
 pub data Point { tone: Size, hz: Int, db: F64 }
 
@@ -13,11 +13,15 @@ pub fn loss(tones: [Tone], profile: Profile) -> Curve {
   of(tones, profile.tone_spacing_hz, tone => tone.loss_db)
 }
 
+pub fn measured_loss(tones: [Tone], profile: Profile) -> Curve {
+  of(tones, profile.tone_spacing_hz, tone => tone.measured_loss_db())
+}
+
 pub fn noise(tones: [Tone], profile: Profile) -> Curve {
   of(tones, profile.tone_spacing_hz, tone => tone.noise_dbm_per_hz)
 }
 
-pub fn of(tones: [Tone], tone_spacing_hz: F64, reading: fn(Tone) -> F64) -> Curve {
+pub fn of(tones: [Tone], tone_spacing_hz: F64, reading: fn(Tone) -> F64?) -> Curve {
   claim identical(result.tone_spacing_hz, tone_spacing_hz)
   claim if 1.0 <= tone_spacing_hz <= 1e6 { result.is_in_order() }
   claim identical(result.points, points_of(tones, tone_spacing_hz, reading))
@@ -28,8 +32,9 @@ pub fn of(tones: [Tone], tone_spacing_hz: F64, reading: fn(Tone) -> F64) -> Curv
 
     proof comes_last(points, index, tone_spacing_hz)
     if tone.is_forbidden { continue }
+    db = reading(tone) else continue
     hz = (F64(index) * tone_spacing_hz).round().to_int() else panic("the spacing was checked")
-    points.push(Point { tone: index, hz, db: reading(tone) })
+    points.push(Point { tone: index, hz, db })
   }
 
   Curve { points, tone_spacing_hz }

@@ -107,8 +107,13 @@ fn gains_without(spare: Branch, ripple: Curve, tones: [Tone], quiet_tones: [Tone
   claim result.size == tones.size
   claim if ripple.is_in_order() { fill_only_notches(result, spare, ripple.tone_spacing_hz) }
 
+  // The noise is compared with the ripple, so it has the same gaps.
   var noise = curve
-    .of(quiet_tones, ripple.tone_spacing_hz, tone => tone.noise_dbm_per_hz)
+    .of(
+      quiet_tones,
+      ripple.tone_spacing_hz,
+      tone => tone.measured_loss_db().map(_ => tone.noise_dbm_per_hz),
+    )
     .without_spikes(notches.max_spike_tones)
 
   // What's under interference is a guess, and can't show whether the noise has a notch.

@@ -5,7 +5,8 @@ import ./power
 
 // One narrow band of frequencies. A line's tones are listed in order from 0 Hz, with none left out.
 pub data Tone {
-  // The signal that's lost between the two ends.
+  // The signal that's lost between the two ends. From 96 dB up it's too weak to measure, and has no
+  // say in the notches or the branch.
   loss_db: F64,
   // The noise at the receiver.
   noise_dbm_per_hz: F64,
@@ -46,6 +47,9 @@ pub type Problem =
 
 // No instrument reads this far from 0, so such a number is a mistake or a code for "unknown".
 const max_db = 500.0
+
+// The modems give any greater loss as this.
+const top_loss_db = 96.0
 
 // This is allocation.max_femtowatts.
 const max_total_dbm = 40.0
@@ -101,6 +105,10 @@ pub fn find_plan_problem(rates: [Int]) -> Problem? {
 
   if rates.size > max_plans { return :too_many_plans }
   :bad_plan(try rates.find_where(rate => not 1 <= rate <= max_plan_rate))
+}
+
+pub fn Tone.measured_loss_db(self) -> F64? {
+  if @loss_db < top_loss_db { @loss_db } else { none }
 }
 
 fn Tone.is_valid(self) -> Bool {

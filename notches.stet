@@ -48,12 +48,14 @@ const fine_reach = 2
 const max_narrow_spacing_hz = 10_000.0
 const min_depth_in_fine_wiggles_if_wide = 160.0
 
-// Returns the loss that neither the cable's length nor a bad reading explains.
+// Returns the measured loss that neither the cable's length nor a bad reading explains.
 pub fn ripple(tones: [Tone], profile: Profile) -> Curve {
   claim identical(result.tone_spacing_hz, profile.tone_spacing_hz)
   claim if line.is_in_range(tones, profile) { result.is_in_order() }
 
-  curve.loss(tones, profile).without_cable_slope(max_spike_tones).without_spikes(max_spike_tones)
+  curve.measured_loss(tones, profile)
+    .without_cable_slope(max_spike_tones)
+    .without_spikes(max_spike_tones)
 }
 
 // Returns the notches in order of frequency.

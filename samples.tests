@@ -223,7 +223,10 @@ pub fn with_forbidden(take tones: List<Tone>, first: Int, last: Int) -> List<Ton
 
 // Lays linecheck's model on another line's tones.
 pub fn modeled(take tones: List<Tone>, meters: F64, branch_meters: F64 = 0.0) -> List<Tone> {
-  for i in 0..tones.size { tones[i].loss_db = modeled_db(meters, branch_meters, megahertz(i)) }
+  for i in 0..tones.size {
+    tones[i].loss_db = modeled_db(meters, branch_meters, megahertz(i))
+  }
+
   tones
 }
 

@@ -31,12 +31,14 @@ proof fn rounds_in_order(low: Size, high: Size, tone_spacing_hz: F64) {
 }
 
 // Of each tone, a curve only has the reading and whether it's forbidden.
-pub spec fn points_of(tones: [Tone], tone_spacing_hz: F64, reading: fn(Tone) -> F64) -> [Point] {
+pub spec fn points_of(tones: [Tone], tone_spacing_hz: F64, reading: fn(Tone) -> F64?) -> [Point] {
   last = tones.last() else return []
   tone = tones.size - 1
   before = points_of(tones[..tone], tone_spacing_hz, reading)
-  if not last.is_forbidden and hz_of(tone, tone_spacing_hz) is some(hz) {
-    before + [Point { tone, hz, db: reading(last) }]
+  if not last.is_forbidden
+      and reading(last) is some(db)
+      and hz_of(tone, tone_spacing_hz) is some(hz) {
+    before + [Point { tone, hz, db }]
   } else {
     before
   }

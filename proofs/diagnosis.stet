@@ -30,6 +30,8 @@ pub proof fn only_measured_losses_make_notches(a: [Tone], b: [Tone], profile: Pr
       identical(x.notches, y.notches) and identical(x.branch, y.branch)
     }
   }
+
+  same_ripple(a, b, profile)
 }
 
 spec fn have_same_measured_losses(a: [Tone], b: [Tone]) -> Bool {
@@ -77,14 +79,31 @@ proof fn same_curves(a: [Tone], b: [Tone], profile: Profile) {
   same_points(a, b, profile.tone_spacing_hz)
 }
 
+proof fn same_measured_points(a: [Tone], b: [Tone], spacing_hz: F64) {
+  decreases a.size
+  require have_same_measured_losses(a, b)
+
+  claim identical(
+    curve.points_of(a, spacing_hz, tone => tone.measured_loss_db()),
+    curve.points_of(b, spacing_hz, tone => tone.measured_loss_db()),
+  )
+
+  if a.size > 0 {
+    same_measured_points(a[..a.size - 1], b[..b.size - 1], spacing_hz)
+  }
+}
+
 proof fn same_ripple(a: [Tone], b: [Tone], profile: Profile) {
-  require differ_only_in_pilots(a, b), 1.0 <= profile.tone_spacing_hz <= 1e6
+  require have_same_measured_losses(a, b), 1.0 <= profile.tone_spacing_hz <= 1e6
 
   claim if notches.ripple(a, profile) returns x {
     if notches.ripple(b, profile) returns y { identical(x, y) }
   }
 
-  same_curves(a, b, profile)
+  same_measured_points(a, b, profile.tone_spacing_hz)
+  prove if curve.measured_loss(a, profile) returns x {
+    if curve.measured_loss(b, profile) returns y { identical(x, y) }
+  }
 }
 
 proof fn same_interference(a: [Tone], b: [Tone], profile: Profile) {
