@@ -9,7 +9,7 @@ import ./notches
 import ./plans { Verdict }
 import ./samples {
   cable, downstream, gfast, gfast_line, modeled, modeled_db, unfading_db, vdsl, with_forbidden,
-  within_range,
+  with_gfast_crosstalk, with_noise, within_range,
 }
 
 fn answer(tones: [Tone], profile: Profile, plan: Int) -> (Diagnosis, Verdict) {
@@ -81,4 +81,17 @@ test "a loss that stops at 96 dB makes no notch on a sound line" {
   expect found.loading.bits_per_second == 3_016_000
   expect (found.rate_without_branch, found.rate_without_interference, found.rate_without_both)
     == (3_016_000, 3_016_000, 3_016_000)
+}
+
+test "a hundred narrow bands are reported, and not the humps of the crosstalk under them" {
+  var tones = with_gfast_crosstalk(gfast_line(mhz => modeled_db(180.0, 20.0, mhz)), -135.0)
+  laid = List.filled_by(100, n => (51 + 20 * n, 58 + 20 * n))
+  for (first, last) in laid { tones = with_noise(tones, first, last, 13.0) }
+
+  (found, verdict) = answer(tones, gfast(), 430_000_000)
+  expect found.loading.bits_per_second == 270_288_000
+  expect found.interference.size == 100
+  expect found.interference.map(band => (band.low_hz / 51_750, band.high_hz / 51_750)) == laid
+  expect F64(found.rate_without_interference).is_near(389_280_000.0, 3_892_800.0)
+  expect verdict == :out_of_reach
 }

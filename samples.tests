@@ -234,3 +234,9 @@ pub fn modeled(take tones: List<Tone>, meters: F64, branch_meters: F64 = 0.0) ->
 pub fn within_range(tones: [Tone]) -> List<Tone> {
   tones.map(tone => Tone { ..tone, loss_db: min(tone.loss_db, 96.0) })
 }
+
+// Adds crosstalk that rises by 20 dB a decade from its level at 1 MHz. Each of G.fast's tones is as
+// wide as twelve of VDSL2's.
+pub fn with_gfast_crosstalk(tones: [Tone], dbm_per_hz: F64) -> List<Tone> {
+  with_crosstalk(copy tones, mhz => dbm_per_hz + 20.0 * (12.0 * mhz).log10())
+}
