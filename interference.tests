@@ -1,6 +1,8 @@
+import ./loading
 import ./samples {
-  Stretch, adsl, cable, downstream, jagged, long_line, short_line, silence, vdsl, with_background,
-  with_branch, with_crosstalk, with_jitter, with_noise, with_notch,
+  Stretch, adsl, cable, downstream, gfast, gfast_line, jagged, long_line, modeled_db, short_line,
+  silence, vdsl, with_background, with_branch, with_crosstalk, with_gfast_crosstalk, with_jitter,
+  with_noise, with_notch,
 }
 
 fn found_in(tones: [Tone]) -> List<Interference> { survey(tones, vdsl()).found }
@@ -239,6 +241,38 @@ test "a band is found whole and nothing else is removed, whatever share of the n
 
   // That's half a bit on a tone.
   expect has_noise_of(surveyed.quiet_tones, quiet, 1.5)
+}
+
+// Equal bands all along a line, with at least eight quiet tones between each two.
+type Comb { width: u8, gap: u8, height: u8 }
+
+// Returns true if just the comb's bands are found on G.fast, and the estimate is the quiet line's.
+fn Comb.is_found_on(self, quiet: [Tone]) -> Bool {
+  width = 1 + Int(@width % 16)
+  var tones = copy quiet, laid = List<(Int, Int)>()
+  for first in 51..quiet.size - width - 8 by width + 8 + Int(@gap % 8) {
+    tones = with_noise(tones, first, first + width - 1, 13.0 + F64(@height % 20))
+    laid.push((first, first + width - 1))
+  }
+
+  surveyed = survey(tones, gfast())
+  truth = F64(loading.load(quiet, gfast()).bits_per_second)
+  surveyed.found.map(band => (band.low_hz / 51_750, band.high_hz / 51_750)) == laid
+    and F64(loading.load(surveyed.quiet_tones, gfast()).bits_per_second)
+      .is_near(truth, truth / 100.0)
+}
+
+// The notches of these branches are from 39 to 190 tones apart.
+fn Mix.gfast_line(self) -> List<Tone> {
+  tones = gfast_line(mhz => modeled_db(50.0 + F64(@cable) / 2.0, 10.0 + F64(@branch % 40), mhz))
+  with_gfast_crosstalk(tones[..640], -135.0 + F64(@crosstalk % 16))
+}
+
+test "a comb is found band by band on any crosstalk, and only its own gain is promised" (
+  comb: Comb,
+  mix: Mix,
+) {
+  expect comb.is_found_on(mix.gfast_line())
 }
 
 // Calling everything interference would pass the tests above.
