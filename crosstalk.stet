@@ -21,6 +21,11 @@ const own_noise_levels_db = List.filled_by(19, step => 2.0 * F64(step) - 24.0)
 // A bend that's further off than this is at the edge of interference, and counts for no more.
 const max_misfit_db = 1.0
 
+// A step is at the edge of interference if it's this far from any that crosstalk could make, and
+// this many times as large as the noise's typical bend from tone to tone.
+const min_edge_db = 0.5
+const min_edge_in_bends = 8.0
+
 // Returns the noise, less the shape of its crosstalk wherever it clearly has that shape.
 pub fn leveled(noise: Curve, loss: Curve) -> Curve {
   pure = loss.without_spikes(notches.max_spike_tones).points
@@ -30,13 +35,9 @@ pub fn leveled(noise: Curve, loss: Curve) -> Curve {
   var rest = copy noise, explained_db = 0.0
   for block in 0..pure.size by block_tones {
     (start, end) = (max(block - margin, 0), min(block + block_tones + margin, pure.size))
-    shape = closest_mix(noise.points[start..end], pure[start..end])
-    is_crosstalk = has_shape(noise.points[start..end], shape, block - start)
+    shape = shape_in(noise.points[start..end], pure[start..end], block - start)
     for at in block..min(block + block_tones, pure.size) {
-      if is_crosstalk and at > 0 {
-        explained_db += shape[at - start].db - shape[at - start - 1].db
-      }
-
+      if shape is some(found) and at > 0 { explained_db += step_db(found, at - start) }
       rest.points[at].db -= explained_db
     }
   }
@@ -44,13 +45,63 @@ pub fn leveled(noise: Curve, loss: Curve) -> Curve {
   rest
 }
 
+// Returns the shape that the noise clearly has around a block, if any. Among many bands, nearly
+// every bend and slope may span an edge, so the noise is also judged with its edges closed up. That
+// comes second, since each edge leaves its errors behind.
+fn shape_in(noise: [Point], pure: [Point], block: Int) -> List<Point>? {
+  if shape_between([], noise, pure, block) is some(shape) { return shape }
+  edges = edges_in(noise, pure)
+  if edges.is_empty() { none } else { shape_between(edges, noise, pure, block) }
+}
+
+fn shape_between(edges: [Int], noise: [Point], pure: [Point], block: Int) -> List<Point>? {
+  joined = closed_up(noise, edges)
+  shape = closest_mix(joined, pure, edges)
+  if has_shape(joined, closed_up(shape, edges), block) { shape } else { none }
+}
+
+// Returns each position that's reached by a step of interference. Crosstalk's own steps are between
+// none at all and those of pure crosstalk.
+fn edges_in(noise: [Point], pure: [Point]) -> List<Int> {
+  bends = List.filled_by(max(noise.size - 2, 0), at => curve.bend_db(noise, at + 1, 1).abs())
+  edge_db = max(min_edge_db, min_edge_in_bends * curve.median(bends))
+
+  var edges = List<Int>()
+  for at in 1..noise.size {
+    pure_db = step_db(pure, at)
+    if not min(pure_db, 0.0) - edge_db < step_db(noise, at) < max(pure_db, 0.0) + edge_db {
+      edges.push(at)
+    }
+  }
+
+  edges
+}
+
+// Replaces the step at each edge by the mean of the others. A level step would put the same bend in
+// any two curves that slope alike.
+fn closed_up(points: [Point], edges: [Int]) -> List<Point> {
+  var others_db = points[points.size - 1].db - points[0].db
+  for at in edges { others_db -= step_db(points, at) }
+  mean_db = others_db / F64(max(points.size - 1 - edges.size, 1))
+
+  var joined = copy points, closed_db = 0.0
+  for i, edge in edges {
+    closed_db += step_db(points, edge) - mean_db
+    for at in edge..(edges.get(i + 1) else points.size) { joined[at].db -= closed_db }
+  }
+
+  joined
+}
+
+fn step_db(points: [Point], at: Int) -> F64 { points[at].db - points[at - 1].db }
+
 // Returns the shape of crosstalk, with as much steady noise as makes it bend most like the real
 // noise. Taking away a deeper notch than the noise has would leave a hump, which a band could join.
-fn closest_mix(noise: [Point], pure: [Point]) -> List<Point> {
+fn closest_mix(noise: [Point], pure: [Point], edges: [Int]) -> List<Point> {
   mean_db = curve.mean(pure, point => point.db)
   powers = pure.map(point => F64(10).pow((point.db - mean_db) / 10.0))
 
-  var closest = copy pure, least_db = misfit_db(noise, pure)
+  var closest = copy pure, least_db = misfit_db(noise, closed_up(pure, edges))
   for own_db in own_noise_levels_db {
     own = F64(10).pow(own_db / 10.0)
     mix = List.filled_by(pure.size, at => Point {
@@ -58,7 +109,7 @@ fn closest_mix(noise: [Point], pure: [Point]) -> List<Point> {
       db: 10.0 * (powers[at] + own).log10(),
     })
 
-    off_db = misfit_db(noise, mix)
+    off_db = misfit_db(noise, closed_up(mix, edges))
     if off_db < least_db { (closest, least_db) = (mix, off_db) }
   }
 
