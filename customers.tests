@@ -8,8 +8,8 @@ import ./line { Profile, Tone }
 import ./notches
 import ./plans { Verdict }
 import ./samples {
-  cable, downstream, gfast, gfast_line, modeled, modeled_db, unfading_db, vdsl, with_forbidden,
-  with_gfast_crosstalk, with_noise, within_range,
+  adsl, cable, downstream, gfast, gfast_line, long_line, modeled, modeled_db, unfading_db, vdsl,
+  with_forbidden, with_gfast_crosstalk, with_noise, with_station, within_range,
 }
 
 fn answer(tones: [Tone], profile: Profile, plan: Int) -> (Diagnosis, Verdict) {
@@ -94,4 +94,24 @@ test "a hundred narrow bands are reported, and not the humps of the crosstalk un
   expect found.interference.map(band => (band.low_hz / 51_750, band.high_hz / 51_750)) == laid
   expect F64(found.rate_without_interference).is_near(389_280_000.0, 3_892_800.0)
   expect verdict == :out_of_reach
+}
+
+test "a strong radio station is reported to its edges, and a stronger one is reported too" {
+  (height_db, now, firsts, lasts, least) = each(
+    (40.0, 14_092_000, (146, 171), (251, 276), 15_250_000),
+    (42.0, 13_724_000, (129, 160), (262, 293), 15_150_000),
+    (50.0, 11_548_000, (33, 211), (211, 511), 12_500_000),
+  )
+
+  tones = with_station(modeled(long_line(), 2500.0), 211.0, height_db)
+  (found, verdict) = answer(tones, adsl(), 15_000_000)
+  expect found.loading.bits_per_second == now
+  expect found.interference.size == 1
+
+  band = found.interference[0]
+  (first, last) = (2 * band.low_hz / 8625, 2 * band.high_hz / 8625)
+  expect firsts.0 <= first <= firsts.1 and lasts.0 <= last <= lasts.1 and last - first < 128
+  expect band.peak_hz == 909_938
+  expect least <= found.rate_without_interference <= 15_668_000
+  if height_db == 42.0 { expect verdict == :without_interference }
 }

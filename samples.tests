@@ -107,6 +107,16 @@ pub fn with_noise(take tones: List<Tone>, first: Int, last: Int, db: F64) -> Lis
   tones
 }
 
+// Returns how far a radio station raises the noise, some number of tones away from it.
+pub fn station_db(height_db: F64, offset: F64) -> F64 {
+  10.0 * (1.0 + F64(10).pow(height_db / 10.0) / (1.0 + 4.0 * offset * offset)).log10()
+}
+
+pub fn with_station(take tones: List<Tone>, middle: F64, height_db: F64) -> List<Tone> {
+  for i in 0..tones.size { tones[i].noise_dbm_per_hz += station_db(height_db, F64(i) - middle) }
+  tones
+}
+
 pub fn with_pilots(take tones: List<Tone>, pilots: [Int]) -> List<Tone> {
   for i in pilots { tones[i].is_pilot = true }
   tones
