@@ -1,0 +1,117 @@
+import ./interference { Interference }
+import ./line { Tone }
+import ./loading
+import ./samples {
+  Stretch, adsl, jagged, long_line, station_db, with_background, with_branch, with_crosstalk,
+  with_forbidden, with_station,
+}
+
+type Offset = Int where 0 <= it <= 4000
+type Height = Int where 24 <= it <= 70
+type Slope = Int where -10 <= it <= 10
+
+fn found_in(tones: [Tone]) -> List<Interference> { interference.survey(tones, adsl()).found }
+
+fn span(band: Interference) -> (Int, Int) { (2 * band.low_hz / 8625, 2 * band.high_hz / 8625) }
+
+fn is_reported(found: [Interference], tone: Int, allowance: Int = 0) -> Bool {
+  found.map(span).any(((first, last)) => first - allowance <= tone <= last + allowance)
+}
+
+fn rate(tones: [Tone]) -> F64 { F64(loading.load(tones, adsl()).bits_per_second) }
+
+// A real station's power adds to the noise, so it doesn't slope with the background as
+// `with_station`'s does.
+fn with_steady_station(take tones: List<Tone>, middle: F64, height_db: F64) -> List<Tone> {
+  dbm_per_hz = tones[middle.to_int_clamped(0, tones.size - 1)].noise_dbm_per_hz + height_db
+  for i, tone in copy tones {
+    tones[i].noise_dbm_per_hz += station_db(dbm_per_hz - tone.noise_dbm_per_hz, F64(i) - middle)
+  }
+
+  tones
+}
+
+test "every peak that falls by 20 dB within eight usable tones is reported, on any line" (
+  stretches: List<Stretch>,
+  stations: List<(Offset, Height)>,
+) {
+  var tones = jagged(stretches)
+  for (offset, height) in stations.first_items(4) {
+    tones = with_station(tones, F64(offset % tones.size), F64(height))
+  }
+
+  found = found_in(tones)
+  expect found.map(span).all(((first, last)) => last - first < 128)
+
+  var usable = List<(Int, F64)>()
+  for i, tone in tones {
+    if not tone.is_forbidden { usable.push((i, tone.noise_dbm_per_hz)) }
+  }
+
+  for at, (tone, top_db) in usable {
+    sides = [usable[..at].last_items(8), usable[at + 1..].first_items(8)]
+    if sides.all(
+      side => side.all(((_, db)) => db <= top_db) and side.any(((_, db)) => db <= top_db - 20.0)
+    ) {
+      expect is_reported(found, tone)
+    }
+  }
+}
+
+// A station anywhere on an ADSL line, which may have crosstalk, and forbidden tones at the station.
+type Site { offset: Offset, crosstalk: u8?, branch: u8, forbidden: u8 }
+
+fn Site.middle(self) -> F64 { 33.0 + F64(@offset) * 478.0 / 4000.0 }
+
+fn Site.quiet_line(self) -> List<Tone> {
+  var tones = with_branch(long_line(), F64(@branch))
+  if @crosstalk is some(level) {
+    tones = with_crosstalk(tones, mhz => -110.0 + F64(level % 30) + 20.0 * mhz.log10())
+  }
+
+  first = @middle().to_int_clamped(0, 508) - 3 + Int(@forbidden / 4 % 5)
+  with_forbidden(tones, first, first + Int(@forbidden % 4) - 1)
+}
+
+test "a station never goes unreported for being stronger, or promises more than it costs" (
+  site: Site,
+) {
+  quiet = site.quiet_line()
+  var was_reported = false
+  for height_db in [12.0, 16.0, 20.0, 24.0, 30.0, 36.0, 42.0, 50.0, 90.0] {
+    surveyed =
+      interference.survey(with_steady_station(copy quiet, site.middle(), height_db), adsl())
+    is_now = is_reported(surveyed.found, site.middle().to_int_clamped(0, 511), 4)
+    expect is_now or not was_reported
+    was_reported = is_now
+
+    // That's the allowance that the notes give for a background that bends.
+    expect rate(surveyed.quiet_tones) <= 1.02 * rate(quiet)
+  }
+}
+
+test "a station's edges are 2 to 4 dB above the background, unless it's 128 tones wide" (
+  offset: Offset,
+  height: Height,
+  slope: Slope,
+  is_steady: Bool,
+) {
+  quiet = with_background(long_line(), mhz => -130.0 + F64(slope) * (mhz - 1.0) * 2.0)
+  middle = 60.0 + F64(offset) * 0.106
+  tones = if is_steady {
+    with_steady_station(copy quiet, middle, F64(height))
+  } else {
+    with_station(copy quiet, middle, F64(height))
+  }
+
+  surveyed = interference.survey(tones, adsl())
+  expect surveyed.found.size == 1
+  (first, last) = span(surveyed.found[0])
+  for (edge, beyond) in [(first, first - 1), (last, last + 1)] {
+    expect tones[edge].noise_dbm_per_hz - quiet[edge].noise_dbm_per_hz >= 2.0
+    if last - first == 127 or beyond is 32 | 512 { continue }
+    expect tones[beyond].noise_dbm_per_hz - quiet[beyond].noise_dbm_per_hz <= 4.0
+  }
+
+  expect rate(tones) < rate(surveyed.quiet_tones) <= 1.005 * rate(quiet)
+}
