@@ -8,15 +8,15 @@ import ./notches
 pub data Band { rises: List<Point> }
 
 // Noise that's wider than this is the background, such as crosstalk from the neighbors' lines.
-const max_width_tones = 128
+pub const max_width_tones = 128
 
 // This many quiet tones on one side of a band show the background there.
 const side_tones = 8
 
 // A band peaks at least this far above the background, and lasts until it falls to the skirt. The
 // allowance is for rounding.
-const min_peak_db = 10.0 - 1e-9
-const skirt_db = 3.0 - 1e-9
+pub const min_peak_db = 10.0 - 1e-9
+pub const skirt_db = 3.0 - 1e-9
 
 // A slope can hide some of a band's height, so anything that stands out this far is looked into.
 const suspect_db = 5.0
@@ -31,7 +31,7 @@ const errors_in_roughness = 4.0
 type Noise { points: List<Point>, smooth: List<Point>, heights: List<F64> }
 
 // Positions among the usable tones, from the first to the one after the last.
-type Span { start: Int, end: Int }
+pub data Span { start: Int, end: Int }
 
 // A straight background between the two sides of a band.
 type Bridge { left: Level, right: Level }

@@ -1,9 +1,10 @@
 // Finds narrow bands of strong noise, such as a radio station or a bad power supply makes.
 
-import ./bands
+import ./bands { Band, Span }
 import ./crosstalk
 import ./curve { Curve, Point }
 import ./line { Profile, Tone }
+import ./stations { Station }
 
 pub data Interference {
   // The first, the last and the worst of the tones that it disturbs.
@@ -32,24 +33,89 @@ pub fn survey(tones: [Tone], profile: Profile) -> Survey {
   Survey { found, quiet_tones }
 }
 
-// Returns what was found, and how far it raises the noise on each tone that it touches.
+// Returns what was found, and how far it raises the noise on each usable tone.
 fn find(noise: Curve, loss: Curve) -> (List<Interference>, List<Point>) {
   claim if result.0.is_empty() { result.1.is_empty() }
 
-  var found = List<Interference>(), rises = List<Point>()
+  var marks = Marks.new(noise)
   for band in bands.find(crosstalk.leveled(noise, loss)) {
-    runs = band.runs()
-    if not runs.any(run => crosstalk.is_really_raised(noise, run)) { continue }
-
-    rises.extend(band.rises)
-    for run in runs {
-      peak = run.max_by(point => point.db) else panic("a run has a point")
-      high_hz = run[run.size - 1].hz
-      found.push(Interference { low_hz: run[0].hz, high_hz, peak_hz: peak.hz, rise_db: peak.db })
+    if band.runs().any(run => crosstalk.is_really_raised(noise, run)) {
+      marks.add_band(band, noise)
     }
   }
 
-  (found, rises)
+  for station in stations.find(noise) { marks.add_station(station, noise) }
+
+  found = marks.spans.sorted_by(span => span.start).map(span => {
+    run = marks.rises[span.start..span.end]
+    peak = run.max_by(point => point.db) else panic("a run has a point")
+    Interference {
+      low_hz: run[0].hz,
+      high_hz: run[run.size - 1].hz,
+      peak_hz: peak.hz,
+      rise_db: peak.db,
+    }
+  })
+
+  if found.is_empty() { ([], []) } else { (found, marks.rises) }
+}
+
+// The findings so far, which don't overlap. The other two lists have an item for each usable tone.
+type Marks { spans: List<Span>, is_in_span: List<Bool>, rises: List<Point> }
+
+fn Marks.new(noise: Curve) -> Marks {
+  rises = noise.points.map(point => Point { ..point, db: 0.0 })
+  Marks { spans: [], is_in_span: List.filled(rises.size, false), rises }
+}
+
+fn Marks.add_band(edit self, band: Band, noise: Curve) {
+  (first, _) = noise.between(band.rises[0].hz, band.rises[0].hz)
+  for i, point in band.rises { @rises[first + i].db = max(point.db, 0.0) }
+
+  for run in band.runs() {
+    (start, end) = noise.between(run[0].hz, run[run.size - 1].hz)
+    @add_span(Span { start, end })
+  }
+}
+
+// A station that no band covers is measured from the feet of its skirts.
+fn Marks.add_station(edit self, station: Station, noise: Curve) {
+  if @is_in_span[station.peak] { return }
+
+  skirts = noise.above_chord(noise.points[station.left].hz, noise.points[station.right].hz)
+  top = Span { start: station.peak, end: station.peak + 1 }
+  span = @widened(top, noise, at => skirts[at - station.left].db)
+  for at in span.start..span.end {
+    @rises[at].db = max(@rises[at].db, skirts[at - station.left].db)
+  }
+
+  @add_span(span)
+}
+
+fn Marks.add_span(edit self, span: Span) {
+  for at in span.start..span.end { @is_in_span[at] = true }
+  @spans.push(span)
+}
+
+// Adds the louder of the two tones beside a span, for as long as one of them is free, is above the
+// skirt and keeps it narrow enough.
+fn Marks.widened(self, span: Span, noise: Curve, rise_db: fn(Int) -> F64) -> Span {
+  points = noise.points
+  var wider = span
+  loop {
+    (first, last) = (wider.start, wider.end - 1)
+    next = [first - 1, last + 1]
+        .filter(
+          at => 0 <= at < points.size
+            and not @is_in_span[at]
+            and rise_db(at) >= bands.skirt_db
+            and points[max(at, last)].tone - points[min(at, first)].tone < bands.max_width_tones
+        )
+        .max_by(at => points[at].db)
+      else return wider
+
+    wider = Span { start: min(next, first), end: max(next, last) + 1 }
+  }
 }
 
 // What's found depends on nothing but the two curves.

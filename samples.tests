@@ -113,7 +113,10 @@ pub fn station_db(height_db: F64, offset: F64) -> F64 {
 }
 
 pub fn with_station(take tones: List<Tone>, middle: F64, height_db: F64) -> List<Tone> {
-  for i in 0..tones.size { tones[i].noise_dbm_per_hz += station_db(height_db, F64(i) - middle) }
+  for i in 0..tones.size {
+    tones[i].noise_dbm_per_hz += station_db(height_db, F64(i) - middle)
+  }
+
   tones
 }
 

@@ -90,6 +90,33 @@ test "a station never goes unreported for being stronger, or promises more than 
   }
 }
 
+test "two strong stations are both reported, however close they are" {
+  (apart, height_db) = (each(1..=12), each(45.0, 70.0))
+  one = with_station(long_line(), 200.0, height_db)
+  found = found_in(
+    with_steady_station(one, F64(200 + apart), height_db - station_db(height_db, F64(apart)))
+  )
+  expect is_reported(found, 200) and is_reported(found, 200 + apart)
+}
+
+test "wide noise that falls by less than 20 dB in eight tones is still the background" {
+  var tones = long_line()
+  for i in 0..tones.size {
+    tones[i].noise_dbm_per_hz += station_db(60.0, F64(i - 250) / 2.0)
+  }
+
+  expect found_in(tones) == []
+}
+
+test "a bad reading on a station's skirts isn't taken for the background" {
+  tones = with_station(long_line(), 211.0, 60.0)
+  var dipped = copy tones
+  first = each(230, 251, 274)
+  for i in first..first + 3 { dipped[i].noise_dbm_per_hz -= 40.0 }
+  expected = interference.survey(tones, adsl()).quiet_tones[211].noise_dbm_per_hz
+  expect interference.survey(dipped, adsl()).quiet_tones[211].noise_dbm_per_hz >= expected - 0.5
+}
+
 test "a station's edges are 2 to 4 dB above the background, unless it's 128 tones wide" (
   offset: Offset,
   height: Height,

@@ -1,0 +1,101 @@
+// Finds the sharp peaks that radio stations make in the noise. A strong station's skirts spread as
+// far as background noise does, so it's known by its peak and not by its width.
+
+import ./bands
+import ./curve { Curve, Point }
+import ./notches
+
+// The positions of a peak, and of the foot of its skirt on each side.
+pub data Station { peak: Int, left: Int, right: Int }
+
+// A peak falls this far within `fall_tones` usable tones on both sides. The allowance is for
+// rounding.
+const min_fall_db = 20.0 - 1e-9
+const fall_tones = 8
+
+// A weaker station falls less, but only because it's nearly down to the background by then.
+const min_whole_fall_db = 15.0
+
+// The noise hasn't really turned if it moves by less than this.
+const turn_db = 3.0
+
+// A skirt goes on for as long as it falls this much each time that its distance doubles.
+const min_skirt_fall_db = 1.5
+const skirt_reaches = [16, 32, 64]
+
+// Returns the stations, with the loudest first. Each tone of a level top is one.
+pub fn find(noise: Curve) -> List<Station> {
+  var peaks = List<Int>()
+  for at in 1..noise.points.size - 1 {
+    if is_peak(noise.points, at) { peaks.push(at) }
+  }
+
+  peaks.sorted_by(at => -noise.points[at].db).map(peak => Station {
+    peak,
+    left: foot(noise.points, peak, -1),
+    right: foot(noise.points, peak, 1),
+  })
+}
+
+fn is_peak(points: [Point], at: Int) -> Bool {
+  top_db = points[at].db
+  if points[at - 1].db > top_db or points[at + 1].db > top_db { return false }
+
+  fall_db = top_db - max(points[bottom(points, at, -1)].db, points[bottom(points, at, 1)].db)
+  fall_db >= min_fall_db
+    or (fall_db >= min_whole_fall_db and (levels_off(points, at, -1) or levels_off(points, at, 1)))
+    or (fall_db >= bands.min_peak_db and is_partly_hidden(points, at))
+}
+
+// Returns the lowest position that a peak falls to, going by `step`. If another peak is in the way,
+// the tones are counted from that one.
+fn bottom(points: [Point], peak: Int, step: Int) -> Int {
+  var count = fall_tones
+  for distance in 2..=fall_tones {
+    at = peak + step * distance
+    if 0 <= at < points.size and points[at].db >= points[at - step].db + turn_db {
+      count = distance + fall_tones
+    }
+  }
+
+  lowest(points, peak, step, count)
+}
+
+fn levels_off(points: [Point], peak: Int, step: Int) -> Bool {
+  further = lowest(points, peak, step, 2 * fall_tones)
+  points[bottom(points, peak, step)].db - points[further].db < turn_db
+}
+
+// A forbidden tone may hide the top of a peak, and an end the rest of its fall.
+fn is_partly_hidden(points: [Point], peak: Int) -> Bool {
+  not fall_tones <= peak < points.size - fall_tones
+    or points[peak + fall_tones].tone - points[peak - fall_tones].tone > 2 * fall_tones
+}
+
+fn foot(points: [Point], peak: Int, step: Int) -> Int {
+  var found = bottom(points, peak, step)
+  for reach in skirt_reaches {
+    next = lowest(points, peak, step, reach)
+    if points[next].db > points[found].db - min_skirt_fall_db or is_bad_dip(points, next) { break }
+    found = next
+  }
+
+  found
+}
+
+fn is_bad_dip(points: [Point], at: Int) -> Bool {
+  reach = notches.max_spike_tones
+  near = points[max(at - reach, 0)..min(at + reach + 1, points.size)]
+  points[at].db < curve.median(near.map(point => point.db)) - turn_db
+}
+
+// Returns the lowest of the `count` positions beyond a peak, and the nearest if several are as low.
+fn lowest(points: [Point], peak: Int, step: Int, count: Int) -> Int {
+  var found = peak + step
+  for distance in 2..=count {
+    at = peak + step * distance
+    if 0 <= at < points.size and points[at].db < points[found].db { found = at }
+  }
+
+  found
+}
