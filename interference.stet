@@ -3,6 +3,7 @@
 import ./bands { Band, Span }
 import ./crosstalk
 import ./curve { Curve, Point }
+import ./leakage
 import ./line { Profile, Tone }
 import ./stations { Station }
 
@@ -37,14 +38,21 @@ pub fn survey(tones: [Tone], profile: Profile) -> Survey {
 fn find(noise: Curve, loss: Curve) -> (List<Interference>, List<Point>) {
   claim if result.0.is_empty() { result.1.is_empty() }
 
+  // Bands are measured from the background beside them, so the stations' leaks come off first.
+  peaks = stations.find(noise, loss)
+  leaks_db = leakage.rises(noise, peaks)
+  var rest = copy noise
+  for at, db in leaks_db { rest.points[at].db -= db }
+
   var marks = Marks.new(noise)
-  for band in bands.find(crosstalk.leveled(noise, loss)) {
+  for band in bands.find(crosstalk.leveled(rest, loss)) {
     if band.runs().any(run => crosstalk.is_really_raised(noise, run)) {
       marks.add_band(band, noise)
     }
   }
 
-  for station in stations.find(noise) { marks.add_station(station, noise) }
+  for station in peaks { marks.add_station(station, noise) }
+  marks.add_leaks(leaks_db, noise)
 
   found = marks.spans.sorted_by(span => span.start).map(span => {
     run = marks.rises[span.start..span.end]
@@ -90,6 +98,12 @@ fn Marks.add_station(edit self, station: Station, noise: Curve) {
   }
 
   @add_span(span)
+}
+
+// Each finding then goes on as far as the two together are above the skirt.
+fn Marks.add_leaks(edit self, leaks_db: [F64], noise: Curve) {
+  for at, db in leaks_db { @rises[at].db += db }
+  for span in replace(edit @spans, []) { @add_span(@widened(span, noise, at => @rises[at].db)) }
 }
 
 fn Marks.add_span(edit self, span: Span) {

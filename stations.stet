@@ -16,6 +16,14 @@ const fall_tones = 8
 // A weaker station falls less, but only because it's nearly down to the background by then.
 const min_whole_fall_db = 15.0
 
+// The top of a station that's between two tones is above both. That shows as a difference between
+// the peak's neighbors, and is about this share of it.
+const unseen_share = 0.4
+const max_unseen_db = 3.0
+
+// A wider gap beside a peak is the edge of a band, and not the station's own tones.
+const max_forbidden_tones = 16
+
 // The noise hasn't really turned if it moves by less than this.
 const turn_db = 3.0
 
@@ -23,11 +31,12 @@ const turn_db = 3.0
 const min_skirt_fall_db = 1.5
 const skirt_reaches = [16, 32, 64]
 
-// Returns the stations, with the loudest first. Each tone of a level top is one.
-pub fn find(noise: Curve) -> List<Station> {
+// Returns the stations, with the loudest first. Each tone of a level top is one. The two curves
+// have the same tones.
+pub fn find(noise: Curve, loss: Curve) -> List<Station> {
   var peaks = List<Int>()
   for at in 1..noise.points.size - 1 {
-    if is_peak(noise.points, at) { peaks.push(at) }
+    if is_peak(noise.points, loss.points, at) { peaks.push(at) }
   }
 
   peaks.sorted_by(at => -noise.points[at].db).map(peak => Station {
@@ -37,28 +46,41 @@ pub fn find(noise: Curve) -> List<Station> {
   })
 }
 
-fn is_peak(points: [Point], at: Int) -> Bool {
-  top_db = points[at].db
-  if points[at - 1].db > top_db or points[at + 1].db > top_db { return false }
+pub fn Station.has_skirts(self) -> Bool { max(@peak - @left, @right - @peak) > fall_tones }
 
-  fall_db = top_db - max(points[bottom(points, at, -1)].db, points[bottom(points, at, 1)].db)
-  fall_db >= min_fall_db
+fn is_peak(points: [Point], losses: [Point], at: Int) -> Bool {
+  (below_db, top_db, above_db) = (points[at - 1].db, points[at].db, points[at + 1].db)
+  if below_db > top_db or above_db > top_db { return false }
+
+  bottoms = [bottom(points, at, -1), bottom(points, at, 1)]
+  fall_db = top_db - max(points[bottoms[0]].db, points[bottoms[1]].db)
+  if fall_db >= min_fall_db { return true }
+
+  // The rest are stations that would fall that far if more of them could be seen. A hump that the
+  // noise shares with the signal could pass for one.
+  if bottoms.any(low => top_db + losses[at].db - points[low].db - losses[low].db < turn_db) {
+    return false
+  }
+
+  unseen_db = min(unseen_share * (below_db - above_db).abs(), max_unseen_db)
+  fall_db + unseen_db >= min_fall_db
     or (fall_db >= min_whole_fall_db and (levels_off(points, at, -1) or levels_off(points, at, 1)))
     or (fall_db >= bands.min_peak_db and is_partly_hidden(points, at))
 }
 
-// Returns the lowest position that a peak falls to, going by `step`. If another peak is in the way,
-// the tones are counted from that one.
+// Returns the lowest position that a peak falls to, going by `step`. That takes more tones if the
+// steepest part is on forbidden ones, or if another peak is in the way.
 fn bottom(points: [Point], peak: Int, step: Int) -> Int {
-  var count = fall_tones
+  forbidden = points[peak + 1].tone - points[peak - 1].tone - 2
+  var extra = if forbidden <= max_forbidden_tones { forbidden } else { 0 }
   for distance in 2..=fall_tones {
     at = peak + step * distance
     if 0 <= at < points.size and points[at].db >= points[at - step].db + turn_db {
-      count = distance + fall_tones
+      extra = max(extra, distance)
     }
   }
 
-  lowest(points, peak, step, count)
+  lowest(points, peak, step, fall_tones + extra)
 }
 
 fn levels_off(points: [Point], peak: Int, step: Int) -> Bool {

@@ -2,8 +2,8 @@ import ./interference { Interference }
 import ./line { Tone }
 import ./loading
 import ./samples {
-  Stretch, adsl, jagged, long_line, station_db, with_background, with_branch, with_crosstalk,
-  with_forbidden, with_station,
+  Stretch, adsl, gfast, gfast_line, jagged, long_line, station_db, unfading_db, with_background,
+  with_branch, with_crosstalk, with_forbidden, with_gfast_crosstalk, with_station,
 }
 
 type Offset = Int where 0 <= it <= 4000
@@ -99,6 +99,31 @@ test "two strong stations are both reported, however close they are" {
   expect is_reported(found, 200) and is_reported(found, 200 + apart)
 }
 
+test "a station between two tones is reported to its edges" {
+  quiet = with_background(long_line(), mhz => -130.0 + 6.0 * (mhz - 1.0))
+  expect found_in(with_station(quiet, 60.424, 29.0)).map(span) == [(47, 74)]
+}
+
+test "a strong station between two tones is reported on a steep background" {
+  db_per_mhz = each(-40.0, 40.0)
+  quiet = with_background(long_line(), mhz => -130.0 + db_per_mhz * (mhz - 1.0))
+  expect is_reported(found_in(with_station(quiet, 211.5, 60.0)), 211)
+}
+
+test "a strong station is reported when its own tones are forbidden" {
+  reach = each(0..=7)
+  tones =
+    with_forbidden(with_station(long_line(), 211.0, each(45.0, 70.0)), 211 - reach, 211 + reach)
+  expect is_reported(found_in(tones), 210 - reach)
+}
+
+test "the humps of crosstalk beside forbidden tones aren't stations" {
+  meters = each(83.0, 89.0, 110.0)
+  var tones = with_gfast_crosstalk(gfast_line(mhz => unfading_db(meters, mhz)), -110.0)
+  for first in 97..2040 by 97 { tones = with_forbidden(tones, first, first + 6) }
+  expect interference.survey(tones, gfast()).found == []
+}
+
 test "wide noise that falls by less than 20 dB in eight tones is still the background" {
   var tones = long_line()
   for i in 0..tones.size {
@@ -140,5 +165,11 @@ test "a station's edges are 2 to 4 dB above the background, unless it's 128 tone
     expect tones[beyond].noise_dbm_per_hz - quiet[beyond].noise_dbm_per_hz <= 4.0
   }
 
-  expect rate(tones) < rate(surveyed.quiet_tones) <= 1.005 * rate(quiet)
+  // What's beyond 128 tones may stay as the background, and hides how much is under the rest.
+  near = List.filled_by(512, i => if (F64(i) - middle).abs() < 64.0 { quiet[i] } else { tones[i] })
+  estimate = rate(surveyed.quiet_tones)
+  expect estimate <= 1.005 * rate(quiet)
+  if last - first < 127 and 100.0 <= middle <= 440.0 {
+    expect estimate - rate(tones) >= 0.75 * (rate(near) - rate(tones))
+  }
 }
