@@ -22,6 +22,7 @@ pub data Survey { found: List<Interference>, quiet_tones: List<Tone> }
 pub fn survey(tones: [Tone], profile: Profile) -> Survey {
   claim is_only_quieter(result.quiet_tones, tones)
   claim if result.found.is_empty() { identical(result.quiet_tones, tones) }
+  claim has_every_sharp_peak(result.found, curve.noise(tones, profile))
   claim is_found_in_curves(result.found, tones, profile)
 
   (found, rises) = find(curve.noise(tones, profile), curve.loss(tones, profile))
@@ -37,6 +38,7 @@ pub fn survey(tones: [Tone], profile: Profile) -> Survey {
 // Returns what was found, and how far it raises the noise on each usable tone.
 fn find(noise: Curve, loss: Curve) -> (List<Interference>, List<Point>) {
   claim if result.0.is_empty() { result.1.is_empty() }
+  claim has_every_sharp_peak(result.0, noise)
 
   // Bands are measured from the background beside them, so the stations' leaks come off first.
   peaks = stations.find(noise, loss)
@@ -51,15 +53,20 @@ fn find(noise: Curve, loss: Curve) -> (List<Interference>, List<Point>) {
     }
   }
 
-  for station in peaks { marks.add_station(station, noise) }
+  for i, station in peaks {
+    invariant every earlier in peaks[..i] { marks.covers(earlier.peak) }
+
+    marks.add_station(station, noise)
+  }
+
   marks.add_leaks(leaks_db, noise)
 
   found = marks.spans.sorted_by(span => span.start).map(span => {
-    run = marks.rises[span.start..span.end]
-    peak = run.max_by(point => point.db) else panic("a run has a point")
+    peak =
+      marks.rises[span.start..span.end].max_by(point => point.db) else panic("a span has a point")
     Interference {
-      low_hz: run[0].hz,
-      high_hz: run[run.size - 1].hz,
+      low_hz: noise.points[span.start].hz,
+      high_hz: noise.points[span.end - 1].hz,
       peak_hz: peak.hz,
       rise_db: peak.db,
     }
@@ -70,6 +77,15 @@ fn find(noise: Curve, loss: Curve) -> (List<Interference>, List<Point>) {
 
 // The findings so far, which don't overlap. The other two lists have an item for each usable tone.
 type Marks { spans: List<Span>, is_in_span: List<Bool>, rises: List<Point> }
+  claim every at, is_in in @is_in_span {
+    if is_in { is_in_any(@spans, at) }
+  }
+
+spec fn is_in_any(spans: [Span], at: Int) -> Bool {
+  any span in spans { span.start <= at < span.end }
+}
+
+spec fn Marks.covers(self, at: Int) -> Bool { 0 <= at < @is_in_span.size and @is_in_span[at] }
 
 fn Marks.new(noise: Curve) -> Marks {
   rises = noise.points.map(point => Point { ..point, db: 0.0 })
@@ -88,6 +104,11 @@ fn Marks.add_band(edit self, band: Band, noise: Curve) {
 
 // A station that no band covers is measured from the feet of its skirts.
 fn Marks.add_station(edit self, station: Station, noise: Curve) {
+  claim @covers(station.peak)
+  claim every at in 0..old @is_in_span.size {
+    if (old self).covers(at) { @covers(at) }
+  }
+
   if @is_in_span[station.peak] { return }
 
   skirts = noise.above_chord(noise.points[station.left].hz, noise.points[station.right].hz)
@@ -102,18 +123,33 @@ fn Marks.add_station(edit self, station: Station, noise: Curve) {
 
 // Each finding then goes on as far as the two together are above the skirt.
 fn Marks.add_leaks(edit self, leaks_db: [F64], noise: Curve) {
+  claim every at in 0..old @is_in_span.size {
+    if (old self).covers(at) { @covers(at) }
+  }
+
   for at, db in leaks_db { @rises[at].db += db }
-  for span in replace(edit @spans, []) { @add_span(@widened(span, noise, at => @rises[at].db)) }
+  for i in 0..@spans.size {
+    wider = @widened(@spans[i], noise, at => @rises[at].db)
+    @spans[i] = wider
+    for at in wider.start..wider.end { @is_in_span[at] = true }
+  }
 }
 
 fn Marks.add_span(edit self, span: Span) {
-  for at in span.start..span.end { @is_in_span[at] = true }
+  claim every at in span.start..span.end { @covers(at) }
+  claim every at in 0..old @is_in_span.size {
+    if (old self).covers(at) { @covers(at) }
+  }
+
   @spans.push(span)
+  for at in span.start..span.end { @is_in_span[at] = true }
 }
 
 // Adds the louder of the two tones beside a span, for as long as one of them is free, is above the
 // skirt and keeps it narrow enough.
 fn Marks.widened(self, span: Span, noise: Curve, rise_db: fn(Int) -> F64) -> Span {
+  claim result.start <= span.start and span.end <= result.end
+
   points = noise.points
   var wider = span
   loop {
@@ -129,6 +165,17 @@ fn Marks.widened(self, span: Span, noise: Curve, rise_db: fn(Int) -> F64) -> Spa
       else return wider
 
     wider = Span { start: min(next, first), end: max(next, last) + 1 }
+  }
+}
+
+// This is the part of rule 18 in NOTES.md that doesn't depend on a station's shape.
+pub spec fn has_every_sharp_peak(found: [Interference], noise: Curve) -> Bool {
+  if noise.is_in_order() {
+    every at, point in noise.points {
+      if stations.is_sharp(noise.points, at) {
+        any band in found { band.low_hz <= point.hz <= band.high_hz }
+      }
+    }
   }
 }
 

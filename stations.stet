@@ -34,8 +34,18 @@ const skirt_reaches = [16, 32, 64]
 // Returns the stations, with the loudest first. Each tone of a level top is one. The two curves
 // have the same tones.
 pub fn find(noise: Curve, loss: Curve) -> List<Station> {
+  claim every at in 0..noise.points.size {
+    if is_sharp(noise.points, at) {
+      any station in result { station.peak == at }
+    }
+  }
+
   var peaks = List<Int>()
   for at in 1..noise.points.size - 1 {
+    invariant every earlier in 0..at {
+      if is_sharp(noise.points, earlier) { peaks.has(earlier) }
+    }
+
     if is_peak(noise.points, loss.points, at) { peaks.push(at) }
   }
 
@@ -49,16 +59,20 @@ pub fn find(noise: Curve, loss: Curve) -> List<Station> {
 pub fn Station.has_skirts(self) -> Bool { max(@peak - @left, @right - @peak) > fall_tones }
 
 fn is_peak(points: [Point], losses: [Point], at: Int) -> Bool {
+  claim if is_sharp(points, at) { result }
+
   (below_db, top_db, above_db) = (points[at - 1].db, points[at].db, points[at + 1].db)
   if below_db > top_db or above_db > top_db { return false }
 
-  bottoms = [bottom(points, at, -1), bottom(points, at, 1)]
-  fall_db = top_db - max(points[bottoms[0]].db, points[bottoms[1]].db)
+  (left, right) = (bottom(points, at, -1), bottom(points, at, 1))
+  prove if is_sharp(points, at) { top_db - points[left].db >= 20.0 }
+  prove if is_sharp(points, at) { top_db - points[right].db >= 20.0 }
+  fall_db = min(top_db - points[left].db, top_db - points[right].db)
   if fall_db >= min_fall_db { return true }
 
   // The rest are stations that would fall that far if more of them could be seen. A hump that the
   // noise shares with the signal could pass for one.
-  if bottoms.any(low => top_db + losses[at].db - points[low].db - losses[low].db < turn_db) {
+  if [left, right].any(low => top_db + losses[at].db - points[low].db - losses[low].db < turn_db) {
     return false
   }
 
@@ -71,8 +85,14 @@ fn is_peak(points: [Point], losses: [Point], at: Int) -> Bool {
 // Returns the lowest position that a peak falls to, going by `step`. That takes more tones if the
 // steepest part is on forbidden ones, or if another peak is in the way.
 fn bottom(points: [Point], peak: Int, step: Int) -> Int {
+  require step is -1 | 1
+
+  claim every at in 0..points.size {
+    if 1 <= step * (at - peak) <= 8 { not points[at].db < points[result].db }
+  }
+
   forbidden = points[peak + 1].tone - points[peak - 1].tone - 2
-  var extra = if forbidden <= max_forbidden_tones { forbidden } else { 0 }
+  var extra = if 0 < forbidden <= max_forbidden_tones { forbidden } else { 0 }
   for distance in 2..=fall_tones {
     at = peak + step * distance
     if 0 <= at < points.size and points[at].db >= points[at - step].db + turn_db {
@@ -113,11 +133,31 @@ fn is_bad_dip(points: [Point], at: Int) -> Bool {
 
 // Returns the lowest of the `count` positions beyond a peak, and the nearest if several are as low.
 fn lowest(points: [Point], peak: Int, step: Int, count: Int) -> Int {
+  require step is -1 | 1
+
+  claim every at in 0..points.size {
+    if 1 <= step * (at - peak) <= count { not points[at].db < points[result].db }
+  }
+
   var found = peak + step
-  for distance in 2..=count {
-    at = peak + step * distance
-    if 0 <= at < points.size and points[at].db < points[found].db { found = at }
+  for distance in 2..count + 1 {
+    invariant every at in 0..points.size {
+      if 1 <= step * (at - peak) < distance { not points[at].db < points[found].db }
+    }
+
+    next = peak + step * distance
+    if 0 <= next < points.size and points[next].db < points[found].db { found = next }
   }
 
   found
+}
+
+// No usable tone beside this one is louder, and it falls by 20 dB within eight on both sides.
+pub spec fn is_sharp(points: [Point], at: Int) -> Bool {
+  0 < at < points.size - 1
+    and every point in points { -500.0 <= point.db <= 500.0 }
+    and points[at - 1].db <= points[at].db
+    and points[at + 1].db <= points[at].db
+    and any low in max(at - 8, 0)..at { points[at].db - points[low].db >= 20.0 }
+    and any high in at + 1..min(at + 9, points.size) { points[at].db - points[high].db >= 20.0 }
 }
