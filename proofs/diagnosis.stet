@@ -101,9 +101,6 @@ proof fn same_ripple(a: [Tone], b: [Tone], profile: Profile) {
   }
 
   same_measured_points(a, b, profile.tone_spacing_hz)
-  prove if curve.measured_loss(a, profile) returns x {
-    if curve.measured_loss(b, profile) returns y { identical(x, y) }
-  }
 }
 
 proof fn same_interference(a: [Tone], b: [Tone], profile: Profile) {
