@@ -13,9 +13,6 @@ pub data Station { peak: Int, left: Int, right: Int }
 const min_fall_db = 20.0 - 1e-9
 const fall_tones = 8
 
-// A weaker station falls less, but only because it's nearly down to the background by then.
-const min_whole_fall_db = 15.0
-
 // The top of a station that's between two tones is above both. That shows as a difference between
 // the peak's neighbors, and is about this share of it.
 const unseen_share = 0.4
@@ -70,15 +67,15 @@ fn is_peak(points: [Point], losses: [Point], at: Int) -> Bool {
   fall_db = min(top_db - points[left].db, top_db - points[right].db)
   if fall_db >= min_fall_db { return true }
 
-  // The rest are stations that would fall that far if more of them could be seen. A hump that the
-  // noise shares with the signal could pass for one.
+  // The rest are stations that are weak or partly unseen. A hump that the noise shares with the
+  // signal could pass for one.
   if [left, right].any(low => top_db + losses[at].db - points[low].db - losses[low].db < turn_db) {
     return false
   }
 
   unseen_db = min(unseen_share * (below_db - above_db).abs(), max_unseen_db)
   fall_db + unseen_db >= min_fall_db
-    or (fall_db >= min_whole_fall_db and (levels_off(points, at, -1) or levels_off(points, at, 1)))
+    or is_weak_station(points, losses, at)
     or (fall_db >= bands.min_peak_db and is_partly_hidden(points, at))
 }
 
@@ -101,6 +98,22 @@ fn bottom(points: [Point], peak: Int, step: Int) -> Int {
   }
 
   lowest(points, peak, step, fall_tones + extra)
+}
+
+// A weak station falls less, but only because it's soon down to the background. It has to stand out
+// from most of each side, so that neither errors nor a hump of crosstalk can make up its height.
+fn is_weak_station(points: [Point], losses: [Point], peak: Int) -> Bool {
+  if not fall_tones <= peak < points.size - fall_tones { return false }
+
+  stands_out = [peak - fall_tones, peak + 1].all(start => {
+    falls = List.filled_by(fall_tones, i => {
+      points[peak].db - points[start + i].db - max(losses[start + i].db - losses[peak].db, 0.0)
+    })
+
+    curve.median(falls) >= bands.min_peak_db
+  })
+
+  stands_out and (levels_off(points, peak, -1) or levels_off(points, peak, 1))
 }
 
 fn levels_off(points: [Point], peak: Int, step: Int) -> Bool {

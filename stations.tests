@@ -3,7 +3,7 @@ import ./line { Tone }
 import ./loading
 import ./samples {
   Stretch, adsl, gfast, gfast_line, jagged, long_line, station_db, unfading_db, with_background,
-  with_branch, with_crosstalk, with_forbidden, with_gfast_crosstalk, with_station,
+  with_branch, with_crosstalk, with_forbidden, with_gfast_crosstalk, with_noise, with_station,
 }
 
 type Offset = Int where 0 <= it <= 4000
@@ -115,6 +115,16 @@ test "a strong station is reported when its own tones are forbidden" {
   tones =
     with_forbidden(with_station(long_line(), 211.0, each(45.0, 70.0)), 211 - reach, 211 + reach)
   expect is_reported(found_in(tones), 210 - reach)
+}
+
+test "a weak station beside a step never goes unreported for being stronger" {
+  step_db = each(-12.0, -4.0, -2.0, 2.0, 4.0, 12.0)
+  for distance in 9..24 {
+    quiet = with_noise(long_line(), 226 + distance, 511, step_db)
+    for height_db in 11..=24 {
+      expect is_reported(found_in(with_steady_station(copy quiet, 226.0, F64(height_db))), 226)
+    }
+  }
 }
 
 test "the humps of crosstalk beside forbidden tones aren't stations" {
