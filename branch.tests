@@ -166,7 +166,23 @@ test "a sound G.fast line is seldom called faulty for errors that glide from gro
   expect mistakes <= 3
 }
 
-// Suggesting nothing would pass the test above.
+test "a sound G.fast line is seldom called faulty for errors on only 60 tones" {
+  sound = gfast_line(mhz => modeled_db(100.0, 0.0, mhz))
+  var rng = random.new(1), mistakes = 0
+  for _ in 0..500 {
+    var tones = copy sound
+    for first in 40..100 by 4 {
+      error_db = 2.0 * rng.normal()
+      for i in first..first + 4 { tones[i].loss_db += error_db }
+    }
+
+    if branch_of(tones, gfast()) is not none { mistakes += 1 }
+  }
+
+  expect mistakes <= 15
+}
+
+// Suggesting nothing would pass the tests above.
 test "errors on G.fast's highest tones don't hide a branch" {
   meters = each(10.0, 34.0, 90.0)
   tones = with_rough_part(gfast_line(mhz => unfading_db(meters, mhz)), 1500, 2047, 2.0, 1, 4)

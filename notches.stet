@@ -33,20 +33,21 @@ const min_depth_in_roughness = 10.0
 const min_depth_in_median_misses = 12.0
 const min_depth_in_mean_misses = 8.0
 
-// Part of a line may be far rougher than the rest, so each run of this many tones is judged too.
-const patch_tones = 128
-
-// A notch has to be this many times as deep as a patch's fine wiggles, or else as its coarse ones.
-// Errors make both kinds. Close notches only make coarse ones, and the steps between groups on a
-// notch's side only fine ones.
-const min_depth_in_fine_wiggles = 40.0
-const min_depth_in_coarse_wiggles = 7.5
+// Part of a line may be far rougher than the rest, so each patch of tones is judged too. A notch
+// has to be some times as deep as a patch's fine wiggles, or else as its coarse ones. Errors make
+// both kinds. Close notches only make coarse ones, and the steps between groups on a notch's side
+// only fine ones.
 const fine_reach = 2
+const min_depth_in_coarse_wiggles = 7.5
 
-// On wider tones, such as G.fast's, errors are as far apart as a branch's notches can be. There
-// even errors that glide, and so have few fine wiggles, could agree on a spacing.
+// On wide tones, such as G.fast's, errors are as far apart as a branch's notches can be. So a short
+// run of them could agree on a spacing, and so could ones that glide and have few fine wiggles.
+table Tones | patch_tones: Int | min_depth_in_fine_wiggles: F64 {
+  narrow    | 128              | 40.0
+  wide      | 96               | 160.0
+}
+
 const max_narrow_spacing_hz = 10_000.0
-const min_depth_in_fine_wiggles_if_wide = 160.0
 
 // Returns the measured loss that neither the cable's length nor a bad reading explains.
 pub fn ripple(tones: [Tone], profile: Profile) -> Curve {
@@ -88,14 +89,14 @@ pub fn roughness_db(points: [Point]) -> F64 {
 
 // Returns how far errors could swing in the roughest patch at a position.
 fn local_swing_db(ripple: Curve, pattern: Pattern, at: Int) -> F64 {
-  is_wide = ripple.tone_spacing_hz > max_narrow_spacing_hz
-  fine_times = if is_wide { min_depth_in_fine_wiggles_if_wide } else { min_depth_in_fine_wiggles }
+  tones = if ripple.tone_spacing_hz > max_narrow_spacing_hz { Tones.wide } else { Tones.narrow }
+  patch_tones = tones.patch_tones
 
   var worst_db = 0.0
   for before in 0..=patch_tones by patch_tones / 4 {
     start = max(min(at - before, ripple.points.size - patch_tones), 0)
     patch = ripple.points[start..].first_items(patch_tones)
-    fine_db = fine_times * median(wiggles(patch, fine_reach))
+    fine_db = tones.min_depth_in_fine_wiggles * median(wiggles(patch, fine_reach))
 
     // A patch has so few groups that the median of these would sometimes be far too low.
     coarse_db = min_depth_in_coarse_wiggles * average(wiggles(patch, group_tones))

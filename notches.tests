@@ -135,8 +135,9 @@ test "deep and regular notches in exact readings are all reported, on tones of a
   expect are_all_found(period, [4312.5, 8625.0, 51_750.0, 103_500.0][width % 4], forbidden)
 }
 
-test "notches are reported where their best period leads into a gap" {
-  expect are_all_found(222, 51_750.0, (126, 217))
+test "notches are reported on both sides of a gap that leaves few tones below it" {
+  (period, gap) = each((222, (126, 217)), (200, (75, 164)), (223, (84, 168)), (271, (102, 191)))
+  expect are_all_found(period, 51_750.0, gap)
 }
 
 type Tenths = Int where 0 <= it <= 50
