@@ -1,7 +1,7 @@
 # Notes
 
 ## Open questions
-There are none.
+- **Should a strong station that's wider than a single carrier be reported?** Rule 18 says that none goes unreported for being stronger, but wide noise whose peak falls by less than 20 dB in eight tones is background. Today a broad station is reported while it fits in 128 tones, and is background after that. So is one with more than 16 of its own tones forbidden.
 
 ## Rules that must always hold
 1. Every tone carries no bits, or a whole number of them that the profile allows.
@@ -19,7 +19,10 @@ There are none.
 13. No plan is offered after a repair unless that repair's estimate reaches it.
 14. A pilot carries no data, in any loading or estimate.
 15. Marking a pilot never changes the notches, the branch or the interference that's found.
-16. A line with no pilot gets the answers that it got before tones could be pilots.
+16. A line with no pilot gets the loading and the present rate that it got before tones could be pilots.
+17. With exact readings, deep and regular notches are reported, on G.fast's tones as on the others.
+18. A radio station never goes unreported for being stronger.
+19. A loss that the modem couldn't measure has no say in the notches or the branch.
 
 ## Other rules that a user would notice
 - The rate makes no allowance for framing or error correction, so a speed test will show less.
@@ -30,16 +33,20 @@ There are none.
 - A pilot's readings are checked like any other tone's, and count in finding faults. It stays a pilot after any repair and at any margin.
 - A tone that's both forbidden and a pilot is just forbidden, so it isn't sent.
 - Pilots that are over the total limit by themselves are refused, after a bad profile or tone, and before bad plans. They may take all of it.
-- A notch is at least 3 dB deep, and deeper if the measurement is rough, either over most of the line or over the 128 tones around it. A spike of up to three tones is a bad reading, even at an end or beside forbidden tones, if the line has ten usable tones or more. A notch that's more than a quarter in forbidden tones isn't reported.
+- A notch is at least 3 dB deep, and deeper if the measurement is rough, either over most of the line or over the 128 tones around it, or 96 on tones over 10 kHz apart. Notches that repeat regularly don't count as roughness. A spike of up to three tones is a bad reading, even at an end or beside forbidden tones, if the line has ten usable tones or more. A notch that's more than a quarter in forbidden tones isn't reported.
+- A tone whose loss is 96 dB or more gains nothing in the estimate without the branch.
 - Only the pattern of an open-ended branch suggests a fault. Its notches are at 1/2, 3/2, 5/2… of their spacing.
 - Each stray notch below the last one that agrees, and each one that's missing from usable tones, takes one more agreeing notch to make up for it. But a spacing is given up if, at a place with no notch, those outnumber the ones that agree by three.
 - A notch that's narrower than a thirtieth of the spacing doesn't agree, and no spacing under 150 kHz is tried.
 - Three agreeing notches are enough, though they can agree by chance. Lines with three unrelated notches get a branch about 1 time in 75, and lines with eight about 1 in 20.
 - At most one branch is suggested. Two branches on one line can hide each other.
 - Only the notches that agree are filled in for the estimate, and only as far as the noise doesn't have the same notch, whatever its smooth trend. The branch is suggested even if that leaves no gain.
-- Interference peaks at least 10 dB above the background, and is at most 128 tones wide. Anything wider is background, and so is noise that only slopes or steps up toward an end. With eight usable tones of background on each side, it's reported whole and wholly removed for the estimate.
+- Interference peaks at least 10 dB above the background, and is at most 128 tones wide. Anything wider is background unless it's a station, and so is noise that only slopes or steps up toward an end. With eight usable tones of background on each side, it's reported whole and wholly removed for the estimate.
 - Interference with sloping sides is reported as far as it's 3 dB above the background, and that part may be 128 tones wide. Its fainter tails aren't reported, but they're removed for the estimate, as far as the readings' errors let them be seen.
-- No limit is set on how far over the estimate without interference may be. On ADSL it can be 2% over with rough readings of a wide band, and 4% over where the background isn't crosstalk over steady noise.
+- A station is a peak that falls by 20 dB within eight usable tones on both sides. It's reported however far its skirts spread, on the loudest 128 tones at most. Each edge may be anywhere that it's 2 to 4 dB above the true background.
+- So that a station doesn't vanish as it grows, some peaks that fall less count too. The eight tones are counted from a second peak among them, and grow by up to 16 forbidden tones at the peak. A peak between two tones may fall 3 dB less. One needs only 10 dB if it then levels off, or has an end or a forbidden tone within eight tones.
+- A station's tails are removed for the estimate up to 128 tones from its peak, by at most 3 dB. One that's wider than its finding is measured from its own skirts, so its height and its gain are understated.
+- No limit is set on how far over the estimate without interference may be. On ADSL it can be 2% over with rough readings of a wide band, and 4% over where the background isn't crosstalk over steady noise. On G.fast it can be 4% over with rough readings of many bands.
 - Forbidden tones within interference split it into separate findings only if it spans more than 128 tones.
 - A hump in the noise between two notches that it shares with the signal isn't interference.
 - A notch or interference is listed even on tones that are too weak to carry bits. The rates say whether it costs anything.

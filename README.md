@@ -58,6 +58,8 @@ fmt.Println(diagnosis.Loading.Bits, diagnosis.Loading.BitsPerSecond) // [0 9 4] 
 ```
 hosts/go/copperline.go describes each field. A number that's out of range gives an `*InputError`. Decibels go from -500 to 500, the total limit up to 40 dBm and a tone's bits up to 15. The tone spacing and the symbols per second go from 1 to a million.
 
+A loss of 96 dB or more isn't a measurement, since the modems give any greater loss as 96. The notches and the branch are found as if that tone were forbidden. It's still checked, loaded and searched for interference, so there's no need to forbid it.
+
 The estimate without a branch is cautious. It fills in the notches, but a branch also costs a little everywhere else, so it's often only a third to a half of the true gain. In the example, the line with no faults carries 98.44 Mbit/s.
 
 Crosstalk that comes down the line has the signal's notches, and comes back when the branch is removed. So a notch is filled in only as far as the noise doesn't share it, and a branch may be suggested with no gain at all. The readings can't always settle that:
@@ -65,16 +67,23 @@ Crosstalk that comes down the line has the signal's notches, and comes back when
 - The noise's trend has to be smooth over the spacing of the notches, and over at least 384 tones. A hump in the noise that lines up with a notch and cancels its dip looks like noise without a notch.
 - Rough readings leave a little chance in the answer. With errors of 0.2 dB in the loss and 0.4 dB in the noise, the tests allow it 1% over the mended line's rate, and 0.5% with none.
 
-A branch is missed if it leaves fewer than three clear notches, which on VDSL2's downstream bands means one under about 20 m or over about 250 m, and one of 27 to 30 m, whose notches are nearly all in the upstream bands. From about 240 m, the lowest notch is at the edge of the telephone's band, and that can hide a branch too. On ADSL2+ only branches of about 115 to 260 m show, and on G.fast those of about 3 to 95 m. With two branches, about one line in five shows neither, and the estimate can be 2% over the rate with just one removed.
+A branch is missed if it leaves fewer than three clear notches, which on VDSL2's downstream bands means one under about 20 m or over about 250 m, and one of 27 to 30 m, whose notches are nearly all in the upstream bands. From about 240 m, the lowest notch is at the edge of the telephone's band, and that can hide a branch too. On ADSL2+ only branches of about 115 to 260 m show, and on G.fast those of about 3 to 100 m. With one reading for each eight of G.fast's tones, one of over about 75 m may be missed or given the wrong length. With two branches, about one line in five shows neither, and the estimate can be 2% over the rate with just one removed.
 
-Rough readings can make false notches, and so a false branch, if they're confined to fewer than about 128 tones. On tones that are over 10 kHz apart, such as G.fast's, they can unless most of the line is as rough. Forbid any tones whose readings you don't trust.
+Where the readings can't tell errors from notches, less is reported. A notch has to be about seven times as deep as the errors around it, so rough readings can hide a real branch:
+- On G.fast, errors of 0.5 dB in groups of eight can hide a branch of over about 50 m. Errors of 1 dB can hide one of over about 20 m, even if only the lowest 30 MHz has them.
+- Notches under about 40 tones apart are only told from errors by repeating regularly. A cluster of irregular ones may go unreported, even in exact readings.
+- Errors can still make false notches, and so a false branch, if they're confined to fewer than about 128 tones or change smoothly. On G.fast, errors of 1 to 2 dB in part of the loss do that to at most 3 sound lines in 100. Forbid any tones whose readings you don't trust.
 
 Interference is measured from the eight usable tones of background on each side of it. With fewer than that between it and the lowest or highest usable tone, it may be missed. The background under it can't be seen, so it's taken to be straight, or to have the shape of crosstalk over some steady noise where the noise around it clearly does. That has its limits:
 - If the background bends in some other way under or beside a band, the band's edges and the estimate can be off in either direction, by a few percent on ADSL.
-- Bands under eight tones apart can merge into the background, as a dense comb of stations does.
+- Bands under eight tones apart can merge into the background, unless their peaks are sharp.
 - A low band with gently sloping sides can pass for part of a steep background.
 - With rough readings, the faint tail of a band with gentle sides can pass for background. It stays in the estimate, which is then a little low.
 - Errors of well over 1 dB in the noise can move a band's edges, hide one that's near the limits of height or width, or make a wide hump look like one. At 2 dB they can pass for a band themselves.
+
+A radio station leaks into the tones around it, and its tails never quite end. A peak that falls by 20 dB within eight usable tones on both sides is reported however far its skirts spread. Each edge is where it's 2 to 4 dB above the background, with these limits:
+- The finding is at most 128 tones wide, and most of what lies beyond stays as background. So the estimate for a very strong station is far too low, and may show no gain.
+- The edges come from fitting a leak that falls as the square of the distance, or faster, on a straight background. The finding may be cut short if the skirts have another shape, the background bends under them, the readings are rough or an end is within a few tones.
 
 ## Plans
 ```go
@@ -111,7 +120,7 @@ fmt.Println(loading.Bits, loading.Femtowatts) // [0 9 0] [0 4150974107 683485189
 ## What's proved
 These hold for every call that returns. The proofs cover the library, and stop at three places:
 - **The Go code** that passes your input in and the answers out is only tested.
-- **Finding notches and interference** is only tested, and so is how much a repair gains. No proof says that a fault on the line is reported, that a reported one is real, or that a repaired line will reach its estimate. REVIEWS.md has lines whose faults are missed or made up.
+- **Finding notches and interference** is mostly only tested, and so is how much a repair gains. Apart from sharp peaks in the noise, no proof says that a fault on the line is reported, that a reported one is real, or that a repaired line will reach its estimate. REVIEWS.md has lines whose faults are missed.
 - **A tone's need and its limit** are whole femtowatts, given by the formulas at the end of power.stet. That those are right in decibels, and round to the safe side, is only tested.
 
 A profile *skips no count* if it allows every number of bits from 1 to its largest. One that allows 2 to 15 skips a count, so the rules on the most bits and the least power aren't proved for it.
@@ -134,6 +143,8 @@ A profile *skips no count* if it allows every number of bits from 1 to its large
 **Findings**
 - A branch is suggested only if at least three of the reported notches agree on its spacing. Each is at 1/2, 3/2, 5/2… of that spacing, to within a tenth of it. The length that's given is only tested.
 - A branch is always suggested if the first three reported notches are at 1/2, 3/2 and 5/2 of a spacing of 150 kHz or more. Each has to be within a twentieth of the spacing of its place, and at least a thirtieth of it wide. This rests on the notches being listed in order, which is only tested.
+- The notches and the branch depend only on the losses under 96 dB, on tones that aren't forbidden.
+- A peak in the noise that falls by 20 dB within eight usable tones on both sides is inside a reported band of interference. Where that band's edges are is only tested.
 - Marking pilots changes no notch, branch or interference, unless it gets the line refused.
 
 **Estimates**
@@ -154,13 +165,15 @@ A profile *skips no count* if it allows every number of bits from 1 to its large
 - If the profile skips counts, the loading falls short of the best by less than its widest step. That's at most one bit for a profile that only leaves out 1.
 - Among bits that cost the same, the lower tone gets its bit first. If counts are skipped, a plan's loading has no bit beyond those that buying the cheapest first would give it.
 - Diagnosing the line afresh, with the spare margin after repairs added, gives an estimate that reaches the plan, and a tenth more doesn't.
-- A line with no pilot gets the answers that it got before tones could be pilots.
+- A line with no pilot gets the loading and the present rate that it got before tones could be pilots.
 - Six plans on 4,096 tones take under a second.
-- Real branches and interference are found, the lengths and estimates are sensible, and rough readings of a sound line, or of part of one, don't suggest a branch. The tests try each whole length of branch from 20 to 240 m. They use a model of the cable, and no readings from a real modem. Notches can also agree by chance, as they did on about 1 in 20 lines that had eight at random places.
+- Real branches and interference are found, the lengths and estimates are sensible, and rough readings of a sound line, or of part of one, don't suggest a branch. The tests try each whole length of branch from 20 to 240 m on VDSL2, and from 5 to 90 m on G.fast. They use a model of the cable, and no readings from a real modem. Notches can also agree by chance, as they did on about 1 in 20 lines that had eight at random places.
+- In exact readings, each deep notch of a regular run is reported if they're 20 tones apart or more, on tones of any width.
 - Each reported notch is really there, at the depth that's given.
 - Up to three bad readings of the loss in a row make no notch and hardly move an estimate, wherever they are. They can still tip a notch that's only just deep enough.
 - No speed is promised for a notch that the noise has too, even if interference covers it. Each estimate is compared with the simulated line without its branch.
-- Interference is reported whole and wholly removed, wherever it lies. The tests draw bands beside the ends, each other, steps and forbidden tones, on top of wide noise, and on any mix of crosstalk and steady noise.
+- Interference is reported whole and wholly removed, wherever it lies. The tests draw bands beside the ends, each other, steps and forbidden tones, on top of wide noise, and on any mix of crosstalk and steady noise. They also draw combs of bands on G.fast's crosstalk.
+- A station that's reported is still reported when it's stronger, and its edges are 2 to 4 dB above a straight background.
 - Noise is only removed near a reported band, and by no more than its reported height.
 - Every valid line gets an answer, without a failed check.
 - The wording of refusals, and the Go code, including that it gives the garbage collector no bad pointer.

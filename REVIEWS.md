@@ -1,4 +1,5 @@
 # Reviews
+Each review is of the commit that it names. Bugs 1 and 2 of the first have since been mended, and so have bugs 1 and 3 of the second, and its gap on a loss that stops at 96 dB.
 
 ## 2027-01-09, of 41bdf9e
 I called the built library from Go, on simulated lines with no readings from a real modem.

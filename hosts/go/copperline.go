@@ -5,7 +5,10 @@ package copperline
 // Tone is one narrow band of frequencies. A line's tones are listed in order from 0 Hz, with none
 // left out.
 type Tone struct {
-	LossDB        float64 // The signal that's lost between the two ends.
+	// LossDB is the signal that's lost between the two ends. From 96 dB up it isn't a measurement,
+	// and has no say in the notches or the branch.
+	LossDB float64
+
 	NoiseDBmPerHz float64 // The noise at the receiver.
 	LimitDBmPerHz float64 // The most power that may be sent on this tone.
 
