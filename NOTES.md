@@ -1,8 +1,5 @@
 # Notes
 
-## Open questions
-- **Should a strong station that's wider than a single carrier be reported?** Rule 18 says that none goes unreported for being stronger, but wide noise whose peak falls by less than 20 dB in eight tones is background. Today a broad station is reported while it fits in 128 tones, and is background after that. So is one with more than 16 of its own tones forbidden.
-
 ## Rules that must always hold
 1. Every tone carries no bits, or a whole number of them that the profile allows.
 2. The reported rate is exactly the sum of the bits times the symbols per second.
@@ -21,7 +18,7 @@
 15. Marking a pilot never changes the notches, the branch or the interference that's found.
 16. A line with no pilot gets the loading and the present rate that it got before tones could be pilots.
 17. With exact readings, deep and regular notches are reported, on G.fast's tones as on the others.
-18. A radio station never goes unreported for being stronger.
+18. A radio station never goes unreported for being stronger, unless it's broad or has over 16 of its own tones forbidden. Those two are background once they're wider than 128 tones. A station is broad if its peak falls by less than 20 dB within eight usable tones.
 19. A loss that the modem couldn't measure has no say in the notches or the branch.
 
 ## Other rules that a user would notice

@@ -83,6 +83,7 @@ Interference is measured from the eight usable tones of background on each side 
 
 A radio station leaks into the tones around it, and its tails never quite end. A peak that falls by 20 dB within eight usable tones on both sides is reported however far its skirts spread. Each edge is where it's 2 to 4 dB above the background, with these limits:
 - The finding is at most 128 tones wide, and most of what lies beyond stays as background. So the estimate for a very strong station is far too low, and may show no gain.
+- A broad station, whose peak falls less, is background once it's wider than 128 tones. So is one with over 16 of its own tones forbidden.
 - The edges come from fitting a leak that falls as the square of the distance, or faster, on a straight background. The finding may be cut short if the skirts have another shape, the background bends under them, the readings are rough or an end is within a few tones.
 
 ## Plans
