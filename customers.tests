@@ -8,8 +8,8 @@ import ./line { Profile, Tone }
 import ./notches
 import ./plans { Verdict }
 import ./samples {
-  adsl, cable, downstream, gfast, gfast_line, long_line, modeled, modeled_db, unfading_db, vdsl,
-  with_forbidden, with_gfast_crosstalk, with_noise, with_station, within_range,
+  adsl, adsl_line, downstream, edges, gfast, gfast_line, modeled_db, unfading_db, vdsl, vdsl_line,
+  with_crosstalk, with_forbidden, with_noise, with_station, within_range,
 }
 
 fn answer(tones: [Tone], profile: Profile, plan: Int) -> (Diagnosis, Verdict) {
@@ -64,7 +64,7 @@ test "at most 3 in 100 sound G.fast lines get a branch from errors on their lowe
 }
 
 test "a loss that stops at 96 dB doesn't hide a branch" {
-  tones = within_range(modeled(downstream(cable(0.0)), 2200.0, 130.0))
+  tones = within_range(downstream(vdsl_line(mhz => modeled_db(2200.0, 130.0, mhz))))
   (found, verdict) = answer(tones, vdsl(), 8_500_000)
   expect found.loading.bits_per_second == 7_540_000
   expect found.notches.size == 5 and has_branch(found, 135.0, 137.0)
@@ -76,7 +76,8 @@ test "a loss that stops at 96 dB doesn't hide a branch" {
 }
 
 test "a loss that stops at 96 dB makes no notch on a sound line" {
-  found = copperline.diagnose(within_range(modeled(downstream(cable(0.0)), 3400.0)), vdsl())
+  tones = within_range(downstream(vdsl_line(mhz => modeled_db(3400.0, 0.0, mhz))))
+  found = copperline.diagnose(tones, vdsl())
   expect found.notches == []
   expect found.loading.bits_per_second == 3_016_000
   expect (found.rate_without_branch, found.rate_without_interference, found.rate_without_both)
@@ -84,14 +85,15 @@ test "a loss that stops at 96 dB makes no notch on a sound line" {
 }
 
 test "a hundred narrow bands are reported, and not the humps of the crosstalk under them" {
-  var tones = with_gfast_crosstalk(gfast_line(mhz => modeled_db(180.0, 20.0, mhz)), -135.0)
+  var tones = gfast_line(mhz => modeled_db(180.0, 20.0, mhz))
+  tones = with_crosstalk(tones, mhz => -135.0 + 20.0 * mhz.log10(), gfast())
   laid = List.filled_by(100, n => (51 + 20 * n, 58 + 20 * n))
   for (first, last) in laid { tones = with_noise(tones, first, last, 13.0) }
 
   (found, verdict) = answer(tones, gfast(), 430_000_000)
   expect found.loading.bits_per_second == 270_288_000
   expect found.interference.size == 100
-  expect found.interference.map(band => (band.low_hz / 51_750, band.high_hz / 51_750)) == laid
+  expect edges(found.interference, gfast()) == laid
   expect F64(found.rate_without_interference).is_near(389_280_000.0, 3_892_800.0)
   expect verdict == :out_of_reach
 }
@@ -103,15 +105,14 @@ test "a strong radio station is reported to its edges, and a stronger one is rep
     (50.0, 11_548_000, (33, 211), (211, 511), 12_500_000),
   )
 
-  tones = with_station(modeled(long_line(), 2500.0), 211.0, height_db)
+  tones = with_station(adsl_line(mhz => modeled_db(2500.0, 0.0, mhz)), 211.0, height_db)
   (found, verdict) = answer(tones, adsl(), 15_000_000)
   expect found.loading.bits_per_second == now
   expect found.interference.size == 1
 
-  band = found.interference[0]
-  (first, last) = (2 * band.low_hz / 8625, 2 * band.high_hz / 8625)
+  (first, last) = edges(found.interference, adsl())[0]
   expect firsts.0 <= first <= firsts.1 and lasts.0 <= last <= lasts.1 and last - first < 128
-  expect band.peak_hz == 909_938
+  expect found.interference[0].peak_hz == 909_938
   expect least <= found.rate_without_interference <= 15_668_000
   if height_db == 42.0 { expect verdict == :without_interference }
 }

@@ -1,6 +1,7 @@
 import ./samples {
-  adsl, branch_db, cable, downstream, long_line, short_line, silence, vdsl, with_branch,
-  with_background, with_crosstalk, with_jitter, with_noise, with_notch, with_pilots, within_range,
+  adsl, branch_db, cable, downstream, long_line, megahertz, short_line, silence, vdsl,
+  with_background, with_branch, with_crosstalk, with_jitter, with_noise, with_notch, with_pilots,
+  within_range,
 }
 
 fn rate(tones: [Tone]) -> Int { loading.load(tones, vdsl()).bits_per_second }
@@ -56,16 +57,14 @@ test "a bad reading beside a forbidden band doesn't add to what's promised" {
 
 test "a short branch is found on G.fast's wide tones" {
   meters = each(5.0, 20.0, 50.0)
-
-  // Each of them is as wide as twelve of VDSL2's.
+  profile = Profile { ..vdsl(), tone_spacing_hz: 51_750.0, total_limit_dbm: 4.0 }
   tones = List.filled_by(2048, i => Tone {
-    loss_db: 0.5 * F64(i).sqrt() + branch_db(meters, 12 * i),
+    loss_db: 0.5 * F64(i).sqrt() + branch_db(meters, megahertz(i, profile)),
     noise_dbm_per_hz: -140.0,
     limit_dbm_per_hz: -70.0,
     is_forbidden: i < 43,
   })
 
-  profile = Profile { ..vdsl(), tone_spacing_hz: 51_750.0, total_limit_dbm: 4.0 }
   found = diagnose(with_jitter(tones, 0.3, 1), profile)
   expect found.branch is some(spare) and spare.length_meters.is_near(meters, 0.05 * meters)
   expect found.rate_without_branch > found.loading.bits_per_second
@@ -73,7 +72,10 @@ test "a short branch is found on G.fast's wide tones" {
 
 test "next to nothing is promised if the noise has the same notches" {
   var tones = with_branch(cable(600.0), 50.0)
-  for i in 0..tones.size { tones[i].noise_dbm_per_hz -= branch_db(50.0, i) }
+  for i in 0..tones.size {
+    tones[i].noise_dbm_per_hz -= branch_db(50.0, megahertz(i, vdsl()))
+  }
+
   found = diagnose(tones, vdsl())
   expect found.branch is not none
   expect F64(found.rate_without_branch) <= 1.005 * F64(rate(tones))

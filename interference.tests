@@ -1,7 +1,7 @@
 import ./loading
 import ./samples {
-  Stretch, adsl, cable, downstream, gfast, gfast_line, jagged, long_line, modeled_db, short_line,
-  silence, vdsl, with_background, with_branch, with_crosstalk, with_gfast_crosstalk, with_jitter,
+  Stretch, adsl, cable, downstream, edges, gfast, gfast_line, jagged, long_line, modeled_db,
+  short_line, silence, tone_at, vdsl, with_background, with_branch, with_crosstalk, with_jitter,
   with_noise, with_notch,
 }
 
@@ -61,10 +61,6 @@ type Offset = Int where 0 <= it <= 4000
 // A band, and the quiet tones between it and the one before, beyond the eight that there must be.
 type Drawn { gap: u8, width: Width, height: Height }
 
-fn spans(found: [Interference]) -> List<(F64, F64)> {
-  found.map(band => ((F64(band.low_hz) / 4312.5).round(), (F64(band.high_hz) / 4312.5).round()))
-}
-
 fn has_noise_of(tones: [Tone], expected: [Tone], tolerance_db: F64) -> Bool {
   List
     .filled_by(tones.size, i => tones[i].noise_dbm_per_hz - expected[i].noise_dbm_per_hz)
@@ -72,14 +68,14 @@ fn has_noise_of(tones: [Tone], expected: [Tone], tolerance_db: F64) -> Bool {
 }
 
 // Lays bands along a line from one end, for as long as they fit, and returns where they went.
-fn lay(edit tones: List<Tone>, drawn: [Drawn], is_from_top: Bool) -> List<(F64, F64)> {
-  var laid = List<(F64, F64)>(), used = 0
+fn lay(edit tones: List<Tone>, drawn: [Drawn], is_from_top: Bool) -> List<(Int, Int)> {
+  var laid = List<(Int, Int)>(), used = 0
   for band in drawn {
     used += 8 + Int(band.gap) + band.width
     if 33 + used + 8 > tones.size { break }
     first = if is_from_top { tones.size - used } else { 33 + used - band.width }
     tones = with_noise(tones, first, first + band.width - 1, F64(band.height))
-    laid.push((F64(first), F64(first + band.width - 1)))
+    laid.push((first, first + band.width - 1))
   }
 
   laid.sorted()
@@ -95,7 +91,7 @@ test "bands with eight quiet tones on each side are found whole, wherever they l
   var tones = copy quiet
   laid = lay(edit tones, drawn, is_from_top)
   surveyed = survey(tones, adsl())
-  expect spans(surveyed.found) == laid
+  expect edges(surveyed.found, adsl()) == laid
   expect has_noise_of(surveyed.quiet_tones, quiet, 1e-6)
 }
 
@@ -105,7 +101,7 @@ test "rough readings don't cut a band short" (drawn: List<Drawn>, is_from_top: B
   laid =
     lay(edit tones, drawn.map(band => Drawn { ..band, height: max(band.height, 13) }), is_from_top)
   surveyed = survey(tones, adsl())
-  expect spans(surveyed.found) == laid
+  expect edges(surveyed.found, adsl()) == laid
 
   // No error is over 1.2 dB, so no two differ by more than this.
   expect has_noise_of(surveyed.quiet_tones, quiet, 2.4)
@@ -117,15 +113,15 @@ test "a band with sloping sides is reported to its skirts, and removed with its 
 ) {
   first = if is_from_top { 504 - Int(band.gap) - band.width } else { 41 + Int(band.gap) }
   reach = band.width / 2 + 1
-  var tones = long_line(), skirted = List<F64>()
+  var tones = long_line(), skirted = List<Int>()
   for i in first..first + band.width {
     rise_db = F64(band.height * (reach - (i - first - band.width / 2).abs())) / F64(reach)
     tones[i].noise_dbm_per_hz += rise_db
-    if rise_db >= 3.0 { skirted.push(F64(i)) }
+    if rise_db >= 3.0 { skirted.push(i) }
   }
 
   surveyed = survey(tones, adsl())
-  expect spans(surveyed.found) == [(skirted[0], skirted[skirted.size - 1])]
+  expect edges(surveyed.found, adsl()) == [(skirted[0], skirted[skirted.size - 1])]
   expect has_noise_of(surveyed.quiet_tones, long_line(), 1e-6)
 }
 
@@ -160,7 +156,7 @@ test "a step or a forbidden band beyond its quiet tones doesn't affect a band" (
     if quiet[first].is_forbidden { continue }
     last = first + band.width - 1
     surveyed = survey(with_noise(quiet, first, last, F64(band.height)), vdsl())
-    expect spans(surveyed.found) == [(F64(first), F64(last))]
+    expect edges(surveyed.found, vdsl()) == [(first, last)]
     expect has_noise_of(surveyed.quiet_tones, quiet, 1e-6)
   }
 }
@@ -173,14 +169,14 @@ test "a step beside a band with sloping sides isn't taken for more of its slope"
   }
 
   surveyed = survey(tones, adsl())
-  expect spans(surveyed.found) == [(121.0, 161.0), (182.0, 216.0)]
+  expect edges(surveyed.found, adsl()) == [(121, 161), (182, 216)]
   expect has_noise_of(surveyed.quiet_tones, quiet, 1e-6)
 }
 
 test "a band isn't measured from the far side of the next one" {
   quiet = with_noise(long_line(), 214, 511, 4.0)
   surveyed = survey(with_noise(with_noise(quiet, 132, 172, 27.0), 190, 213, 21.0), adsl())
-  expect spans(surveyed.found) == [(132.0, 172.0), (190.0, 213.0)]
+  expect edges(surveyed.found, adsl()) == [(132, 172), (190, 213)]
   expect has_noise_of(surveyed.quiet_tones[..190], quiet, 1e-6)
 }
 
@@ -193,7 +189,7 @@ test "a band on top of wide noise is found whole, and the wide noise is left" (
   quiet = with_noise(long_line(), 100, last, F64(below))
   first = each(108, last - 7 - band.width)
   surveyed = survey(with_noise(quiet, first, first + band.width - 1, F64(band.height)), adsl())
-  expect spans(surveyed.found) == [(F64(first), F64(first + band.width - 1))]
+  expect edges(surveyed.found, adsl()) == [(first, first + band.width - 1)]
   expect has_noise_of(surveyed.quiet_tones, quiet, 1e-6)
 }
 
@@ -202,7 +198,7 @@ test "a band is found whole among crosstalk, and its notches" (band: Drawn, offs
   first = 41 + offset % (822 - band.width)
   last = first + band.width - 1
   surveyed = survey(with_noise(quiet, first, last, F64(band.height + 1)), vdsl())
-  expect spans(surveyed.found) == [(F64(first), F64(last))]
+  expect edges(surveyed.found, vdsl()) == [(first, last)]
   expect has_noise_of(surveyed.quiet_tones, quiet, 0.1)
 }
 
@@ -214,7 +210,7 @@ fn mixed_line(meters: F64, branch_meters: F64, own_db: F64, crosstalk_db: F64) -
 
 test "a radio station in a notch that the noise only partly has is no wider than it is" {
   quiet = mixed_line(2100.0, 196.0, -138.0, -98.0)
-  expect spans(found_in(with_noise(quiet, 94, 101, 17.0))) == [(94.0, 101.0)]
+  expect edges(found_in(with_noise(quiet, 94, 101, 17.0)), vdsl()) == [(94, 101)]
 }
 
 type Mix { cable: u8, branch: u8, own: u8, crosstalk: u8 }
@@ -237,7 +233,7 @@ test "a band is found whole and nothing else is removed, whatever share of the n
   first = 41 + Int(band.gap)
   last = first + band.width - 1
   surveyed = survey(with_noise(quiet, first, last, F64(band.height + 2)), adsl())
-  expect spans(surveyed.found) == [(F64(first), F64(last))]
+  expect edges(surveyed.found, adsl()) == [(first, last)]
 
   // That's half a bit on a tone.
   expect has_noise_of(surveyed.quiet_tones, quiet, 1.5)
@@ -257,7 +253,7 @@ fn Comb.is_found_on(self, quiet: [Tone]) -> Bool {
 
   surveyed = survey(tones, gfast())
   truth = F64(loading.load(quiet, gfast()).bits_per_second)
-  surveyed.found.map(band => (band.low_hz / 51_750, band.high_hz / 51_750)) == laid
+  edges(surveyed.found, gfast()) == laid
     and F64(loading.load(surveyed.quiet_tones, gfast()).bits_per_second)
       .is_near(truth, truth / 100.0)
 }
@@ -265,7 +261,8 @@ fn Comb.is_found_on(self, quiet: [Tone]) -> Bool {
 // The notches of these branches are from 39 to 190 tones apart.
 fn Mix.gfast_line(self) -> List<Tone> {
   tones = gfast_line(mhz => modeled_db(50.0 + F64(@cable) / 2.0, 10.0 + F64(@branch % 40), mhz))
-  with_gfast_crosstalk(tones[..640], -135.0 + F64(@crosstalk % 16))
+  level_db = -135.0 + F64(@crosstalk % 16)
+  with_crosstalk(copy tones[..640], mhz => level_db + 20.0 * mhz.log10(), gfast())
 }
 
 test "a comb is found band by band on any crosstalk, and only its own gain is promised" (
@@ -298,14 +295,14 @@ test "noise that slopes or steps up toward an end, or is too wide, is the backgr
 test "a few forbidden tones don't split a band" {
   var tones = with_noise(long_line(), 50, 120, 30.0)
   for i in 80..90 { tones[i].is_forbidden = true }
-  expect spans(survey(tones, adsl()).found) == [(50.0, 120.0)]
+  expect edges(survey(tones, adsl()).found, adsl()) == [(50, 120)]
 }
 
 test "a forbidden tone only splits a band that spans more than 128 tones" {
-  (last, expected) = each((177, [(50.0, 177.0)][..]), (178, [(50.0, 99.0), (101.0, 178.0)][..]))
+  (last, expected) = each((177, [(50, 177)][..]), (178, [(50, 99), (101, 178)][..]))
   var tones = with_noise(long_line(), 50, last, 30.0)
   tones[100].is_forbidden = true
-  expect spans(survey(tones, adsl()).found) == expected
+  expect edges(survey(tones, adsl()).found, adsl()) == expected
 }
 
 test "bad readings at an end don't turn a step into a band" {
@@ -316,7 +313,7 @@ test "a radio station's skirts are found on a steep slope" {
   var quiet = long_line()
   for i in 0..quiet.size { quiet[i].noise_dbm_per_hz -= F64(i) / 4.0 }
   surveyed = survey(with_noise(with_noise(quiet, 50, 150, 6.0), 100, 100, 20.0), adsl())
-  expect spans(surveyed.found) == [(50.0, 150.0)]
+  expect edges(surveyed.found, adsl()) == [(50, 150)]
   expect has_noise_of(surveyed.quiet_tones, quiet, 1e-6)
 }
 
@@ -324,7 +321,7 @@ test "the top of a wide hump is the background, and a band on it is still found"
   var hump = long_line()
   for i in 100..400 { hump[i].noise_dbm_per_hz += F64(150 - (i - 250).abs()) / 5.0 }
   expect survey(hump, adsl()).found == []
-  expect spans(survey(with_noise(hump, 230, 234, 20.0), adsl()).found) == [(230.0, 234.0)]
+  expect edges(survey(with_noise(hump, 230, 234, 20.0), adsl()).found, adsl()) == [(230, 234)]
 }
 
 test "errors that happen to bend as the loss does don't tilt a band's background" {
@@ -342,7 +339,7 @@ test "noise that happens to slope as crosstalk would isn't taken for it" {
 test "a band isn't hidden by a louder one, when the noise between them is a little raised" {
   tones =
     with_noise(with_noise(with_noise(long_line(), 266, 270, 41.0), 272, 287, 1.5), 280, 283, 13.0)
-  expect spans(survey(tones, adsl()).found) == [(266.0, 270.0), (280.0, 283.0)]
+  expect edges(survey(tones, adsl()).found, adsl()) == [(266, 270), (280, 283)]
 }
 
 fn usable_between(tones: [Tone], a: Int, b: Int) -> Int {
@@ -354,14 +351,15 @@ test "no noise is removed but what a finding explains, on a line of any shape" (
   stretches: List<Stretch>,
 ) {
   tones = jagged(stretches)
-  surveyed = survey(tones, Profile { ..vdsl(), tone_spacing_hz: 4000.0 })
+  profile = Profile { ..vdsl(), tone_spacing_hz: 4000.0 }
+  surveyed = survey(tones, profile)
 
   var previous_hz = -1
   for band in surveyed.found {
     expect previous_hz < band.low_hz <= band.peak_hz <= band.high_hz < band.low_hz + 128 * 4000
     previous_hz = band.high_hz
 
-    peak = band.peak_hz / 4000
+    peak = tone_at(band.peak_hz, profile)
     expect band.rise_db >= 10.0 - 1e-6
     expect (tones[peak].noise_dbm_per_hz - surveyed.quiet_tones[peak].noise_dbm_per_hz).is_near(
       band.rise_db,
@@ -377,7 +375,7 @@ test "no noise is removed but what a finding explains, on a line of any shape" (
     expect not tone.is_forbidden
       and surveyed.found.any(
         band => removed_db <= band.rise_db + 1e-6
-          and usable_between(tones, i, band.peak_hz / 4000) < 144
+          and usable_between(tones, i, tone_at(band.peak_hz, profile)) < 144
       )
   }
 }

@@ -1,13 +1,9 @@
 import ./samples {
-  Stretch, cable, downstream, gfast, gfast_line, jagged, unfading_db, vdsl, with_branch,
-  with_forbidden, with_jitter, with_notch, with_rough_part,
+  Stretch, cable, downstream, gfast, gfast_line, jagged, megahertz, tone_at, unfading_db, vdsl,
+  with_branch, with_forbidden, with_jitter, with_notch, with_rough_part,
 }
 
 fn notches_of(tones: [Tone]) -> List<Notch> { find(ripple(tones, vdsl())) }
-
-fn tones_of(notches: [Notch]) -> List<F64> {
-  notches.map(notch => (F64(notch.frequency_hz) / 4312.5).round())
-}
 
 expect notches_of(cable(500.0)[..each(0, 33, 34, 35)]).is_empty()
 
@@ -30,10 +26,10 @@ test "a notch has to be 3 dB deep" {
 }
 
 test "a notch is found on a slope that's steeper than its sides" {
-  [tone] = tones_of(notches_of(with_notch(cable(2000.0), 200, 60, 4.0))) else panic("expected one")
+  [notch] = notches_of(with_notch(cable(2000.0), 200, 60, 4.0)) else panic("expected one")
 
   // A little of this cable's loss grows as f and not as √f, and that tilts the notch.
-  expect tone.is_near(200.0, 3.0)
+  expect 197 <= tone_at(notch.frequency_hz, vdsl()) <= 203
 }
 
 test "a few bad readings aren't a notch" {
@@ -66,7 +62,7 @@ test "a notch is only reported if at most a quarter of it is forbidden" {
 test "a few forbidden tones don't hide a notch" {
   var tones = with_notch(cable(300.0), 1000, 100, 10.0)
   for i in 995..1005 { tones[i].is_forbidden = true }
-  expect tones_of(notches_of(tones)) == [1000.0]
+  expect notches_of(tones).map(notch => tone_at(notch.frequency_hz, vdsl())) == [1000]
 }
 
 test "filters on both sides of a forbidden band aren't a notch" {
@@ -103,10 +99,11 @@ type PeriodTenths = Int where 200 <= it <= 2000
 
 // Returns true if each notch that's wholly on usable tones is found in its place.
 fn are_all_found(period: PeriodTenths, tone_spacing_hz: F64, gap: (Int, Int)?) -> Bool {
-  period_tones = F64(period) / 10.0
-  meters = 1e8 / (period_tones * tone_spacing_hz)
+  profile = Profile { ..vdsl(), tone_spacing_hz }
+  period_hz = F64(period) / 10.0 * tone_spacing_hz
+  meters = 1e8 / period_hz
   var tones = List.filled_by(1024, i => Tone {
-    loss_db: unfading_db(meters, F64(i) * tone_spacing_hz / 1e6),
+    loss_db: unfading_db(meters, megahertz(i, profile)),
     noise_dbm_per_hz: -140.0,
     limit_dbm_per_hz: -76.0,
     is_forbidden: i < 43,
@@ -114,13 +111,12 @@ fn are_all_found(period: PeriodTenths, tone_spacing_hz: F64, gap: (Int, Int)?) -
 
   if gap is some((first, last)) { tones = with_forbidden(tones, first, last) }
 
-  found = find(ripple(tones, Profile { ..vdsl(), tone_spacing_hz }))
-    .map(notch => F64(notch.frequency_hz) / tone_spacing_hz)
-
+  found_hz = find(ripple(tones, profile)).map(notch => F64(notch.frequency_hz))
   for place in 0..10_230 / period {
     (first, last) = (place * period / 10, (place + 1) * period / 10)
     if tones[first..last + 1].any(tone => tone.is_forbidden) { continue }
-    if not found.any(tone => tone.is_near((F64(place) + 0.5) * period_tones, 1.5)) { return false }
+    place_hz = (F64(place) + 0.5) * period_hz
+    if not found_hz.any(hz => hz.is_near(place_hz, 1.5 * tone_spacing_hz)) { return false }
   }
 
   true
@@ -169,6 +165,6 @@ test "errors that happen to be smooth on most of a patch's groups aren't notches
 // Reporting nothing would pass the test above.
 test "errors in one part of the line don't hide a deep notch in another" (rough: RoughPart) {
   tones = with_notch(cable(500.0), 200, 60, 10.0)
-  found = tones_of(notches_of(rough.laid_on(tones, 3000)))
-  expect found.any(tone => tone.is_near(200.0, 3.0))
+  found = notches_of(rough.laid_on(tones, 3000))
+  expect found.any(notch => 197 <= tone_at(notch.frequency_hz, vdsl()) <= 203)
 }

@@ -2,6 +2,7 @@
 
 import math { pi }
 import random
+import ./interference { Interference }
 import ./line { Profile, Tone }
 
 pub fn vdsl() -> Profile {
@@ -15,25 +16,59 @@ pub fn vdsl() -> Profile {
   }
 }
 
-pub fn megahertz(tone: Int) -> F64 { F64(tone) * 4312.5 / 1e6 }
+pub fn megahertz(tone: Int, profile: Profile) -> F64 { F64(tone) * profile.tone_spacing_hz / 1e6 }
 
-// The loss of 0.4 mm telephone cable.
-fn cable_db(meters: F64, mhz: F64) -> F64 { meters / 1000.0 * (19.0 * mhz.sqrt() + 0.5 * mhz) }
+// Returns the tone that's nearest to a frequency.
+pub fn tone_at(hz: Int, profile: Profile) -> Int {
+  (F64(hz) / profile.tone_spacing_hz).round().to_int() else panic("the spacing is over 0")
+}
 
-// A sound line that reaches 17.6 MHz. The telephone's band is forbidden.
-pub fn cable(meters: F64) -> List<Tone> {
+// Returns the first and the last tone of each finding.
+pub fn edges(found: [Interference], profile: Profile) -> List<(Int, Int)> {
+  found.map(band => (tone_at(band.low_hz, profile), tone_at(band.high_hz, profile)))
+}
+
+// These three make a line whose loss depends on the frequency in MHz.
+pub fn vdsl_line(loss_db: fn(F64) -> F64) -> List<Tone> {
+  profile = vdsl()
   List.filled_by(4096, i => Tone {
-    loss_db: cable_db(meters, megahertz(i)),
+    loss_db: loss_db(megahertz(i, profile)),
     noise_dbm_per_hz: -130.0,
     limit_dbm_per_hz: -58.0,
     is_forbidden: i < 33,
   })
 }
 
+pub fn adsl_line(loss_db: fn(F64) -> F64) -> List<Tone> {
+  profile = adsl()
+  List.filled_by(512, i => Tone {
+    loss_db: loss_db(megahertz(i, profile)),
+    noise_dbm_per_hz: -130.0,
+    limit_dbm_per_hz: -40.0,
+    is_forbidden: i < 33,
+  })
+}
+
+pub fn gfast_line(loss_db: fn(F64) -> F64) -> List<Tone> {
+  profile = gfast()
+  List.filled_by(2048, i => Tone {
+    loss_db: loss_db(megahertz(i, profile)),
+    noise_dbm_per_hz: -140.0,
+    limit_dbm_per_hz: -76.0,
+    is_forbidden: i < 43,
+  })
+}
+
+// The loss of 0.4 mm telephone cable.
+fn cable_db(meters: F64, mhz: F64) -> F64 { meters / 1000.0 * (19.0 * mhz.sqrt() + 0.5 * mhz) }
+
+// A sound line that reaches 17.6 MHz. The telephone's band is forbidden.
+pub fn cable(meters: F64) -> List<Tone> { vdsl_line(mhz => cable_db(meters, mhz)) }
+
 // The loss that a branch with an open end adds, from the equations of a transmission line. The
 // cable weakens the echo, and delays it more at low frequencies.
-pub fn branch_db(meters: F64, tone: Int) -> F64 {
-  echo_db(meters, cable_db(2.0 * meters, megahertz(tone)) / 8.686, megahertz(tone))
+pub fn branch_db(meters: F64, mhz: F64) -> F64 {
+  echo_db(meters, cable_db(2.0 * meters, mhz) / 8.686, mhz)
 }
 
 fn echo_db(meters: F64, nepers: F64, mhz: F64) -> F64 {
@@ -43,7 +78,8 @@ fn echo_db(meters: F64, nepers: F64, mhz: F64) -> F64 {
 }
 
 pub fn with_branch(take tones: List<Tone>, meters: F64) -> List<Tone> {
-  for i in 0..tones.size { tones[i].loss_db += branch_db(meters, i) }
+  profile = vdsl()
+  for i in 0..tones.size { tones[i].loss_db += branch_db(meters, megahertz(i, profile)) }
   tones
 }
 
@@ -127,15 +163,23 @@ pub fn with_pilots(take tones: List<Tone>, pilots: [Int]) -> List<Tone> {
 
 // Sets the noise to a level that depends on the frequency in MHz.
 pub fn with_background(take tones: List<Tone>, dbm_per_hz: fn(F64) -> F64) -> List<Tone> {
-  for i in 1..tones.size { tones[i].noise_dbm_per_hz = dbm_per_hz(megahertz(i)) }
+  profile = vdsl()
+  for i in 1..tones.size {
+    tones[i].noise_dbm_per_hz = dbm_per_hz(megahertz(i, profile))
+  }
+
   tones
 }
 
 // Adds the power of crosstalk, which starts at `dbm_per_hz` and comes down the line as the signal
 // does.
-pub fn with_crosstalk(take tones: List<Tone>, dbm_per_hz: fn(F64) -> F64) -> List<Tone> {
+pub fn with_crosstalk(
+  take tones: List<Tone>,
+  dbm_per_hz: fn(F64) -> F64,
+  profile: Profile = vdsl(),
+) -> List<Tone> {
   for i in 1..tones.size {
-    crosstalk = F64(10).pow((dbm_per_hz(megahertz(i)) - tones[i].loss_db) / 10.0)
+    crosstalk = F64(10).pow((dbm_per_hz(megahertz(i, profile)) - tones[i].loss_db) / 10.0)
     own = F64(10).pow(tones[i].noise_dbm_per_hz / 10.0)
     tones[i].noise_dbm_per_hz = 10.0 * (own + crosstalk).log10()
   }
@@ -160,22 +204,12 @@ pub fn unfading_db(branch_meters: F64, mhz: F64) -> F64 {
 
 // That line, on VDSL2.
 pub fn short_line(noise_dbm_per_hz: F64, branch_meters: F64 = 25.0) -> List<Tone> {
-  downstream(List.filled_by(4096, i => Tone {
-    loss_db: unfading_db(branch_meters, megahertz(i)),
-    noise_dbm_per_hz,
-    limit_dbm_per_hz: -58.0,
-  }))
+  downstream(vdsl_line(mhz => unfading_db(branch_meters, mhz)))
+    .map(tone => Tone { ..tone, noise_dbm_per_hz })
 }
 
 // A long ADSL line, whose lowest tones carry most of its speed.
-pub fn long_line() -> List<Tone> {
-  List.filled_by(512, i => Tone {
-    loss_db: 45.0 * megahertz(i).sqrt(),
-    noise_dbm_per_hz: -130.0,
-    limit_dbm_per_hz: -40.0,
-    is_forbidden: i < 33,
-  })
-}
+pub fn long_line() -> List<Tone> { adsl_line(mhz => 45.0 * mhz.sqrt()) }
 
 pub fn adsl() -> Profile { Profile { ..vdsl(), total_limit_dbm: 20.4 } }
 
@@ -213,16 +247,6 @@ pub fn gfast() -> Profile {
   }
 }
 
-// A G.fast line whose loss depends on the frequency in MHz.
-pub fn gfast_line(loss_db: fn(F64) -> F64) -> List<Tone> {
-  List.filled_by(2048, i => Tone {
-    loss_db: loss_db(F64(i) * 0.05175),
-    noise_dbm_per_hz: -140.0,
-    limit_dbm_per_hz: -76.0,
-    is_forbidden: i < 43,
-  })
-}
-
 // The loss that linecheck's model gives a cable, which has a branch unless that length is 0.
 pub fn modeled_db(meters: F64, branch_meters: F64, mhz: F64) -> F64 {
   nepers = 2.2e-3 * mhz.sqrt()
@@ -234,22 +258,7 @@ pub fn with_forbidden(take tones: List<Tone>, first: Int, last: Int) -> List<Ton
   tones
 }
 
-// Lays linecheck's model on another line's tones.
-pub fn modeled(take tones: List<Tone>, meters: F64, branch_meters: F64 = 0.0) -> List<Tone> {
-  for i in 0..tones.size {
-    tones[i].loss_db = modeled_db(meters, branch_meters, megahertz(i))
-  }
-
-  tones
-}
-
 // A modem gives any loss over 96 dB as 96.
 pub fn within_range(tones: [Tone]) -> List<Tone> {
   tones.map(tone => Tone { ..tone, loss_db: min(tone.loss_db, 96.0) })
-}
-
-// Adds crosstalk that rises by 20 dB a decade from its level at 1 MHz. Each of G.fast's tones is as
-// wide as twelve of VDSL2's.
-pub fn with_gfast_crosstalk(tones: [Tone], dbm_per_hz: F64) -> List<Tone> {
-  with_crosstalk(copy tones, mhz => dbm_per_hz + 20.0 * (12.0 * mhz).log10())
 }

@@ -2,8 +2,8 @@ import ./interference { Interference }
 import ./line { Tone }
 import ./loading
 import ./samples {
-  Stretch, adsl, gfast, gfast_line, jagged, long_line, station_db, unfading_db, with_background,
-  with_branch, with_crosstalk, with_forbidden, with_gfast_crosstalk, with_noise, with_station,
+  Stretch, adsl, edges, gfast, gfast_line, jagged, long_line, station_db, unfading_db,
+  with_background, with_branch, with_crosstalk, with_forbidden, with_noise, with_station,
 }
 
 type Offset = Int where 0 <= it <= 4000
@@ -12,10 +12,8 @@ type Slope = Int where -10 <= it <= 10
 
 fn found_in(tones: [Tone]) -> List<Interference> { interference.survey(tones, adsl()).found }
 
-fn span(band: Interference) -> (Int, Int) { (2 * band.low_hz / 8625, 2 * band.high_hz / 8625) }
-
 fn is_reported(found: [Interference], tone: Int, allowance: Int = 0) -> Bool {
-  found.map(span).any(((first, last)) => first - allowance <= tone <= last + allowance)
+  edges(found, adsl()).any(((first, last)) => first - allowance <= tone <= last + allowance)
 }
 
 fn rate(tones: [Tone]) -> F64 { F64(loading.load(tones, adsl()).bits_per_second) }
@@ -41,7 +39,7 @@ test "every peak that falls by 20 dB within eight usable tones is reported, on a
   }
 
   found = found_in(tones)
-  expect found.map(span).all(((first, last)) => last - first < 128)
+  expect edges(found, adsl()).all(((first, last)) => last - first < 128)
 
   var usable = List<(Int, F64)>()
   for i, tone in tones {
@@ -101,7 +99,7 @@ test "two strong stations are both reported, however close they are" {
 
 test "a station between two tones is reported to its edges" {
   quiet = with_background(long_line(), mhz => -130.0 + 6.0 * (mhz - 1.0))
-  expect found_in(with_station(quiet, 60.424, 29.0)).map(span) == [(47, 74)]
+  expect edges(found_in(with_station(quiet, 60.424, 29.0)), adsl()) == [(47, 74)]
 }
 
 test "a strong station between two tones is reported on a steep background" {
@@ -129,7 +127,8 @@ test "a weak station beside a step never goes unreported for being stronger" {
 
 test "the humps of crosstalk beside forbidden tones aren't stations" {
   meters = each(83.0, 89.0, 110.0)
-  var tones = with_gfast_crosstalk(gfast_line(mhz => unfading_db(meters, mhz)), -110.0)
+  var tones = gfast_line(mhz => unfading_db(meters, mhz))
+  tones = with_crosstalk(tones, mhz => -110.0 + 20.0 * mhz.log10(), gfast())
   for first in 97..2040 by 97 { tones = with_forbidden(tones, first, first + 6) }
   expect interference.survey(tones, gfast()).found == []
 }
@@ -168,7 +167,7 @@ test "a station's edges are 2 to 4 dB above the background, unless it's 128 tone
 
   surveyed = interference.survey(tones, adsl())
   expect surveyed.found.size == 1
-  (first, last) = span(surveyed.found[0])
+  (first, last) = edges(surveyed.found, adsl())[0]
   for (edge, beyond) in [(first, first - 1), (last, last + 1)] {
     expect tones[edge].noise_dbm_per_hz - quiet[edge].noise_dbm_per_hz >= 2.0
     if last - first == 127 or beyond is 32 | 512 { continue }
