@@ -1,8 +1,8 @@
 import random
 import ./line { Profile, Tone }
 import ./samples {
-  cable, downstream, gfast, gfast_line, modeled_db, unfading_db, vdsl, with_branch, with_jitter,
-  with_notch, with_rough_part,
+  downstream, gfast, gfast_line, linecheck_db, textbook_cable, unfading_db, vdsl, with_jitter,
+  with_notch, with_rough_part, with_textbook_branch,
 }
 
 fn branch_of(tones: [Tone], profile: Profile = vdsl()) -> Branch? {
@@ -11,7 +11,7 @@ fn branch_of(tones: [Tone], profile: Profile = vdsl()) -> Branch? {
 }
 
 fn notched(middles: [Int], reach: Int = 40) -> List<Tone> {
-  var tones = cable(300.0)
+  var tones = textbook_cable(300.0)
   for middle in middles { tones = with_notch(tones, middle, reach, 10.0) }
   tones
 }
@@ -76,7 +76,7 @@ test "a notch agrees if it's within a tenth of the spacing, and a thirtieth of i
 }
 
 test "a spacing of 150 kHz is the least that's tried" {
-  measured = notches.ripple(cable(300.0), vdsl())
+  measured = notches.ripple(textbook_cable(300.0), vdsl())
   for (spacing_hz, is_found) in [(150_000, true), (140_000, false)] {
     three = List.filled_by(3, place => notch_at(place * spacing_hz + spacing_hz / 2, 30_000))
     expect (find(three, measured) is not none) == is_found
@@ -90,24 +90,24 @@ test "two missing notches in a row can be made up for, but three can't" {
 
 test "a branch's length is found, from the whole spectrum" {
   meters = each(20.0, 27.0, 35.0, 50.0, 75.0, 100.0, 150.0)
-  tones = with_jitter(with_branch(cable(each(100.0, 1000.0)), meters), 0.3, 7)
+  tones = with_jitter(with_textbook_branch(textbook_cable(each(100.0, 1000.0)), meters), 0.3, 7)
   branch = branch_of(tones) else panic("expected a branch")
   expect branch.length_meters.is_near(meters, 0.15 * meters)
 }
 
 test "a branch's length is found, from the downstream bands" {
   meters = each(40.0, 50.0, 75.0, 100.0, 150.0)
-  tones = downstream(with_jitter(with_branch(cable(500.0), meters), 0.3, 7, each(1, 8)))
-  branch = branch_of(tones) else panic("expected a branch")
+  tones = with_jitter(with_textbook_branch(textbook_cable(500.0), meters), 0.3, 7, each(1, 8))
+  branch = branch_of(downstream(tones)) else panic("expected a branch")
   expect branch.length_meters.is_near(meters, 0.15 * meters)
 }
 
 // This is the range that README.md gives.
 test "branches of every length from 20 to 240 m are found, from the downstream bands" {
-  sound = with_jitter(cable(500.0), each(0.0, 0.2), 7, 8)
+  sound = with_jitter(textbook_cable(500.0), each(0.0, 0.2), 7, 8)
   for whole_meters in 20..=240 {
     meters = F64(whole_meters)
-    branch = branch_of(downstream(with_branch(sound, meters)))
+    branch = branch_of(downstream(with_textbook_branch(sound, meters)))
 
     // These have all but two of their notches in the upstream bands.
     if whole_meters is 28 | 29 {
@@ -118,7 +118,8 @@ test "branches of every length from 20 to 240 m are found, from the downstream b
   }
 }
 
-expect branch_of(downstream(with_branch(cable(500.0), each(250.0, 260.0)))) is not none
+expect branch_of(downstream(with_textbook_branch(textbook_cable(500.0), each(250.0, 260.0))))
+  is not none
 
 test "branches of every length from 5 to 90 m are found on G.fast, whether or not they fade" {
   for whole_meters in 5..=90 {
@@ -126,7 +127,7 @@ test "branches of every length from 5 to 90 m are found on G.fast, whether or no
     unfading = branch_of(gfast_line(mhz => unfading_db(meters, mhz)), gfast())
     expect unfading is some(found) and found.length_meters.is_near(meters, 0.05 * meters)
 
-    fading = branch_of(gfast_line(mhz => modeled_db(200.0, meters, mhz)), gfast())
+    fading = branch_of(gfast_line(mhz => linecheck_db(200.0, meters, mhz)), gfast())
     expect fading is some(found) and found.length_meters.is_near(meters, 0.05 * meters)
   }
 }
@@ -136,7 +137,7 @@ test "a sound line isn't called faulty, however roughly it's measured" {
   jitter = each(0.5, 1.0, 2.0, 5.0)
   group = each(1, 8)
   for seed in 0..10 {
-    tones = with_jitter(cable(500.0), jitter, u64(seed), group)
+    tones = with_jitter(textbook_cable(500.0), jitter, u64(seed), group)
     expect branch_of(tones) is none
     expect branch_of(downstream(tones)) is none
   }
@@ -144,14 +145,15 @@ test "a sound line isn't called faulty, however roughly it's measured" {
 
 test "a sound line isn't called faulty if only its lowest band is measured roughly" {
   for seed in 0..20 {
-    expect branch_of(downstream(with_rough_part(cable(500.0), 33, 869, 1.5, u64(seed), 8))) is none
+    tones = with_rough_part(textbook_cable(500.0), 33, 869, 1.5, u64(seed), 8)
+    expect branch_of(downstream(tones)) is none
   }
 }
 
 // A backend may draw straight lines between the readings of its groups.
 test "a sound G.fast line is seldom called faulty for errors that glide from group to group" {
   (last, db) = each((250, 2.0), (599, 1.0), (599, 2.0), (1100, 1.5))
-  sound = gfast_line(mhz => modeled_db(100.0, 0.0, mhz))
+  sound = gfast_line(mhz => linecheck_db(100.0, 0.0, mhz))
   var rng = random.new(1), mistakes = 0
   for _ in 0..100 {
     errors = List.filled_by(last / 8 + 2, _ => db * rng.normal())
@@ -167,7 +169,7 @@ test "a sound G.fast line is seldom called faulty for errors that glide from gro
 }
 
 test "a sound G.fast line is seldom called faulty for errors on only 60 tones" {
-  sound = gfast_line(mhz => modeled_db(100.0, 0.0, mhz))
+  sound = gfast_line(mhz => linecheck_db(100.0, 0.0, mhz))
   var rng = random.new(1), mistakes = 0
   for _ in 0..500 {
     var tones = copy sound
@@ -192,7 +194,7 @@ test "errors on G.fast's highest tones don't hide a branch" {
 
 test "a branch is found among close or steep notches that are read in groups" {
   meters = each(20.0, 100.0, 200.0, 270.0)
-  exact = with_branch(cable(500.0), meters)
+  exact = with_textbook_branch(textbook_cable(500.0), meters)
   tones = List.filled_by(exact.size, i => Tone { ..exact[i], loss_db: exact[i - i % 8].loss_db })
   expect branch_of(tones) is some(found) and found.length_meters.is_near(meters, 0.1 * meters)
 }

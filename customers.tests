@@ -8,7 +8,7 @@ import ./line { Profile, Tone }
 import ./notches
 import ./plans { Verdict }
 import ./samples {
-  adsl, adsl_line, downstream, edges, gfast, gfast_line, modeled_db, unfading_db, vdsl, vdsl_line,
+  adsl, adsl_line, downstream, edges, gfast, gfast_line, linecheck_db, unfading_db, vdsl, vdsl_line,
   with_crosstalk, with_forbidden, with_noise, with_station, within_range,
 }
 
@@ -31,14 +31,14 @@ test "a branch of 34 m is reported on G.fast" {
 }
 
 test "a branch of 58 m is reported on G.fast, though its notches fade" {
-  found = copperline.diagnose(gfast_line(mhz => modeled_db(200.0, 58.0, mhz)), gfast())
+  found = copperline.diagnose(gfast_line(mhz => linecheck_db(200.0, 58.0, mhz)), gfast())
   expect found.loading.bits_per_second == 624_720_000
   expect has_branch(found, 55.0, 62.0)
   expect 624_720_000 < found.rate_without_branch <= 728_496_000
 }
 
 test "a branch of 45 m is reported from G.fast's lowest 30 MHz" {
-  tones = with_forbidden(gfast_line(mhz => modeled_db(200.0, 45.0, mhz)), 580, 2047)
+  tones = with_forbidden(gfast_line(mhz => linecheck_db(200.0, 45.0, mhz)), 580, 2047)
   found = copperline.diagnose(tones, gfast())
   expect found.loading.bits_per_second == 264_672_000
   expect has_branch(found, 43.0, 48.0)
@@ -47,7 +47,7 @@ test "a branch of 45 m is reported from G.fast's lowest 30 MHz" {
 
 test "at most 3 in 100 sound G.fast lines get a branch from errors on their lowest tones" {
   (db, group) = (each(1.0, 2.0), each(1, 4, 8))
-  sound = gfast_line(mhz => modeled_db(100.0, 0.0, mhz))
+  sound = gfast_line(mhz => linecheck_db(100.0, 0.0, mhz))
   var rng = random.new(1), mistakes = 0
   for _ in 0..100 {
     var tones = copy sound
@@ -64,7 +64,7 @@ test "at most 3 in 100 sound G.fast lines get a branch from errors on their lowe
 }
 
 test "a loss that stops at 96 dB doesn't hide a branch" {
-  tones = within_range(downstream(vdsl_line(mhz => modeled_db(2200.0, 130.0, mhz))))
+  tones = within_range(downstream(vdsl_line(mhz => linecheck_db(2200.0, 130.0, mhz))))
   (found, verdict) = answer(tones, vdsl(), 8_500_000)
   expect found.loading.bits_per_second == 7_540_000
   expect found.notches.size == 5 and has_branch(found, 135.0, 137.0)
@@ -76,7 +76,7 @@ test "a loss that stops at 96 dB doesn't hide a branch" {
 }
 
 test "a loss that stops at 96 dB makes no notch on a sound line" {
-  tones = within_range(downstream(vdsl_line(mhz => modeled_db(3400.0, 0.0, mhz))))
+  tones = within_range(downstream(vdsl_line(mhz => linecheck_db(3400.0, 0.0, mhz))))
   found = copperline.diagnose(tones, vdsl())
   expect found.notches == []
   expect found.loading.bits_per_second == 3_016_000
@@ -85,7 +85,7 @@ test "a loss that stops at 96 dB makes no notch on a sound line" {
 }
 
 test "a hundred narrow bands are reported, and not the humps of the crosstalk under them" {
-  var tones = gfast_line(mhz => modeled_db(180.0, 20.0, mhz))
+  var tones = gfast_line(mhz => linecheck_db(180.0, 20.0, mhz))
   tones = with_crosstalk(tones, mhz => -135.0 + 20.0 * mhz.log10(), gfast())
   laid = List.filled_by(100, n => (51 + 20 * n, 58 + 20 * n))
   for (first, last) in laid { tones = with_noise(tones, first, last, 13.0) }
@@ -105,7 +105,7 @@ test "a strong radio station is reported to its edges, and a stronger one is rep
     (50.0, 11_548_000, (33, 211), (211, 511), 12_500_000),
   )
 
-  tones = with_station(adsl_line(mhz => modeled_db(2500.0, 0.0, mhz)), 211.0, height_db)
+  tones = with_station(adsl_line(mhz => linecheck_db(2500.0, 0.0, mhz)), 211.0, height_db)
   (found, verdict) = answer(tones, adsl(), 15_000_000)
   expect found.loading.bits_per_second == now
   expect found.interference.size == 1

@@ -1,7 +1,7 @@
 import ./samples {
-  adsl, branch_db, cable, downstream, long_line, megahertz, short_line, silence, vdsl,
-  with_background, with_branch, with_crosstalk, with_jitter, with_noise, with_notch, with_pilots,
-  within_range,
+  adsl, downstream, long_line, megahertz, short_line, silence, textbook_branch_db, textbook_cable,
+  vdsl, with_background, with_crosstalk, with_jitter, with_noise, with_notch, with_pilots,
+  with_textbook_branch, within_range,
 }
 
 fn rate(tones: [Tone]) -> Int { loading.load(tones, vdsl()).bits_per_second }
@@ -10,7 +10,7 @@ fn rate(tones: [Tone]) -> Int { loading.load(tones, vdsl()).bits_per_second }
 fn share(estimated: Int, now: Int, truth: Int) -> F64 { F64(estimated - now) / F64(truth - now) }
 
 test "a sound line can go no faster" {
-  tones = downstream(with_jitter(cable(600.0), 0.5, 1))
+  tones = downstream(with_jitter(textbook_cable(600.0), 0.5, 1))
   found = diagnose(tones, vdsl())
   expect found.loading == loading.load(tones, vdsl())
   expect found.notches.is_empty() and found.branch is none and found.interference.is_empty()
@@ -18,14 +18,14 @@ test "a sound line can go no faster" {
 }
 
 test "notches that don't agree promise nothing" {
-  tones = with_notch(with_notch(cable(600.0), 200, 40, 10.0), 600, 40, 10.0)
+  tones = with_notch(with_notch(textbook_cable(600.0), 200, 40, 10.0), 600, 40, 10.0)
   found = diagnose(tones, vdsl())
   expect found.notches.size == 2
   expect found.rate_without_branch == rate(tones)
 }
 
 test "notches that agree are filled in, and a stray between them is kept" {
-  stray = with_notch(cable(600.0), 720, 30, 10.0)
+  stray = with_notch(textbook_cable(600.0), 720, 30, 10.0)
   var tones = copy stray
   for middle in [200, 600, 1000, 1400] { tones = with_notch(tones, middle, 60, 15.0) }
   estimated = diagnose(tones, vdsl()).rate_without_branch
@@ -34,20 +34,20 @@ test "notches that agree are filled in, and a stray between them is kept" {
 
 // A branch also costs a little between its notches, and the estimate doesn't count on that.
 test "removing a real branch gains at least what was promised" {
-  sound = with_jitter(cable(each(300.0, 900.0)), 0.3, 1)
-  tones = with_branch(sound, each(20.0, 50.0, 100.0))
+  sound = with_jitter(textbook_cable(each(300.0, 900.0)), 0.3, 1)
+  tones = with_textbook_branch(sound, each(20.0, 50.0, 100.0))
   expect 0.2 <= share(diagnose(tones, vdsl()).rate_without_branch, rate(tones), rate(sound)) <= 1.0
 }
 
 test "a bad reading on the last tone doesn't add to what's promised" {
-  sound = downstream(cable(600.0))
-  var tones = with_branch(sound, 50.0)
+  sound = downstream(textbook_cable(600.0))
+  var tones = with_textbook_branch(sound, 50.0)
   tones[4095].loss_db -= 20.0
   expect diagnose(tones, vdsl()).rate_without_branch <= rate(sound)
 }
 
 test "a bad reading beside a forbidden band doesn't add to what's promised" {
-  var tones = downstream(with_branch(cable(600.0), 20.0))
+  var tones = downstream(with_textbook_branch(textbook_cable(600.0), 20.0))
   expected = diagnose(tones, vdsl())
   tones[2783].loss_db -= 20.0
   found = diagnose(tones, vdsl())
@@ -59,7 +59,7 @@ test "a short branch is found on G.fast's wide tones" {
   meters = each(5.0, 20.0, 50.0)
   profile = Profile { ..vdsl(), tone_spacing_hz: 51_750.0, total_limit_dbm: 4.0 }
   tones = List.filled_by(2048, i => Tone {
-    loss_db: 0.5 * F64(i).sqrt() + branch_db(meters, megahertz(i, profile)),
+    loss_db: 0.5 * F64(i).sqrt() + textbook_branch_db(meters, megahertz(i, profile)),
     noise_dbm_per_hz: -140.0,
     limit_dbm_per_hz: -70.0,
     is_forbidden: i < 43,
@@ -71,9 +71,9 @@ test "a short branch is found on G.fast's wide tones" {
 }
 
 test "next to nothing is promised if the noise has the same notches" {
-  var tones = with_branch(cable(600.0), 50.0)
+  var tones = with_textbook_branch(textbook_cable(600.0), 50.0)
   for i in 0..tones.size {
-    tones[i].noise_dbm_per_hz -= branch_db(50.0, megahertz(i, vdsl()))
+    tones[i].noise_dbm_per_hz -= textbook_branch_db(50.0, megahertz(i, vdsl()))
   }
 
   found = diagnose(tones, vdsl())
@@ -131,8 +131,8 @@ test "interference that hides the noise's notch doesn't make it a gain" {
 
 // Returns a line on which all the noise is crosstalk, with a branch unless its length is 0.
 fn crosstalk_line(meters: F64, db_per_decade: F64) -> List<Tone> {
-  sound = with_background(downstream(cable(400.0)), _ => silence)
-  with_crosstalk(with_branch(sound, meters), mhz => -105.0 + db_per_decade * mhz.log10())
+  sound = with_background(downstream(textbook_cable(400.0)), _ => silence)
+  with_crosstalk(with_textbook_branch(sound, meters), mhz => -105.0 + db_per_decade * mhz.log10())
 }
 
 // The first notch is near tone 220. The background that's guessed under a band has no notch.
@@ -182,8 +182,8 @@ type Site { cable: Percent, branch: Percent, trend: Trend, is_rough: Bool, seed:
 
 // Returns the line with its branch and without it, measured with the same errors.
 fn Site.lines(self, noisy: fn(List<Tone>) -> List<Tone>) -> (List<Tone>, List<Tone>) {
-  sound = downstream(cable(between(100.0, 700.0, @cable)))
-  branched = with_branch(sound, between(35.0, 150.0, @branch))
+  sound = downstream(textbook_cable(between(100.0, 700.0, @cable)))
+  branched = with_textbook_branch(sound, between(35.0, 150.0, @branch))
   jitter = if @is_rough { 0.2 } else { 0.0 }
   (
     with_jitter(noisy(branched), jitter, @seed, 8, 2.0),
@@ -251,9 +251,10 @@ test "notches that the noise doesn't have are filled in, whatever its trend" (si
 
 test "rough readings of noise without notches keep most of the gain" {
   meters = each(35.0, 50.0, 80.0, 150.0)
+  exact = downstream(with_textbook_branch(textbook_cable(500.0), meters))
   var promised = 0, level = 0
   for seed in 0..5 {
-    tones = with_jitter(downstream(with_branch(cable(500.0), meters)), 0.2, u64(seed), 8, 2.0)
+    tones = with_jitter(exact, 0.2, u64(seed), 8, 2.0)
     found = diagnose(tones, vdsl())
     spare = found.branch else panic("expected a branch")
     promised += found.rate_without_branch - found.loading.bits_per_second
@@ -264,10 +265,10 @@ test "rough readings of noise without notches keep most of the gain" {
 }
 
 test "removing interference gives the quiet line's rate" {
-  tones = with_noise(with_noise(cable(600.0), 200, 210, 30.0), 1500, 1580, 15.0)
+  tones = with_noise(with_noise(textbook_cable(600.0), 200, 210, 30.0), 1500, 1580, 15.0)
   found = diagnose(tones, vdsl())
   expect found.interference.size == 2
-  expect rate(tones) < found.rate_without_interference == rate(cable(600.0))
+  expect rate(tones) < found.rate_without_interference == rate(textbook_cable(600.0))
 }
 
 test "interference near an end is reported whole, and wholly removed" {
@@ -301,7 +302,7 @@ test "noise that slopes up toward an end is the background" {
 }
 
 test "a line with both faults gains most when both are removed" {
-  branched = with_branch(cable(600.0), 50.0)
+  branched = with_textbook_branch(textbook_cable(600.0), 50.0)
   found = diagnose(with_noise(branched, 440, 500, 30.0), vdsl())
   expect found.rate_without_interference == rate(branched)
   expect found.loading.bits_per_second < found.rate_without_branch < found.rate_without_both
@@ -319,7 +320,7 @@ test "each estimate is of its own line, whichever limit holds it back" {
     total_limit_dbm,
   }
 
-  sound = downstream(cable(300.0)).map(tone => Tone { ..tone, limit_dbm_per_hz })
+  sound = downstream(textbook_cable(300.0)).map(tone => Tone { ..tone, limit_dbm_per_hz })
   var notched = copy sound
   for middle in [200, 600, 1400, 1800] { notched = with_notch(notched, middle, 60, 35.0) }
 
@@ -347,7 +348,8 @@ type Spike { band: u8, offset: u16, width: SpikeWidth, loss_db: Level }
 fn gain(found: Diagnosis) -> Int { found.rate_without_branch - found.loading.bits_per_second }
 
 test "a spike of bad readings changes no finding and no promise, wherever it is" (spike: Spike) {
-  clean = downstream(with_branch(cable(600.0), [0.0, 20.0, 50.0][spike.offset % 3]))
+  meters = [0.0, 20.0, 50.0][spike.offset % 3]
+  clean = downstream(with_textbook_branch(textbook_cable(600.0), meters))
   expected = diagnose(clean, vdsl())
 
   // It's tried near each end of one of the three bands, and anywhere at all.
@@ -365,7 +367,7 @@ test "a spike of bad readings changes no finding and no promise, wherever it is"
 }
 
 test "a forbidden tone's numbers change nothing" {
-  tones = downstream(with_noise(with_branch(cable(600.0), 50.0), 440, 500, 30.0))
+  tones = downstream(with_noise(with_textbook_branch(textbook_cable(600.0), 50.0), 440, 500, 30.0))
   junk = each(F64.nan(), 1e300, -40.0)
   unknown = Tone {
     loss_db: junk,
@@ -380,8 +382,8 @@ test "a forbidden tone's numbers change nothing" {
 
 // On the longer lines, the loss is over 96 dB in the notches before it is between them.
 test "a loss that wasn't measured adds nothing to what's promised" (site: Site, is_shared: Bool) {
-  sound = cable(between(2000.0, 5000.0, site.cable))[..870]
-  branched = with_branch(copy sound, between(100.0, 240.0, site.branch))
+  sound = textbook_cable(between(2000.0, 5000.0, site.cable))[..870]
+  branched = with_textbook_branch(copy sound, between(100.0, 240.0, site.branch))
   crosstalk_db = if is_shared { -85.0 } else { silence }
   found = diagnose(within_range(with_crosstalk(branched, _ => crosstalk_db)), vdsl())
   expect F64(found.rate_without_branch)
@@ -389,7 +391,8 @@ test "a loss that wasn't measured adds nothing to what's promised" (site: Site, 
 }
 
 test "a tone whose loss wasn't measured is still loaded, and searched for interference" {
-  tones = with_noise(with_background(within_range(cable(6000.0)), _ => -190.0), 1000, 1010, 30.0)
+  quiet = with_background(within_range(textbook_cable(6000.0)), _ => -190.0)
+  tones = with_noise(quiet, 1000, 1010, 30.0)
   found = diagnose(tones, vdsl())
   expect tones[1000].loss_db == 96.0 and found.loading.bits[999] > 0
   expect found.interference.map(band => (band.low_hz, band.high_hz)) == [(4_312_500, 4_355_625)]

@@ -1,55 +1,55 @@
 import ./loading
 import ./samples {
-  Stretch, adsl, cable, downstream, edges, gfast, gfast_line, jagged, long_line, modeled_db,
-  short_line, silence, tone_at, vdsl, with_background, with_branch, with_crosstalk, with_jitter,
-  with_noise, with_notch,
+  Stretch, adsl, downstream, edges, gfast, gfast_line, jagged, linecheck_db, long_line, short_line,
+  silence, textbook_cable, tone_at, vdsl, with_background, with_crosstalk, with_jitter, with_noise,
+  with_notch, with_textbook_branch,
 }
 
 fn found_in(tones: [Tone]) -> List<Interference> { survey(tones, vdsl()).found }
 
-expect found_in(cable(500.0)[..each(0, 33, 34, 35)]).is_empty()
+expect found_in(textbook_cable(500.0)[..each(0, 33, 34, 35)]).is_empty()
 
 test "a radio station is found with its skirts, and removed" {
-  tones = with_noise(with_noise(cable(500.0), 200, 208, 5.0), 204, 204, 20.0)
+  tones = with_noise(with_noise(textbook_cable(500.0), 200, 208, 5.0), 204, 204, 20.0)
   surveyed = survey(tones, vdsl())
   expect surveyed.found
     == [Interference { low_hz: 862_500, high_hz: 897_000, peak_hz: 879_750, rise_db: 25.0 }]
 
-  expect surveyed.quiet_tones == cable(500.0)
+  expect surveyed.quiet_tones == textbook_cable(500.0)
 }
 
 test "a peak has to be 10 dB high" {
-  weak = with_noise(cable(500.0), 200, 208, 9.5)
+  weak = with_noise(textbook_cable(500.0), 200, 208, 9.5)
   expect found_in(weak).is_empty()
   expect survey(weak, vdsl()).quiet_tones == weak
-  expect found_in(with_noise(cable(500.0), 200, 208, 10.0)).size == 1
+  expect found_in(with_noise(textbook_cable(500.0), 200, 208, 10.0)).size == 1
 }
 
 test "wide noise is the background" {
-  expect found_in(with_noise(cable(500.0), 1000, 1127, 20.0)).size == 1
-  expect found_in(with_noise(cable(500.0), 1000, 1128, 20.0)).is_empty()
+  expect found_in(with_noise(textbook_cable(500.0), 1000, 1127, 20.0)).size == 1
+  expect found_in(with_noise(textbook_cable(500.0), 1000, 1128, 20.0)).is_empty()
 }
 
 test "noise that slopes, steps or jitters isn't interference" {
-  var tones = with_noise(with_jitter(cable(500.0), 1.5, 1), 1206, 1971, 25.0)
+  var tones = with_noise(with_jitter(textbook_cable(500.0), 1.5, 1), 1206, 1971, 25.0)
   for i in 33..233 { tones[i].noise_dbm_per_hz += F64(233 - i) / 5.0 }
   expect found_in(tones).is_empty()
   expect found_in(downstream(tones)).is_empty()
 }
 
 test "noise on forbidden tones costs nothing, and isn't reported" {
-  expect found_in(downstream(with_noise(cable(500.0), 1000, 1010, 30.0))).is_empty()
+  expect found_in(downstream(with_noise(textbook_cable(500.0), 1000, 1010, 30.0))).is_empty()
 }
 
 test "noise on each side of a forbidden band is two findings" {
-  found = found_in(downstream(with_noise(cable(500.0), 860, 1210, 30.0)))
+  found = found_in(downstream(with_noise(textbook_cable(500.0), 860, 1210, 30.0)))
   expect found.map(each => (each.low_hz, each.high_hz))
     == [(3_708_750, 3_747_563), (5_200_875, 5_218_125)]
 }
 
 test "a notch that only the signal has isn't interference, even among crosstalk" {
-  crosstalk =
-    with_crosstalk(with_background(cable(500.0), _ => silence), mhz => -105.0 + 20.0 * mhz.log10())
+  silent = with_background(textbook_cable(500.0), _ => silence)
+  crosstalk = with_crosstalk(silent, mhz => -105.0 + 20.0 * mhz.log10())
   expect found_in(with_notch(crosstalk, each(100, 1000), each(8, 20, 60), 20.0)) == []
 }
 
@@ -150,7 +150,7 @@ test "a step or a forbidden band beyond its quiet tones doesn't affect a band" (
   step: Slope,
   is_gap: Bool,
 ) {
-  var quiet = if is_gap { downstream(cable(500.0)) } else { cable(500.0) }
+  var quiet = if is_gap { downstream(textbook_cable(500.0)) } else { textbook_cable(500.0) }
   quiet = with_noise(quiet, 1206, 1971, F64(step))
   for first in [862 - band.width, 1198 - band.width, 1214, 1964 - band.width, 1980, 2791] {
     if quiet[first].is_forbidden { continue }
@@ -204,8 +204,8 @@ test "a band is found whole among crosstalk, and its notches" (band: Drawn, offs
 
 // An ADSL line whose noise is its own, plus crosstalk that has a branch's notches.
 fn mixed_line(meters: F64, branch_meters: F64, own_db: F64, crosstalk_db: F64) -> List<Tone> {
-  tones = with_background(with_branch(copy cable(meters)[..512], branch_meters), _ => own_db)
-  with_crosstalk(tones, mhz => crosstalk_db + 20.0 * mhz.log10())
+  tones = with_textbook_branch(copy textbook_cable(meters)[..512], branch_meters)
+  with_crosstalk(with_background(tones, _ => own_db), mhz => crosstalk_db + 20.0 * mhz.log10())
 }
 
 test "a radio station in a notch that the noise only partly has is no wider than it is" {
@@ -260,7 +260,7 @@ fn Comb.is_found_on(self, quiet: [Tone]) -> Bool {
 
 // The notches of these branches are from 39 to 190 tones apart.
 fn Mix.gfast_line(self) -> List<Tone> {
-  tones = gfast_line(mhz => modeled_db(50.0 + F64(@cable) / 2.0, 10.0 + F64(@branch % 40), mhz))
+  tones = gfast_line(mhz => linecheck_db(50.0 + F64(@cable) / 2.0, 10.0 + F64(@branch % 40), mhz))
   level_db = -135.0 + F64(@crosstalk % 16)
   with_crosstalk(copy tones[..640], mhz => level_db + 20.0 * mhz.log10(), gfast())
 }

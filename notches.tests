@@ -1,52 +1,53 @@
 import ./samples {
-  Stretch, cable, downstream, gfast, gfast_line, jagged, megahertz, tone_at, unfading_db, vdsl,
-  with_branch, with_forbidden, with_jitter, with_notch, with_rough_part,
+  Stretch, downstream, gfast, gfast_line, jagged, megahertz, textbook_cable, tone_at, unfading_db,
+  vdsl, with_forbidden, with_jitter, with_notch, with_rough_part, with_textbook_branch,
 }
 
 fn notches_of(tones: [Tone]) -> List<Notch> { find(ripple(tones, vdsl())) }
 
-expect notches_of(cable(500.0)[..each(0, 33, 34, 35)]).is_empty()
+expect notches_of(textbook_cable(500.0)[..each(0, 33, 34, 35)]).is_empty()
 
 test "a sound cable has no notches, even if it's measured roughly" {
-  tones = with_jitter(cable(each(0.0, 300.0, 3000.0)), each(0.5, 1.0, 3.0), 1, each(1, 8))
+  tones = with_jitter(textbook_cable(each(0.0, 300.0, 3000.0)), each(0.5, 1.0, 3.0), 1, each(1, 8))
   expect notches_of(tones).is_empty()
   expect notches_of(downstream(tones)).is_empty()
 }
 
 test "a notch is measured" {
-  [notch] = notches_of(with_notch(cable(300.0), 1000, 100, 10.0)) else panic("expected one")
+  tones = with_notch(textbook_cable(300.0), 1000, 100, 10.0)
+  [notch] = notches_of(tones) else panic("expected one")
   expect (notch.frequency_hz - 4_312_500).abs() <= 4313
   expect (notch.width_hz - 431_250).abs() <= 4 * 4313
   expect notch.depth_db.is_near(10.0, 0.5)
 }
 
 test "a notch has to be 3 dB deep" {
-  expect notches_of(with_notch(cable(300.0), 1000, 100, 2.8)).is_empty()
-  expect notches_of(with_notch(cable(300.0), 1000, 100, 3.3)).size == 1
+  expect notches_of(with_notch(textbook_cable(300.0), 1000, 100, 2.8)).is_empty()
+  expect notches_of(with_notch(textbook_cable(300.0), 1000, 100, 3.3)).size == 1
 }
 
 test "a notch is found on a slope that's steeper than its sides" {
-  [notch] = notches_of(with_notch(cable(2000.0), 200, 60, 4.0)) else panic("expected one")
+  [notch] = notches_of(with_notch(textbook_cable(2000.0), 200, 60, 4.0)) else panic("expected one")
 
   // A little of this cable's loss grows as f and not as √f, and that tilts the notch.
   expect 197 <= tone_at(notch.frequency_hz, vdsl()) <= 203
 }
 
 test "a few bad readings aren't a notch" {
-  var tones = cable(300.0)
+  var tones = textbook_cable(300.0)
   for i in 1000..1003 { tones[i].loss_db += 40.0 }
   expect notches_of(tones).is_empty()
 }
 
 test "a few bad readings beside an end aren't a notch" {
-  var tones = cable(300.0)
+  var tones = textbook_cable(300.0)
   first = each(34, 4092)
   for i in first..first + 3 { tones[i].loss_db += 40.0 }
   expect notches_of(tones).is_empty()
 }
 
 test "four high readings in a row are a notch" {
-  var tones = cable(300.0)
+  var tones = textbook_cable(300.0)
   for i in 1000..1004 { tones[i].loss_db += 40.0 }
   expect notches_of(tones).size == 1
 }
@@ -54,24 +55,24 @@ test "four high readings in a row are a notch" {
 test "a notch is only reported if at most a quarter of it is forbidden" {
   // It's 100 tones wide at half its depth.
   (forbidden, count) = each((22, 1), (30, 0))
-  var tones = with_notch(cable(300.0), 1000, 100, 10.0)
+  var tones = with_notch(textbook_cable(300.0), 1000, 100, 10.0)
   for i in 960..960 + forbidden { tones[i].is_forbidden = true }
   expect notches_of(tones).size == count
 }
 
 test "a few forbidden tones don't hide a notch" {
-  var tones = with_notch(cable(300.0), 1000, 100, 10.0)
+  var tones = with_notch(textbook_cable(300.0), 1000, 100, 10.0)
   for i in 995..1005 { tones[i].is_forbidden = true }
   expect notches_of(tones).map(notch => tone_at(notch.frequency_hz, vdsl())) == [1000]
 }
 
 test "filters on both sides of a forbidden band aren't a notch" {
-  tones = with_notch(with_notch(cable(300.0), 869, 30, 20.0), 1206, 30, 20.0)
+  tones = with_notch(with_notch(textbook_cable(300.0), 869, 30, 20.0), 1206, 30, 20.0)
   expect notches_of(downstream(tones)).is_empty()
 }
 
 test "a branch of 20 m leaves notches near 2.5, 7.5, 12.5 and 17.5 MHz" {
-  found = notches_of(with_jitter(with_branch(cable(300.0), 20.0), 0.3, 1))
+  found = notches_of(with_jitter(with_textbook_branch(textbook_cable(300.0), 20.0), 0.3, 1))
   expect found.size == 4
   for i, notch in found {
     expect (notch.frequency_hz - (2 * i + 1) * 2_500_000).abs() < 400_000
@@ -149,7 +150,7 @@ fn RoughPart.laid_on(self, tones: [Tone], from: Int) -> List<Tone> {
 
 // Any one error may happen to be large, but it takes three notches to suggest a fault.
 test "errors make hardly any notches, whichever part of the line has them" (rough: RoughPart) {
-  expect notches_of(rough.laid_on(cable(500.0), 33)).size < 3
+  expect notches_of(rough.laid_on(textbook_cable(500.0), 33)).size < 3
 }
 
 test "errors make hardly any notches on tones of any width" (rough: RoughPart, width: u8) {
@@ -159,12 +160,13 @@ test "errors make hardly any notches on tones of any width" (rough: RoughPart, w
 }
 
 test "errors that happen to be smooth on most of a patch's groups aren't notches" {
-  expect notches_of(with_rough_part(cable(500.0), 33, 160, 1.1, 6989043689229091056, 4)).size < 3
+  tones = with_rough_part(textbook_cable(500.0), 33, 160, 1.1, 6989043689229091056, 4)
+  expect notches_of(tones).size < 3
 }
 
 // Reporting nothing would pass the test above.
 test "errors in one part of the line don't hide a deep notch in another" (rough: RoughPart) {
-  tones = with_notch(cable(500.0), 200, 60, 10.0)
+  tones = with_notch(textbook_cable(500.0), 200, 60, 10.0)
   found = notches_of(rough.laid_on(tones, 3000))
   expect found.any(notch => 197 <= tone_at(notch.frequency_hz, vdsl()) <= 203)
 }

@@ -1,6 +1,6 @@
 import ./curve
 import ./line { Tone }
-import ./samples { cable, vdsl, with_background, with_crosstalk, with_notch }
+import ./samples { textbook_cable, vdsl, with_background, with_crosstalk, with_notch }
 
 // Returns the share at the line's only notch, if the noise is known on every `step`th tone.
 fn share_of(tones: [Tone], step: Int = 1) -> F64 {
@@ -11,7 +11,7 @@ fn share_of(tones: [Tone], step: Int = 1) -> F64 {
   share_at(notch, 2_000_000, ripple, noise)
 }
 
-fn notched() -> List<Tone> { with_notch(cable(0.0), 2000, 100, 10.0) }
+fn notched() -> List<Tone> { with_notch(textbook_cable(0.0), 2000, 100, 10.0) }
 
 test "the share of the noise that's crosstalk is measured" {
   share = each(0.1, 0.5, 0.8, 0.95)

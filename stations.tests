@@ -3,7 +3,7 @@ import ./line { Tone }
 import ./loading
 import ./samples {
   Stretch, adsl, edges, gfast, gfast_line, jagged, long_line, station_db, unfading_db,
-  with_background, with_branch, with_crosstalk, with_forbidden, with_noise, with_station,
+  with_background, with_crosstalk, with_forbidden, with_noise, with_station, with_textbook_branch,
 }
 
 type Offset = Int where 0 <= it <= 4000
@@ -62,7 +62,7 @@ type Site { offset: Offset, crosstalk: u8?, branch: u8, forbidden: u8 }
 fn Site.middle(self) -> F64 { 33.0 + F64(@offset) * 478.0 / 4000.0 }
 
 fn Site.quiet_line(self) -> List<Tone> {
-  var tones = with_branch(long_line(), F64(@branch))
+  var tones = with_textbook_branch(long_line(), F64(@branch))
   if @crosstalk is some(level) {
     tones = with_crosstalk(tones, mhz => -110.0 + F64(level % 30) + 20.0 * mhz.log10())
   }
