@@ -2,7 +2,7 @@ import random
 import ./line { Profile, Tone }
 import ./samples {
   downstream, gfast, gfast_line, linecheck_db, textbook_cable, unfading_db, vdsl, with_jitter,
-  with_notch, with_rough_part, with_textbook_branch,
+  with_normal_errors, with_notch, with_rough_part, with_textbook_branch,
 }
 
 fn branch_of(tones: [Tone], profile: Profile = vdsl()) -> Branch? {
@@ -150,6 +150,18 @@ test "a sound line isn't called faulty if only its lowest band is measured rough
   }
 }
 
+test "at most 3 in 100 sound G.fast lines get a branch from errors on their lowest tones" {
+  (db, group) = (each(1.0, 2.0), each(1, 4, 8))
+  sound = gfast_line(mhz => linecheck_db(100.0, 0.0, mhz))
+  var rng = random.new(1), mistakes = 0
+  for _ in 0..100 {
+    tones = with_normal_errors(sound, 40, 599, db, edit rng, group)
+    if branch_of(tones, gfast()) is not none { mistakes += 1 }
+  }
+
+  expect mistakes <= 3
+}
+
 // A backend may draw straight lines between the readings of its groups.
 test "a sound G.fast line is seldom called faulty for errors that glide from group to group" {
   (last, db) = each((250, 2.0), (599, 1.0), (599, 2.0), (1100, 1.5))
@@ -172,12 +184,7 @@ test "a sound G.fast line is seldom called faulty for errors on only 60 tones" {
   sound = gfast_line(mhz => linecheck_db(100.0, 0.0, mhz))
   var rng = random.new(1), mistakes = 0
   for _ in 0..500 {
-    var tones = copy sound
-    for first in 40..100 by 4 {
-      error_db = 2.0 * rng.normal()
-      for i in first..first + 4 { tones[i].loss_db += error_db }
-    }
-
+    tones = with_normal_errors(sound, 40, 99, 2.0, edit rng, 4)
     if branch_of(tones, gfast()) is not none { mistakes += 1 }
   }
 

@@ -1,11 +1,10 @@
-// Whole answers for lines that the owner has given, as a customer would be told them.
+// Whole answers from the exported calls, as a customer would be told them, for lines whose faults
+// are hard to find. Some of the owner's lines are here. The rest are beside the code that they
+// test, in branch.tests, copperline.tests, diagnosis.tests, plans.tests and the Go tests.
 
-import random
-import ./branch
 import ./copperline
 import ./diagnosis { Diagnosis }
 import ./line { Profile, Tone }
-import ./notches
 import ./plans { Verdict }
 import ./samples {
   adsl, adsl_line, downstream, edges, gfast, gfast_line, linecheck_db, unfading_db, vdsl, vdsl_line,
@@ -43,24 +42,6 @@ test "a branch of 45 m is reported from G.fast's lowest 30 MHz" {
   expect found.loading.bits_per_second == 264_672_000
   expect has_branch(found, 43.0, 48.0)
   expect 264_672_000 < found.rate_without_branch <= 289_104_000
-}
-
-test "at most 3 in 100 sound G.fast lines get a branch from errors on their lowest tones" {
-  (db, group) = (each(1.0, 2.0), each(1, 4, 8))
-  sound = gfast_line(mhz => linecheck_db(100.0, 0.0, mhz))
-  var rng = random.new(1), mistakes = 0
-  for _ in 0..100 {
-    var tones = copy sound
-    for first in 40..600 by group {
-      error_db = db * rng.normal()
-      for i in first..first + group { tones[i].loss_db += error_db }
-    }
-
-    ripple = notches.ripple(tones, gfast())
-    if branch.find(notches.find(ripple), ripple) is not none { mistakes += 1 }
-  }
-
-  expect mistakes <= 3
 }
 
 test "a loss that stops at 96 dB doesn't hide a branch" {

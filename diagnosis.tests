@@ -1,7 +1,7 @@
 import ./samples {
-  adsl, downstream, long_line, megahertz, short_line, silence, textbook_branch_db, textbook_cable,
-  vdsl, with_background, with_crosstalk, with_jitter, with_noise, with_notch, with_pilots,
-  with_textbook_branch, within_range,
+  adsl, downstream, line_with_both_faults, long_line, megahertz, short_line, silence,
+  textbook_branch_db, textbook_cable, vdsl, with_background, with_crosstalk, with_jitter,
+  with_noise, with_notch, with_pilots, with_textbook_branch, within_range,
 }
 
 fn rate(tones: [Tone]) -> Int { loading.load(tones, vdsl()).bits_per_second }
@@ -403,7 +403,7 @@ fn has_same_findings(a: Diagnosis, b: Diagnosis) -> Bool {
 }
 
 test "no estimate counts bits on a pilot, and the same faults are found" {
-  tones = with_noise(short_line(-125.0), 300, 420, 30.0)
+  tones = line_with_both_faults()
   unmarked = diagnose(tones, vdsl())
   expect unmarked.branch is not none
   expect unmarked.interference.map(band => (band.low_hz, band.high_hz)) == [(1_293_750, 1_811_250)]
@@ -428,7 +428,7 @@ test "no estimate counts bits on a pilot, and the same faults are found" {
 }
 
 test "faults are found on a line of nothing but pilots, but nothing is promised" {
-  tones = with_noise(short_line(-125.0), 300, 420, 30.0)
+  tones = line_with_both_faults()
   found = diagnose(tones.map(tone => Tone { ..tone, is_pilot: true }), vdsl())
   expect has_same_findings(found, diagnose(tones, vdsl()))
   expect found.rate_without_both == 0

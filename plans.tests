@@ -1,10 +1,8 @@
 import ./samples {
-  adsl, long_line, short_line, three_tones, vdsl, with_noise, with_notch, with_pilots,
+  adsl, line_with_both_faults, long_line, three_tones, vdsl, with_noise, with_notch, with_pilots,
 }
 
 fn noisy_line() -> List<Tone> { with_noise(long_line(), 50, 120, 30.0) }
-
-fn line_with_both_faults() -> List<Tone> { with_noise(short_line(-125.0), 300, 420, 30.0) }
 
 fn verdicts(answers: [Answer]) -> List<Verdict> { answers.map(answer => answer.verdict) }
 

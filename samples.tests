@@ -148,6 +148,8 @@ pub fn short_line(noise_dbm_per_hz: F64, branch_meters: F64 = 25.0) -> List<Tone
     .map(tone => Tone { ..tone, noise_dbm_per_hz })
 }
 
+pub fn line_with_both_faults() -> List<Tone> { with_noise(short_line(-125.0), 300, 420, 30.0) }
+
 type Level = Int where 0 <= it <= 40
 type Length = Int where 1 <= it <= 80
 
@@ -259,14 +261,11 @@ pub fn with_jitter(
   group: Int = 1,
   noise_times: F64 = 1.0,
 ) -> List<Tone> {
-  var rng = random.new(seed), loss = 0.0, noise = 0.0
-  for i in 0..tones.size {
-    if i % group == 0 { (loss, noise) = (db * bell(edit rng), db * bell(edit rng)) }
-    tones[i].loss_db += loss
-    tones[i].noise_dbm_per_hz += noise_times * noise
-  }
-
-  tones
+  var rng = random.new(seed)
+  with_group_errors(tones, 0, tones.size - 1, group, () => Errors {
+    loss_db: db * bell(edit rng),
+    noise_db: noise_times * (db * bell(edit rng)),
+  })
 }
 
 // Adds errors only to the tones from `first` to `last`, as where the signal is weak or the noise
@@ -284,4 +283,37 @@ pub fn with_rough_part(
   tones
 }
 
+// Adds errors to the loss alone. These are normal, so unlike the jitter's they have no bound.
+pub fn with_normal_errors(
+  take tones: List<Tone>,
+  first: Int,
+  last: Int,
+  db: F64,
+  edit rng: random.Rng,
+  group: Int,
+) -> List<Tone> {
+  with_group_errors(tones, first, last, group, () => Errors { loss_db: db * rng.normal() })
+}
+
+type Errors { loss_db: F64 = 0.0, noise_db: F64 = 0.0 }
+
+// Draws errors once for each group of tones from `first` to `last`.
+fn with_group_errors(
+  take tones: List<Tone>,
+  first: Int,
+  last: Int,
+  group: Int,
+  draw: fn() -> Errors,
+) -> List<Tone> {
+  var errors = Errors {}
+  for i in first..=last {
+    if (i - first) % group == 0 { errors = draw() }
+    tones[i].loss_db += errors.loss_db
+    tones[i].noise_dbm_per_hz += errors.noise_db
+  }
+
+  tones
+}
+
+// This is from -3 to 3, with a standard deviation of 1.
 fn bell(edit rng: random.Rng) -> F64 { 2.0 * (rng.float() + rng.float() + rng.float()) - 3.0 }

@@ -234,19 +234,19 @@ func TestCallsAtOnce(t *testing.T) {
 	group.Wait()
 }
 
-// The garbage collector runs nonstop here. If it meets a bad pointer, it ends the process.
-func TestDiagnoseALineWithNoBranchWhileCollecting(t *testing.T) {
+// whileCollecting repeats each check in its own goroutine, until the time is up or it returns false.
+// The garbage collector runs nonstop meanwhile. If it meets a bad pointer, it ends the process.
+func whileCollecting(duration time.Duration, checks ...func() bool) {
 	var isOver atomic.Bool
-	time.AfterFunc(4*time.Second, func() { isOver.Store(true) })
+	time.AfterFunc(duration, func() { isOver.Store(true) })
 
 	var group sync.WaitGroup
-	for range 4 {
+	for _, check := range checks {
 		group.Add(1)
 		go func() {
 			defer group.Done()
 			for !isOver.Load() {
-				if got, err := copperline.Diagnose(cable(64, 12), vdsl()); err != nil || got.Branch != nil {
-					t.Errorf("got %+v, %v", got.Branch, err)
+				if !check() {
 					return
 				}
 			}
@@ -256,6 +256,18 @@ func TestDiagnoseALineWithNoBranchWhileCollecting(t *testing.T) {
 		runtime.GC()
 	}
 	group.Wait()
+}
+
+// A diagnosis with no branch has unset pointers.
+func TestDiagnoseALineWithNoBranchWhileCollecting(t *testing.T) {
+	check := func() bool {
+		got, err := copperline.Diagnose(cable(64, 12), vdsl())
+		if err != nil || got.Branch != nil {
+			t.Errorf("got %+v, %v", got.Branch, err)
+		}
+		return !t.Failed()
+	}
+	whileCollecting(4*time.Second, check, check, check, check)
 }
 
 func BenchmarkLoad(b *testing.B) {

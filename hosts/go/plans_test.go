@@ -4,10 +4,7 @@ import (
 	"errors"
 	"math"
 	"reflect"
-	"runtime"
 	"slices"
-	"sync"
-	"sync/atomic"
 	"syscall"
 	"testing"
 	"time"
@@ -160,29 +157,20 @@ func TestBadPlans(t *testing.T) {
 	}
 }
 
-// An answer with no loading has unset pointers, and the garbage collector runs nonstop here.
+// An answer with no loading has unset pointers.
 func TestCheckPlansAtOnceWhileCollecting(t *testing.T) {
-	var isOver atomic.Bool
-	time.AfterFunc(3*time.Second, func() { isOver.Store(true) })
-
-	var group sync.WaitGroup
+	var checks []func() bool
 	for _, plans := range [][]int64{nil, {1e12, 1e12}, {1, 60_000}, {60_000, 24_000, 1e12}} {
 		want, _ := copperline.CheckPlans(threeTones(), vdsl(), plans)
-		group.Add(1)
-		go func() {
-			defer group.Done()
-			for !isOver.Load() {
-				if got, err := copperline.CheckPlans(threeTones(), vdsl(), plans); err != nil || !reflect.DeepEqual(got, want) {
-					t.Errorf("got %+v, %v, want %+v", got, err, want)
-					return
-				}
+		checks = append(checks, func() bool {
+			got, err := copperline.CheckPlans(threeTones(), vdsl(), plans)
+			if err != nil || !reflect.DeepEqual(got, want) {
+				t.Errorf("got %+v, %v, want %+v", got, err, want)
 			}
-		}()
+			return !t.Failed()
+		})
 	}
-	for !isOver.Load() {
-		runtime.GC()
-	}
-	group.Wait()
+	whileCollecting(3*time.Second, checks...)
 }
 
 func BenchmarkCheckPlans(b *testing.B) {
