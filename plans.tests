@@ -1,5 +1,6 @@
 import ./samples {
-  adsl, line_with_both_faults, long_line, three_tones, vdsl, with_noise, with_notch, with_pilots,
+  adsl, gfast, gfast_line, line_with_both_faults, long_line, three_tones, unfading_db, vdsl,
+  with_noise, with_notch, with_pilots,
 }
 
 fn noisy_line() -> List<Tone> { with_noise(long_line(), 50, 120, 30.0) }
@@ -52,6 +53,27 @@ test "if a tone can't carry one bit, a plan only gets extra bits that it can't d
   expect repaired_spares(answers) == spares(answers)
   expect loaded(answers[0]).bits == [0, 2, 0] and loaded(answers[0]).bits_per_second == 8000
   expect loaded(answers[1]).total_bits == 7
+}
+
+// Three bits on the first tone would take 56,862,659 femtowatts.
+test "if a tone can't carry one bit, a plan's loading may not take the least power" {
+  var tones = three_tones()
+  tones[2].loss_db = 34.0
+  profile = Profile { ..vdsl(), allowed_bits: List.filled_by(14, n => n + 2) }
+  answer = check(tones, profile, [12_000]).answers[0]
+  expect answer.verdict == :now and answer.spare_tenths == 207
+  expect loaded(answer).bits == [0, 2, 2] and loaded(answer).bits_per_second == 16_000
+  expect loaded(answer).total_femtowatts == 85_583_658
+}
+
+test "plans on a G.fast line with a branch" {
+  tones = gfast_line(mhz => unfading_db(34.0, mhz))
+  rates = [250_000_000, 300_000_000, 320_000_000]
+  PlanCheck { diagnosis: found, answers } = check(tones, gfast(), rates)
+  expect found.rate_without_branch == 316_704_000
+  expect verdicts(answers) == [:now, :without_branch, :out_of_reach]
+  expect spares(answers) == [11, -17, -28] and repaired_spares(answers) == [36, 8, -2]
+  expect loaded(answers[0]).total_bits == 5209
 }
 
 test "plans on a line with interference" {

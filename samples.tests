@@ -245,11 +245,20 @@ pub fn with_station(take tones: List<Tone>, middle: F64, height_db: F64) -> List
   tones
 }
 
+// This one is twice as wide, so its peak falls by less than 20 dB in eight tones.
+pub fn with_broad_station(take tones: List<Tone>, middle: F64, height_db: F64) -> List<Tone> {
+  for i in 0..tones.size {
+    tones[i].noise_dbm_per_hz += station_db(height_db, (F64(i) - middle) / 2.0)
+  }
+
+  tones
+}
+
 // Errors in the readings.
 
 // A modem gives any loss over 96 dB as 96.
-pub fn within_range(tones: [Tone]) -> List<Tone> {
-  tones.map(tone => Tone { ..tone, loss_db: min(tone.loss_db, 96.0) })
+pub fn within_range(tones: [Tone], top_db: F64 = 96.0) -> List<Tone> {
+  tones.map(tone => Tone { ..tone, loss_db: min(tone.loss_db, top_db) })
 }
 
 // Adds errors with a standard deviation of `db`. A modem may give one reading for a group of tones.

@@ -3,7 +3,8 @@ import ./line { Tone }
 import ./loading
 import ./samples {
   Stretch, adsl, edges, gfast, gfast_line, jagged, long_line, station_db, unfading_db,
-  with_background, with_crosstalk, with_forbidden, with_noise, with_station, with_textbook_branch,
+  with_background, with_broad_station, with_crosstalk, with_forbidden, with_noise, with_station,
+  with_textbook_branch,
 }
 
 type Offset = Int where 0 <= it <= 4000
@@ -134,12 +135,7 @@ test "the humps of crosstalk beside forbidden tones aren't stations" {
 }
 
 test "wide noise that falls by less than 20 dB in eight tones is still the background" {
-  var tones = long_line()
-  for i in 0..tones.size {
-    tones[i].noise_dbm_per_hz += station_db(60.0, F64(i - 250) / 2.0)
-  }
-
-  expect found_in(tones) == []
+  expect found_in(with_broad_station(long_line(), 250.0, 60.0)) == []
 }
 
 test "a bad reading on a station's skirts isn't taken for the background" {
