@@ -2,7 +2,7 @@
 // two sides, so an end of the line, a step or another band beyond them makes no difference.
 
 import ./curve { Curve, Point }
-import ./notches
+import ./reading_errors
 
 // Each tone's rise over the background, from one side to the other. The tails may be faint.
 pub data Band { rises: List<Point> }
@@ -42,7 +42,7 @@ pub fn find(readings: Curve) -> List<Band> {
   // A dip that's too narrow to be a side mustn't lower the floor.
   smooth = readings.smoothed(side_tones - 1)
   floor = smooth.floor(max_width_tones + 1)
-  errors_db = min(errors_in_roughness * notches.roughness_db(smooth.points), skirt_db)
+  errors_db = min(errors_in_roughness * reading_errors.roughness_db(smooth.points), skirt_db)
   heights = List.filled_by(floor.size, at => readings.points[at].db - floor[at] - errors_db)
   noise = Noise { points: readings.points, smooth: smooth.points, heights }
 
@@ -160,7 +160,7 @@ fn Noise.side(self, from: Int, step: Int, loud_db: F64) -> Level? {
     at += step
   }
 
-  if quiet.size <= notches.max_spike_tones { return none }
+  if quiet.size <= reading_errors.max_spike_tones { return none }
   quiet.sort_by(point => point.db)
   (a, b) = (quiet[(quiet.size - 1) / 2], quiet[quiet.size / 2])
   Level { tone: F64(a.tone + b.tone) / 2.0, db: (a.db + b.db) / 2.0 }

@@ -2,7 +2,7 @@
 // the signal's notches. The hump between two of them could pass for interference.
 
 import ./curve { Curve, Point }
-import ./notches
+import ./reading_errors
 
 // Each block of this many tones is judged by itself and by half a block on each side.
 const block_tones = 128
@@ -28,7 +28,7 @@ const min_edge_in_bends = 8.0
 
 // Returns the noise, less the shape of its crosstalk wherever it clearly has that shape.
 pub fn leveled(noise: Curve, loss: Curve) -> Curve {
-  pure = loss.without_spikes(notches.max_spike_tones).points
+  pure = loss.without_spikes(reading_errors.max_spike_tones).points
     .map(point => Point { ..point, db: 20.0 * F64(max(point.hz, 1)).log10() - point.db })
 
   margin = block_tones / 2 + reaches[reaches.size - 1]

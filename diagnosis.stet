@@ -8,6 +8,7 @@ import ./interference { Interference }
 import ./line { Profile, Tone }
 import ./loading { Loading }
 import ./notches { Notch }
+import ./reading_errors
 import ./sharing
 
 pub data Diagnosis {
@@ -114,7 +115,7 @@ fn gains_without(spare: Branch, ripple: Curve, tones: [Tone], quiet_tones: [Tone
       ripple.tone_spacing_hz,
       tone => tone.measured_loss_db().map(_ => tone.noise_dbm_per_hz),
     )
-    .without_spikes(notches.max_spike_tones)
+    .without_spikes(reading_errors.max_spike_tones)
 
   // What's under interference is a guess, and can't show whether the noise has a notch.
   noise.points.retain(point => quiet_tones[point.tone] == tones[point.tone])

@@ -3,7 +3,7 @@
 
 import ./bands
 import ./curve { Curve, Point }
-import ./notches
+import ./reading_errors
 import ./repeats { Pattern }
 import ./stations { Station }
 
@@ -49,9 +49,13 @@ pub fn rises(noise: Curve, found: [Station]) -> List<F64> {
   leaky = found.filter(station => station.has_skirts())
   if leaky.is_empty() { return rises_db }
 
-  smooth = noise.smoothed(notches.max_spike_tones).points
+  smooth = noise.smoothed(reading_errors.max_spike_tones).points
+
+  // Crosstalk's close notches would count in the plain roughness, and let a poor fit pass. They
+  // repeat, so only what doesn't is taken for errors.
   errors_db = Pattern.of(noise.points).median_miss_db(noise.points)
   tolerance_db = min(errors_db + spare_misfit_db, max_misfit_db)
+
   for station in leaky {
     middle = middle_of(noise.points, station.peak)
     for reach in reaches_tones {

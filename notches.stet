@@ -1,7 +1,8 @@
 // Finds the frequencies at which a line loses much more signal than it does on either side.
 
-import ./curve { Curve, Point, average, median }
+import ./curve { Curve, Point }
 import ./line { Profile, Tone }
+import ./reading_errors { max_spike_tones }
 import ./repeats { Pattern }
 
 pub data Notch {
@@ -19,12 +20,6 @@ pub data Notch {
 // Half of the signal's power, which costs a tone about one bit.
 const min_depth_db = 3.0
 
-// A spike that's this narrow is a bad reading.
-pub const max_spike_tones = 3
-
-// Modems give one reading for up to this many tones.
-pub const group_tones = 8
-
 // Random errors seldom swing by this many times their roughness, even over thousands of tones.
 const min_depth_in_roughness = 10.0
 
@@ -34,17 +29,14 @@ const min_depth_in_median_misses = 12.0
 const min_depth_in_mean_misses = 8.0
 
 // Part of a line may be far rougher than the rest, so each patch of tones is judged too. A notch
-// has to be some times as deep as a patch's fine wiggles, or else as its coarse ones. Errors make
-// both kinds. Close notches only make coarse ones, and the steps between groups on a notch's side
-// only fine ones.
-const fine_reach = 2
+// has to be some times as deep as a patch's fine wiggles, or else as its coarse ones.
 const min_depth_in_coarse_wiggles = 7.5
 
 // On wide tones, such as G.fast's, errors are as far apart as a branch's notches can be. So a short
 // run of them could agree on a spacing, and so could ones that glide and have few fine wiggles.
-table Tones | patch_tones: Int | min_depth_in_fine_wiggles: F64 {
-  narrow    | 128              | 40.0
-  wide      | 96               | 160.0
+table ToneWidth | patch_tones: Int | min_depth_in_fine_wiggles: F64 {
+  narrow        | 128              | 40.0
+  wide          | 96               | 160.0
 }
 
 const max_narrow_spacing_hz = 10_000.0
@@ -63,7 +55,7 @@ pub fn ripple(tones: [Tone], profile: Profile) -> Curve {
 pub fn find(ripple: Curve) -> List<Notch> {
   pattern = Pattern.of(ripple.points)
   swing_db = min(
-    min_depth_in_roughness * roughness_db(ripple.points),
+    min_depth_in_roughness * reading_errors.roughness_db(ripple.points),
     min_depth_in_median_misses * pattern.median_miss_db(ripple.points),
   )
 
@@ -77,47 +69,28 @@ pub fn find(ripple: Curve) -> List<Notch> {
   found
 }
 
-// Returns how far a typical point is from the line between its neighboring groups.
-pub fn roughness_db(points: [Point]) -> F64 {
-  var bends = List<F64>()
-  for at in group_tones..points.size - group_tones {
-    bends.push(curve.bend_db(points, at, group_tones).abs())
-  }
-
-  median(bends)
-}
-
 // Returns how far errors could swing in the roughest patch at a position.
 fn local_swing_db(ripple: Curve, pattern: Pattern, at: Int) -> F64 {
-  tones = if ripple.tone_spacing_hz > max_narrow_spacing_hz { Tones.wide } else { Tones.narrow }
-  patch_tones = tones.patch_tones
+  width: ToneWidth = if ripple.tone_spacing_hz > max_narrow_spacing_hz { :wide } else { :narrow }
+  patch_tones = width.patch_tones
 
   var worst_db = 0.0
   for before in 0..=patch_tones by patch_tones / 4 {
     start = max(min(at - before, ripple.points.size - patch_tones), 0)
     patch = ripple.points[start..].first_items(patch_tones)
-    fine_db = tones.min_depth_in_fine_wiggles * median(wiggles(patch, fine_reach))
-
-    // A patch has so few groups that the median of these would sometimes be far too low.
-    coarse_db = min_depth_in_coarse_wiggles * average(wiggles(patch, group_tones))
-    irregular_db = min_depth_in_mean_misses * pattern.mean_miss_db(patch)
-    worst_db = max(worst_db, min(min(fine_db, coarse_db), irregular_db))
+    worst_db = max(worst_db, patch_swing_db(patch, width, pattern))
   }
 
   worst_db
 }
 
-// Returns how much of each point's bend is left over from a smooth curve, which bends four times as
-// far over twice the reach.
-fn wiggles(points: [Point], reach: Int) -> List<F64> {
-  var found = List<F64>()
-  for at in 2 * reach..points.size - 2 * reach {
-    found.push(
-      (curve.bend_db(points, at, reach) - curve.bend_db(points, at, 2 * reach) / 4.0).abs()
-    )
-  }
-
-  found
+// Errors show in all three measures, and real notches only in some, so the least of them counts.
+fn patch_swing_db(patch: [Point], width: ToneWidth, pattern: Pattern) -> F64 {
+  fine_db = width.min_depth_in_fine_wiggles * reading_errors.fine_wiggle_db(patch)
+  coarse_db = min_depth_in_coarse_wiggles * reading_errors.coarse_wiggle_db(patch)
+  wiggles_db = min(fine_db, coarse_db)
+  irregular_db = min_depth_in_mean_misses * pattern.mean_miss_db(patch)
+  min(wiggles_db, irregular_db)
 }
 
 // Returns the positions of the troughs and the peaks in turn, beginning and ending with a trough.

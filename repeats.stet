@@ -1,10 +1,11 @@
-// Tells close notches from errors in the readings. Both make a curve rough, but notches repeat.
+// Measures the errors in a curve that may have close notches. Both make it rough, but notches
+// repeat. The curve may be the loss, or the noise, which gets the same notches from crosstalk.
 
 import ./curve { Point }
-import ./notches { max_spike_tones }
+import ./reading_errors { group_tones, max_spike_tones }
 
 // Tones that are any closer may share one reading, and so its error.
-const min_period_tones = 8
+const min_period_tones = group_tones
 
 // Notches that are further apart are too smooth to be taken for errors.
 const max_period_tones = 128

@@ -4,6 +4,7 @@
 import math { pi }
 import ./curve { Curve, mean }
 import ./notches { Notch }
+import ./reading_errors
 
 // The means over some neighboring tones.
 type Sample { hz: F64, loss_db: F64, noise_db: F64 }
@@ -57,7 +58,7 @@ pub fn share_at(notch: Notch, spacing_hz: Int, ripple: Curve, noise: Curve) -> F
 // Covers one spacing, or more if samples would otherwise be so close that they shared their errors.
 fn samples_around(notch: Notch, spacing_hz: Int, ripple: Curve, noise: Curve) -> List<Sample> {
   spacing_tones = F64(spacing_hz) / ripple.tone_spacing_hz
-  sample_tones = max(notches.group_tones, whole(spacing_tones).ceil_div(samples_per_notch))
+  sample_tones = max(reading_errors.group_tones, whole(spacing_tones).ceil_div(samples_per_notch))
   reach_hz = whole(F64(sample_tones * samples_per_notch / 2) * ripple.tone_spacing_hz)
   (start, end) = noise.between(notch.frequency_hz - reach_hz, notch.frequency_hz + reach_hz)
 

@@ -3,7 +3,7 @@
 
 import ./bands
 import ./curve { Curve, Point }
-import ./notches
+import ./reading_errors
 
 // The positions of a peak, and of the foot of its skirt on each side.
 pub data Station { peak: Int, left: Int, right: Int }
@@ -139,7 +139,7 @@ fn foot(points: [Point], peak: Int, step: Int) -> Int {
 }
 
 fn is_bad_dip(points: [Point], at: Int) -> Bool {
-  reach = notches.max_spike_tones
+  reach = reading_errors.max_spike_tones
   near = points[max(at - reach, 0)..min(at + reach + 1, points.size)]
   points[at].db < curve.median(near.map(point => point.db)) - turn_db
 }
