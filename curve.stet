@@ -185,18 +185,11 @@ pub fn bend_db(points: [Point], at: Int, reach: Int) -> F64 {
   points[at].db - (points[at - reach].db + points[at + reach].db) / 2.0
 }
 
-// There must be at least one point.
-pub fn mean(points: [Point], term: fn(Point) -> F64) -> F64 {
-  total(points, term) / F64(points.size)
+// The mean and the median are 0 if there's nothing to measure.
+pub fn mean<T>(items: [T], term: fn(T) -> F64) -> F64 {
+  total(items, term) / F64(max(items.size, 1))
 }
 
-fn total(points: [Point], term: fn(Point) -> F64) -> F64 {
-  var sum = 0.0
-  for point in points { sum += term(point) }
-  sum
-}
-
-// These two return 0 if there's nothing to measure.
 pub fn median(take sizes: List<F64>) -> F64 {
   if sizes.is_empty() { return 0.0 }
   middle = sizes.size / 2
@@ -204,10 +197,10 @@ pub fn median(take sizes: List<F64>) -> F64 {
   sizes[middle]
 }
 
-pub fn average(sizes: [F64]) -> F64 {
-  var total = 0.0
-  for size in sizes { total += size }
-  total / F64(max(sizes.size, 1))
+fn total<T>(items: [T], term: fn(T) -> F64) -> F64 {
+  var sum = 0.0
+  for item in items { sum += term(item) }
+  sum
 }
 
 // Each point is at its tone's frequency, and none is below an earlier one.

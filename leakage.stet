@@ -104,8 +104,8 @@ fn samples_of(points: [Point], middle: F64) -> List<Sample> {
     .chunks_by(each => (each.offset > 0.0, (samples_per_octave * each.octaves).floor()))
     .map(
       chunk => Sample.new(
-        curve.average(chunk.map(each => each.offset)),
-        curve.average(chunk.map(each => each.db)),
+        curve.mean(chunk, each => each.offset),
+        curve.mean(chunk, each => each.db),
       )
     )
 }
@@ -163,7 +163,7 @@ fn Leak.rise_db(self, at: Sample) -> F64 {
 // Returns the root mean square of how far the samples, less a rise, are from a straight line.
 fn misfit_db(samples: [Sample], rise_db: fn(Sample) -> F64) -> F64 {
   rest = samples.map(each => each.db - rise_db(each))
-  (mean_offset, mean_db) = (curve.average(samples.map(each => each.offset)), curve.average(rest))
+  (mean_offset, mean_db) = (curve.mean(samples, each => each.offset), curve.mean(rest, db => db))
 
   var spread = 0.0, climb = 0.0, squares = 0.0
   for i, each in samples {

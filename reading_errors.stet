@@ -28,7 +28,9 @@ pub fn roughness_db(points: [Point]) -> F64 {
 pub fn fine_wiggle_db(points: [Point]) -> F64 { curve.median(wiggles(points, fine_reach)) }
 
 // A patch of tones has so few groups that the median of these would sometimes be far too low.
-pub fn coarse_wiggle_db(points: [Point]) -> F64 { curve.average(wiggles(points, group_tones)) }
+pub fn coarse_wiggle_db(points: [Point]) -> F64 {
+  curve.mean(wiggles(points, group_tones), db => db)
+}
 
 // Returns how much of each point's bend is left over from a smooth curve, which bends four times as
 // far over twice the reach.

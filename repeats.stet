@@ -36,7 +36,7 @@ pub fn Pattern.of(points: [Point]) -> Pattern {
 
   var best = min_period_tones, least_db = F64.infinity()
   for period in min_period_tones..=max_period_tones {
-    miss_db = curve.average(misses(levels, period, sampled) else continue)
+    miss_db = curve.mean(misses(levels, period, sampled) else continue, db => db)
     if miss_db < least_db { (best, least_db) = (period, miss_db) }
   }
 
@@ -50,7 +50,8 @@ pub fn Pattern.median_miss_db(self, points: [Point]) -> F64 {
 }
 
 pub fn Pattern.mean_miss_db(self, points: [Point]) -> F64 {
-  curve.average(misses(@levels, @period, points) else return F64.infinity())
+  found = misses(@levels, @period, points) else return F64.infinity()
+  curve.mean(found, db => db)
 }
 
 fn misses(levels: [F64?], period: Int, points: [Point]) -> List<F64>? {
