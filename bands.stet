@@ -1,11 +1,17 @@
 // Finds narrow bands that stand out from the noise. Each is measured from the background on its own
 // two sides, so an end of the line, a step or another band beyond them makes no difference.
 
-import ./curve { Curve, Point }
+import ./curve { Curve, Point, Span }
 import ./reading_errors
 
-// Each tone's rise over the background, from one side to the other. The tails may be faint.
-pub data Band { rises: List<Point> }
+pub data Band {
+  // From one side to the other, including tails that may be faint.
+  span: Span,
+  // How far each tone in the span is above the background.
+  rises_db: List<F64>,
+  // The parts that are above the skirt and reach the peak. Each is reported by itself.
+  runs: List<Span>,
+}
 
 // Noise that's wider than this is the background, such as crosstalk from the neighbors' lines.
 pub const max_width_tones = 128
@@ -30,9 +36,6 @@ const errors_in_roughness = 4.0
 // The heights are over the floor that's left when all that's narrow enough is cut away.
 type Noise { points: List<Point>, smooth: List<Point>, heights: List<F64> }
 
-// Positions among the usable tones, from the first to the one after the last.
-pub data Span { start: Int, end: Int }
-
 // A straight background between the two sides of a band.
 type Bridge { left: Level, right: Level }
 type Level { tone: F64, db: F64 }
@@ -51,28 +54,13 @@ pub fn find(readings: Curve) -> List<Band> {
   found
 }
 
-// Returns each run of tones that are above the skirt and reach the peak. Forbidden tones only break
-// one that would otherwise be too wide.
-pub fn Band.runs(self) -> List<List<Point>> {
-  var runs = List<List<Point>>()
-  for run in @rises.split_where(point => point.db < skirt_db) {
-    for at, point in run {
-      is_too_wide = run[run.size - 1].tone - run[0].tone >= max_width_tones
-      if at == 0 or (is_too_wide and point.tone > run[at - 1].tone + 1) { runs.push([]) }
-      runs[runs.size - 1].push(point)
-    }
-  }
-
-  runs.filter(run => run.any(point => point.db >= min_peak_db))
-}
-
 // Adds the bands that stand out from a height. What isn't a band, such as the top of a wide hump,
 // may still have one on it.
 fn Noise.search(self, within: Span, height_db: F64, edit found: List<Band>) {
   loud_db = height_db + suspect_db
   var start = within.start
   for run in @heights[within.start..within.end].chunks_by(db => db > height_db) {
-    free = @position_after(found)
+    free = found.last()?.span.end else 0
     suspect = Span { start: max(start, free), end: start + run.size }
     start = suspect.end
     if suspect.end <= free or run.all(db => db < loud_db) { continue }
@@ -83,11 +71,6 @@ fn Noise.search(self, within: Span, height_db: F64, edit found: List<Band>) {
       @search(suspect, loud_db, edit found)
     }
   }
-}
-
-fn Noise.position_after(self, found: [Band]) -> Int {
-  band = found.last() else return 0
-  @points.partition_point(point => point.tone <= band.rises[band.rises.size - 1].tone)
 }
 
 // On a slope, the floor only shows the part of a band that's above its higher side. Cliffs show on
@@ -133,22 +116,51 @@ fn Noise.band_around(self, suspect: Span, free: Int, loud_db: F64) -> Band? {
   while span.size() <= max_width_tones + 2 * side_tones {
     left = try @side(span.start - 1, -1, loud_db)
     bridge = Bridge { left, right: try @side(span.end, 1, loud_db) }
-    rises = @points[span.start..span.end].map(point => Point { ..point, db: bridge.rise_db(point) })
-    first = try rises.find_where(point => point.db >= skirt_db)
-    last = try rises.find_last_where(point => point.db >= skirt_db)
+    rises_db = @points[span.start..span.end].map(point => bridge.rise_db(point))
+    first = try rises_db.find_where(db => db >= skirt_db)
+    last = try rises_db.find_last_where(db => db >= skirt_db)
 
     if span.start > free and @is_still_falling(bridge, span.start - 1, -1, first + 1) {
       span.start -= 1
-    } else if @is_still_falling(bridge, span.end, 1, rises.size - last) {
+    } else if @is_still_falling(bridge, span.end, 1, span.size() - last) {
       span.end += 1
     } else {
-      band = Band { rises }
-      widest = try band.runs().map(run => run.size).max()
-      return if widest <= max_width_tones { band } else { none }
+      runs = @runs_in(span, rises_db)
+      widest = try runs.map(run => run.size()).max()
+      return if widest <= max_width_tones { Band { span, rises_db, runs } } else { none }
     }
   }
 
   none
+}
+
+// Returns each run of a band's tones that are above the skirt and reach the peak.
+fn Noise.runs_in(self, span: Span, rises_db: [F64]) -> List<Span> {
+  var runs = List<Span>(), start = span.start
+  for chunk in rises_db.chunks_by(db => db >= skirt_db) {
+    end = start + chunk.size
+    if chunk[0] >= skirt_db { runs.append(@split_if_too_wide(Span { start, end })) }
+    start = end
+  }
+
+  runs.filter(
+    run => rises_db[run.start - span.start..run.end - span.start].any(db => db >= min_peak_db)
+  )
+}
+
+// Forbidden tones only break a run that would otherwise be too wide.
+fn Noise.split_if_too_wide(self, run: Span) -> List<Span> {
+  if @points[run.end - 1].tone - @points[run.start].tone < max_width_tones { return [run] }
+
+  var parts = List<Span>(), start = run.start
+  for end in run.start + 1..=run.end {
+    if end == run.end or @points[end].tone > @points[end - 1].tone + 1 {
+      parts.push(Span { start, end })
+      start = end
+    }
+  }
+
+  parts
 }
 
 // Returns the median of the nearest quiet tones, going outward by `step`. Returns none so near an
@@ -184,8 +196,6 @@ fn Noise.is_still_falling(self, bridge: Bridge, from: Int, step: Int, climb: Int
 
   false
 }
-
-fn Span.size(self) -> Int { @end - @start }
 
 fn Bridge.rise_db(self, point: Point) -> F64 {
   slope = (@right.db - @left.db) / (@right.tone - @left.tone)

@@ -1,7 +1,7 @@
 // The neighbors' crosstalk rises with frequency and comes down the line with the signal, so it has
 // the signal's notches. The hump between two of them could pass for interference.
 
-import ./curve { Curve, Point }
+import ./curve { Curve, Point, Span }
 import ./reading_errors
 
 // Each block of this many tones is judged by itself and by half a block on each side.
@@ -130,10 +130,9 @@ fn misfit_db(noise: [Point], shape: [Point]) -> F64 {
 
 // Returns true if some tones that stand out from the leveled noise do so in the real noise too.
 // They don't where the signal has a notch that the crosstalk lacks.
-pub fn is_really_raised(noise: Curve, raised: [Point]) -> Bool {
-  (start, end) = noise.between(raised[0].hz, raised[raised.size - 1].hz)
-  (before, after) = (noise.points[max(start - 1, 0)], noise.points[min(end, noise.points.size - 1)])
-  noise.above_chord(before.hz, after.hz).any(point => point.db >= min_real_rise_db)
+pub fn is_really_raised(noise: Curve, raised: Span) -> Bool {
+  with_sides = Span { start: max(raised.start - 1, 0), end: min(raised.end + 1, noise.points.size) }
+  noise.above_chord(with_sides).any(point => point.db >= min_real_rise_db)
 }
 
 // Returns true if taking the shape away clearly makes the noise straighter and flatter. Errors

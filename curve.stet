@@ -9,6 +9,11 @@ import ./line { Profile, Tone }
 pub data Curve { points: List<Point>, tone_spacing_hz: F64 }
 pub data Point { tone: Size, hz: Int, db: F64 }
 
+// A range of a curve's points, by the position of the first and of the one after the last.
+pub data Span { start: Int, end: Int }
+
+pub fn Span.size(self) -> Int { @end - @start }
+
 pub fn loss(tones: [Tone], profile: Profile) -> Curve {
   of(tones, profile.tone_spacing_hz, tone => tone.loss_db)
 }
@@ -40,37 +45,36 @@ pub fn of(tones: [Tone], tone_spacing_hz: F64, reading: fn(Tone) -> F64?) -> Cur
   Curve { points, tone_spacing_hz }
 }
 
-// Returns the positions of the first point in a range, and of the one after the last.
-pub fn Curve.between(self, low_hz: Int, high_hz: Int) -> (Size, Size) {
-  claim result.0 <= result.1 <= @points.size
+// Returns the span of the points from one frequency to another, including both.
+pub fn Curve.between(self, low_hz: Int, high_hz: Int) -> Span {
+  claim 0 <= result.start <= result.end <= @points.size
   claim if @is_in_order() {
-    every at in result.0..result.1 { low_hz <= @points[at].hz <= high_hz }
+    every at in result.start..result.end { low_hz <= @points[at].hz <= high_hz }
   }
 
   start = @points.partition_point(point => point.hz < low_hz)
-  (start, start + @points[start..].partition_point(point => point.hz <= high_hz))
+  Span { start, end: start + @points[start..].partition_point(point => point.hz <= high_hz) }
 }
 
 // Returns true if at least three quarters of a range was measured.
 pub fn Curve.covers(self, low_hz: Int, high_hz: Int) -> Bool {
-  (start, end) = @between(low_hz, high_hz)
-  F64(end - start) * @tone_spacing_hz >= 0.75 * F64(high_hz - low_hz)
+  F64(@between(low_hz, high_hz).size()) * @tone_spacing_hz >= 0.75 * F64(high_hz - low_hz)
 }
 
-// Returns the points in a range, measured from the straight line between its first and its last.
-pub fn Curve.above_chord(self, low_hz: Int, high_hz: Int) -> List<Point> {
-  claim if @is_in_order() {
-    every point in result {
-      low_hz <= point.hz <= high_hz and hz_of(point.tone, @tone_spacing_hz) == point.hz
-    }
+// Returns the points in a span, measured from the straight line between its first and its last.
+pub fn Curve.above_chord(self, span: Span) -> List<Point> {
+  claim every i, point in result {
+    at = span.start + i
+    0 <= at < min(span.end, @points.size)
+      and point.tone == @points[at].tone
+      and point.hz == @points[at].hz
   }
 
-  (start, end) = @between(low_hz, high_hz)
-  if end - start < 2 { return [] }
-  (first, last) = (@points[start], @points[end - 1])
+  if span.size() < 2 { return [] }
+  (first, last) = (@points[span.start], @points[span.end - 1])
   slope = (last.db - first.db) / F64(last.tone - first.tone)
 
-  @points[start..end].map(point => Point {
+  @points[span.start..span.end].map(point => Point {
     ..point,
     db: point.db - first.db - slope * F64(point.tone - first.tone),
   })
@@ -107,8 +111,8 @@ pub fn Curve.without_spikes(self, width: Size) -> Curve {
 
   reach = @spike_reach(width)
   var levels = @smoothed(reach).points.map(point => point.db)
-  for (start, end) in @stretches(3 * reach + 1) {
-    for (edge, outward) in [(start + reach, -1), (end - 1 - reach, 1)] {
+  for stretch in @stretches(3 * reach + 1) {
+    for (edge, outward) in [(stretch.start + reach, -1), (stretch.end - 1 - reach, 1)] {
       level_db = levels[edge]
       slope = (level_db - levels[edge - outward * reach]) / F64(max(reach, 1))
       for distance in 1..=reach {
@@ -127,13 +131,13 @@ fn Curve.spike_reach(self, width: Size) -> Size { min(width, max(@points.size - 
 
 // Splits the positions wherever the tones jump by over `min_size`, unless that would leave fewer
 // points than that on one side.
-fn Curve.stretches(self, min_size: Int) -> List<(Int, Int)> {
-  var found = List<(Int, Int)>(), start = 0
+fn Curve.stretches(self, min_size: Int) -> List<Span> {
+  var found = List<Span>(), start = 0
   for end in 1..=@points.size {
     if end == @points.size
         or (min(end - start, @points.size - end) >= min_size
           and @points[end].tone - @points[end - 1].tone > min_size) {
-      found.push((start, end))
+      found.push(Span { start, end })
       start = end
     }
   }

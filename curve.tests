@@ -13,7 +13,7 @@ fn curve_of(readings: [F64?]) -> Curve {
 test "forbidden tones leave gaps" {
   curve = curve_of([none, 1.0, 2.0, none, none, 3.0])
   expect curve.points.map(point => point.hz) == [100, 200, 500]
-  expect curve.between(200, 500) == (1, 3)
+  expect curve.between(200, 500) == Span { start: 1, end: 3 }
   expect curve.covers(100, 300)
   expect not curve.covers(100, 600)
 }
@@ -66,8 +66,8 @@ test "a range is covered if three quarters of it were measured" {
 
 test "points are measured from the line between the first and the last in their range" {
   curve = curve_of([9.0, 1.0, 7.0, none, 2.0, 5.0, 9.0])
-  expect curve.above_chord(50, 550).map(point => (point.tone, point.db))
+  expect curve.above_chord(curve.between(50, 550)).map(point => (point.tone, point.db))
     == [(1, 0.0), (2, 5.0), (4, -2.0), (5, 0.0)]
 
-  expect curve.above_chord(each(150, 250), 350).is_empty()
+  expect curve.above_chord(curve.between(each(150, 250), 350)).is_empty()
 }

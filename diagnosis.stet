@@ -125,7 +125,7 @@ fn gains_without(spare: Branch, ripple: Curve, tones: [Tone], quiet_tones: [Tone
     low_hz = max(notch.low_hz, notch.frequency_hz - spare.spacing_hz / 2)
     high_hz = min(notch.high_hz, notch.frequency_hz + spare.spacing_hz / 2)
     share = sharing.share_at(notch, spare.spacing_hz, ripple, noise)
-    for extra_loss in ripple.above_chord(low_hz, high_hz) {
+    for extra_loss in ripple.above_chord(ripple.between(low_hz, high_hz)) {
       invariant if ripple.is_in_order() { fill_only_notches(gains, spare, ripple.tone_spacing_hz) }
 
       gain = extra_loss.db - sharing.dip_db(share, extra_loss.db)

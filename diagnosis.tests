@@ -222,7 +222,7 @@ fn rate_if_level(tones: [Tone], spare: Branch) -> Int {
   for notch in spare.notches {
     low_hz = max(notch.low_hz, notch.frequency_hz - spare.spacing_hz / 2)
     high_hz = min(notch.high_hz, notch.frequency_hz + spare.spacing_hz / 2)
-    for point in ripple.above_chord(low_hz, high_hz) {
+    for point in ripple.above_chord(ripple.between(low_hz, high_hz)) {
       level[point.tone].loss_db =
         min(level[point.tone].loss_db, tones[point.tone].loss_db - point.db)
     }

@@ -1,8 +1,8 @@
 // Finds narrow bands of strong noise, such as a radio station or a bad power supply makes.
 
-import ./bands { Band, Span }
+import ./bands { Band }
 import ./crosstalk
-import ./curve { Curve, Point }
+import ./curve { Curve, Point, Span }
 import ./leakage
 import ./line { Profile, Tone }
 import ./stations { Station }
@@ -48,9 +48,7 @@ fn find(noise: Curve, loss: Curve) -> (List<Interference>, List<Point>) {
 
   var marks = Marks.new(noise)
   for band in bands.find(crosstalk.leveled(rest, loss)) {
-    if band.runs().any(run => crosstalk.is_really_raised(noise, run)) {
-      marks.add_band(band, noise)
-    }
+    if band.runs.any(run => crosstalk.is_really_raised(noise, run)) { marks.add_band(band) }
   }
 
   for i, station in peaks {
@@ -92,14 +90,9 @@ fn Marks.new(noise: Curve) -> Marks {
   Marks { spans: [], is_in_span: List.filled(rises.size, false), rises }
 }
 
-fn Marks.add_band(edit self, band: Band, noise: Curve) {
-  (first, _) = noise.between(band.rises[0].hz, band.rises[0].hz)
-  for i, point in band.rises { @rises[first + i].db = max(point.db, 0.0) }
-
-  for run in band.runs() {
-    (start, end) = noise.between(run[0].hz, run[run.size - 1].hz)
-    @add_span(Span { start, end })
-  }
+fn Marks.add_band(edit self, band: Band) {
+  for i, db in band.rises_db { @rises[band.span.start + i].db = max(db, 0.0) }
+  for run in band.runs { @add_span(run) }
 }
 
 // A station that no band covers is measured from the feet of its skirts.
@@ -111,11 +104,11 @@ fn Marks.add_station(edit self, station: Station, noise: Curve) {
 
   if @is_in_span[station.peak] { return }
 
-  skirts = noise.above_chord(noise.points[station.left].hz, noise.points[station.right].hz)
+  skirts = noise.above_chord(station.skirts)
   top = Span { start: station.peak, end: station.peak + 1 }
-  span = @widened(top, noise, at => skirts[at - station.left].db)
+  span = @widened(top, noise, at => skirts[at - station.skirts.start].db)
   for at in span.start..span.end {
-    @rises[at].db = max(@rises[at].db, skirts[at - station.left].db)
+    @rises[at].db = max(@rises[at].db, skirts[at - station.skirts.start].db)
   }
 
   @add_span(span)

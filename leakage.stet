@@ -46,7 +46,7 @@ const climb_tones = 8
 // above that is left as a band whose tails end.
 pub fn rises(noise: Curve, found: [Station]) -> List<F64> {
   var rises_db = List.filled(noise.points.size, 0.0)
-  leaky = found.filter(station => station.has_skirts())
+  leaky = found.filter(station => station.has_wide_skirts())
   if leaky.is_empty() { return rises_db }
 
   smooth = noise.smoothed(reading_errors.max_spike_tones).points

@@ -2,7 +2,7 @@
 // does, and it would come back with the signal if the branch were removed.
 
 import math { pi }
-import ./curve { Curve, mean }
+import ./curve { Curve, Span, mean }
 import ./notches { Notch }
 import ./reading_errors
 
@@ -60,11 +60,11 @@ fn samples_around(notch: Notch, spacing_hz: Int, ripple: Curve, noise: Curve) ->
   spacing_tones = F64(spacing_hz) / ripple.tone_spacing_hz
   sample_tones = max(reading_errors.group_tones, whole(spacing_tones).ceil_div(samples_per_notch))
   reach_hz = whole(F64(sample_tones * samples_per_notch / 2) * ripple.tone_spacing_hz)
-  (start, end) = noise.between(notch.frequency_hz - reach_hz, notch.frequency_hz + reach_hz)
+  Span { start, end } = noise.between(notch.frequency_hz - reach_hz, notch.frequency_hz + reach_hz)
 
   noise.points[start..end].chunks_by(point => point.tone / sample_tones).map(points => Sample {
     hz: mean(points, point => F64(point.hz)),
-    loss_db: mean(points, point => ripple.points[ripple.between(point.hz, point.hz).0].db),
+    loss_db: mean(points, point => ripple.points[ripple.between(point.hz, point.hz).start].db),
     noise_db: mean(points, point => point.db),
   })
 }

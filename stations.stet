@@ -2,11 +2,11 @@
 // far as background noise does, so it's known by its peak and not by its width.
 
 import ./bands
-import ./curve { Curve, Point }
+import ./curve { Curve, Point, Span }
 import ./reading_errors
 
-// The positions of a peak, and of the foot of its skirt on each side.
-pub data Station { peak: Int, left: Int, right: Int }
+// The position of a peak, and the span from the foot of its skirt on one side to that on the other.
+pub data Station { peak: Int, skirts: Span }
 
 // A peak falls this far within `fall_tones` usable tones on both sides. The allowance is for
 // rounding.
@@ -48,12 +48,13 @@ pub fn find(noise: Curve, loss: Curve) -> List<Station> {
 
   peaks.sorted_by(at => -noise.points[at].db).map(peak => Station {
     peak,
-    left: foot(noise.points, peak, -1),
-    right: foot(noise.points, peak, 1),
+    skirts: Span { start: foot(noise.points, peak, -1), end: foot(noise.points, peak, 1) + 1 },
   })
 }
 
-pub fn Station.has_skirts(self) -> Bool { max(@peak - @left, @right - @peak) > fall_tones }
+pub fn Station.has_wide_skirts(self) -> Bool {
+  max(@peak - @skirts.start, @skirts.end - 1 - @peak) > fall_tones
+}
 
 fn is_peak(points: [Point], losses: [Point], at: Int) -> Bool {
   claim if is_sharp(points, at) { result }
