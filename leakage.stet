@@ -45,6 +45,10 @@ const climb_tones = 8
 // Returns how far the stations' leaks raise each usable tone, up to the height of a skirt. What's
 // above that is left as a band whose tails end.
 pub fn rises(noise: Curve, found: [Station]) -> List<F64> {
+  claim if found.is_empty() {
+    every db in result { db == 0.0 }
+  }
+
   var rises_db = List.filled(noise.points.size, 0.0)
   leaky = found.filter(station => station.has_wide_skirts())
   if leaky.is_empty() { return rises_db }
