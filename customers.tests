@@ -18,7 +18,7 @@ fn answer(tones: [Tone], profile: Profile, plan: Int) -> (Diagnosis, Verdict) {
 }
 
 fn has_branch(found: Diagnosis, shortest: F64, longest: F64) -> Bool {
-  found.branch is some(spare) and shortest <= spare.length_meters <= longest
+  found.branch is some(suggested) and shortest <= suggested.length_meters <= longest
 }
 
 test "a branch of 34 m is reported on G.fast" {

@@ -66,7 +66,7 @@ test "a short branch is found on G.fast's wide tones" {
   })
 
   found = diagnose(with_jitter(tones, 0.3, 1), profile)
-  expect found.branch is some(spare) and spare.length_meters.is_near(meters, 0.05 * meters)
+  expect found.branch is some(suggested) and suggested.length_meters.is_near(meters, 0.05 * meters)
   expect found.rate_without_branch > found.loading.bits_per_second
 }
 
@@ -88,7 +88,7 @@ fn crosstalk_only() -> List<Tone> {
 test "a branch is suggested but nothing is promised, if all the noise is crosstalk" {
   found = diagnose(crosstalk_only(), vdsl())
   expect found.loading.bits_per_second == 65_484_000
-  expect found.branch is some(spare) and spare.length_meters.is_near(25.0, 1.0)
+  expect found.branch is some(suggested) and suggested.length_meters.is_near(25.0, 1.0)
   expect F64(found.rate_without_branch) <= 1.005 * 65_484_000.0
 }
 
@@ -216,19 +216,19 @@ test "crosstalk isn't interference, however close its notches are" (site: Site) 
 }
 
 // Returns the rate with each of a branch's notches level with its sides, whatever the noise does.
-fn rate_if_level(tones: [Tone], spare: Branch) -> Int {
+fn rate_if_filled(tones: [Tone], suggested: Branch) -> Int {
   ripple = notches.ripple(tones, vdsl())
-  var level = copy tones
-  for notch in spare.notches {
-    low_hz = max(notch.low_hz, notch.frequency_hz - spare.spacing_hz / 2)
-    high_hz = min(notch.high_hz, notch.frequency_hz + spare.spacing_hz / 2)
+  var filled = copy tones
+  for notch in suggested.notches {
+    low_hz = max(notch.low_hz, notch.frequency_hz - suggested.spacing_hz / 2)
+    high_hz = min(notch.high_hz, notch.frequency_hz + suggested.spacing_hz / 2)
     for point in ripple.above_chord(ripple.between(low_hz, high_hz)) {
-      level[point.tone].loss_db =
-        min(level[point.tone].loss_db, tones[point.tone].loss_db - point.db)
+      filled[point.tone].loss_db =
+        min(filled[point.tone].loss_db, tones[point.tone].loss_db - point.db)
     }
   }
 
-  rate(level)
+  rate(filled)
 }
 
 // Promising nothing would pass the test above.
@@ -238,30 +238,31 @@ test "notches that the noise doesn't have are filled in, whatever its trend" (si
 
   found = diagnose(branched, vdsl())
   expect found.rate_without_branch <= rate(mended)
-  if found.branch is some(spare) {
-    expect found.rate_without_branch <= rate_if_level(branched, spare)
+  if found.branch is some(suggested) {
+    expect found.rate_without_branch <= rate_if_filled(branched, suggested)
   }
 
   // Rough readings may fail to settle any one line, so the next test adds them up.
-  if not site.is_rough and found.branch is some(spare) {
+  if not site.is_rough and found.branch is some(suggested) {
     now = found.loading.bits_per_second
-    expect F64(found.rate_without_branch - now) >= 0.95 * F64(rate_if_level(branched, spare) - now)
+    expect F64(found.rate_without_branch - now)
+      >= 0.95 * F64(rate_if_filled(branched, suggested) - now)
   }
 }
 
 test "rough readings of noise without notches keep most of the gain" {
   meters = each(35.0, 50.0, 80.0, 150.0)
   exact = downstream(with_textbook_branch(textbook_cable(500.0), meters))
-  var promised = 0, level = 0
+  var promised = 0, if_filled = 0
   for seed in 0..5 {
     tones = with_jitter(exact, 0.2, u64(seed), 8, 2.0)
     found = diagnose(tones, vdsl())
-    spare = found.branch else panic("expected a branch")
+    suggested = found.branch else panic("expected a branch")
     promised += found.rate_without_branch - found.loading.bits_per_second
-    level += rate_if_level(tones, spare) - found.loading.bits_per_second
+    if_filled += rate_if_filled(tones, suggested) - found.loading.bits_per_second
   }
 
-  expect F64(promised) >= 0.8 * F64(level)
+  expect F64(promised) >= 0.8 * F64(if_filled)
 }
 
 test "removing interference gives the quiet line's rate" {

@@ -107,8 +107,10 @@ pub fn find_plan_problem(rates: [Int]) -> Problem? {
   :bad_plan(try rates.find_where(rate => not 1 <= rate <= max_plan_rate))
 }
 
+pub fn Tone.is_loss_measured(self) -> Bool { @loss_db < top_loss_db }
+
 pub fn Tone.measured_loss_db(self) -> F64? {
-  if @loss_db < top_loss_db { @loss_db } else { none }
+  if @is_loss_measured() { @loss_db } else { none }
 }
 
 fn Tone.is_valid(self) -> Bool {

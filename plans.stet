@@ -33,19 +33,26 @@ pub fn check(tones: [Tone], profile: Profile, rates: [Int]) -> PlanCheck {
 
   claim keeps_rules(result, tones, profile, rates)
 
-  examined = diagnosis.examine(tones, profile)
-  answers = rates.map(rate => answer_for(rate, examined, tones, profile))
-  PlanCheck { diagnosis: examined.diagnosis, answers }
+  Examination { diagnosis: found, mended } = diagnosis.examine(tones, profile)
+  lines = diagnosis.all_lines(tones, mended)
+  answers = rates.map(rate => answer_for(rate, found, lines, tones, profile))
+  PlanCheck { diagnosis: found, answers }
 }
 
-fn answer_for(rate: Int, examined: Examination, tones: [Tone], profile: Profile) -> Answer {
+// The lines are the caller's, and then each mended one.
+fn answer_for(
+  rate: Int,
+  found: Diagnosis,
+  lines: [List<Tone>],
+  tones: [Tone],
+  profile: Profile,
+) -> Answer {
   proved require line.is_in_range(tones, profile), rate >= 1
-  proved require diagnosis.keeps_rules(examined.diagnosis, tones, profile)
-  proved require diagnosis.has_rates_of_lines(examined, tones, profile)
+  proved require diagnosis.keeps_rules(found, tones, profile)
+  proved require diagnosis.has_rates_of_lines(found, lines, tones, profile)
 
-  claim is_right(result, rate, examined, tones, profile)
+  claim is_right(result, rate, found, lines, tones, profile)
 
-  Examination { diagnosis: found, lines } = examined
   verdict = verdict_for(rate, found)
   spare_tenths = margins.spare(lines[..1], profile, rate)
   Answer {
@@ -80,41 +87,46 @@ pub spec fn keeps_rules(checked: PlanCheck, tones: [Tone], profile: Profile, rat
   require line.is_in_range(tones, profile)
 
   examined = diagnosis.examine(tones, profile)
+  lines = diagnosis.stated_list(tones, examined.mended)
 
   identical(checked.diagnosis, examined.diagnosis)
     and identical(checked.diagnosis, diagnosis.diagnose(tones, profile))
     and diagnosis.has_mended_lines(examined, tones, profile)
     and checked.answers.size == rates.size
-    and every i, answer in checked.answers { is_right(answer, rates[i], examined, tones, profile) }
+    and every i, answer in checked.answers {
+      is_right(answer, rates[i], examined.diagnosis, lines, tones, profile)
+    }
 }
 
 // It's opaque so that the proof about the list doesn't look inside each answer.
 spec fn is_right(
   answer: Answer,
   rate: Int,
-  examined: Examination,
+  found: Diagnosis,
+  lines: [List<Tone>],
   tones: [Tone],
   profile: Profile,
 ) -> Bool {
   opaque
 
-  has_right_verdict(answer, rate, examined.diagnosis)
-    and has_right_loading(answer, rate, examined.diagnosis, tones, profile)
-    and has_right_margins(answer, rate, examined, tones, profile)
+  has_right_verdict(answer, rate, found)
+    and has_right_loading(answer, rate, found, tones, profile)
+    and has_right_margins(answer, rate, found, lines, tones, profile)
 }
 
 // Each verdict is given for just the rates in its own range.
 spec fn has_right_verdict(answer: Answer, rate: Int, found: Diagnosis) -> Bool {
   now = found.loading.bits_per_second
-  (level, quiet) = (found.rate_without_branch, found.rate_without_interference)
+  (no_branch, no_interference) = (found.rate_without_branch, found.rate_without_interference)
+  after_one_repair = max(now, max(no_branch, no_interference))
 
   match answer.verdict {
     :now => rate <= now
-    :either => now < rate <= min(level, quiet)
-    :without_branch => max(now, quiet) < rate <= level
-    :without_interference => max(now, level) < rate <= quiet
-    :without_both => max(now, max(level, quiet)) < rate <= found.rate_without_both
-    :out_of_reach => max(now, max(level, quiet)) < rate and found.rate_without_both < rate
+    :either => now < rate <= min(no_branch, no_interference)
+    :without_branch => max(now, no_interference) < rate <= no_branch
+    :without_interference => max(now, no_branch) < rate <= no_interference
+    :without_both => after_one_repair < rate <= found.rate_without_both
+    :out_of_reach => after_one_repair < rate and found.rate_without_both < rate
   }
 }
 
@@ -136,11 +148,11 @@ spec fn has_right_loading(
 spec fn has_right_margins(
   answer: Answer,
   rate: Int,
-  examined: Examination,
+  found: Diagnosis,
+  lines: [List<Tone>],
   tones: [Tone],
   profile: Profile,
 ) -> Bool {
-  Examination { diagnosis: found, lines } = examined
   (first, repaired) = (answer.spare_tenths, answer.spare_tenths_after_repairs)
 
   lines.size >= 1
