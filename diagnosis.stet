@@ -57,12 +57,12 @@ pub fn examine(tones: [Tone], profile: Profile) -> Examination {
   claim has_mended_lines(result, tones, profile)
   claim has_rates_of_lines(result.diagnosis, stated_list(tones, result.mended), tones, profile)
 
+  loaded = loading.load(tones, profile)
   faults = find_faults(tones, profile)
   mended = mend(tones, faults)
   prove loading.differ_only_in_readings(faults.survey.quiet_tones, tones)
   prove if mended.without_both is some(both) { loading.differ_only_in_readings(both, tones) }
 
-  loaded = loading.load(tones, profile)
   now = loaded.bits_per_second
   rate_without_branch = estimate(mended.without_branch, profile, now)
   rate_without_interference = estimate(mended.without_interference, profile, now)

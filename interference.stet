@@ -33,13 +33,12 @@ pub fn survey(tones: [Tone], profile: Profile) -> Survey {
   claim has_every_sharp_peak(result.found, curve.noise(tones, profile))
   claim is_found_in_curves(result.found, tones, profile)
 
-  marks = mark(curve.noise(tones, profile), curve.loss(tones, profile))
+  noise = curve.noise(tones, profile)
+  marks = mark(noise, curve.loss(tones, profile))
 
   var quiet_tones = copy tones
   for at, db in marks.rises_db {
-    if db > 0.0 {
-      quiet_tones[marks.noise.points[at].tone].noise_dbm_per_hz -= db
-    }
+    if db > 0.0 { quiet_tones[noise.points[at].tone].noise_dbm_per_hz -= db }
   }
 
   Survey { found: marks.findings(), quiet_tones }
@@ -76,7 +75,7 @@ fn bands_under_leaks(noise: Curve, loss: Curve, leaks_db: [F64]) -> List<Band> {
 
 // The findings so far. They don't overlap, and are numbered from 0 in the order that they're added.
 type Marks {
-  noise: Curve,
+  noise: read Curve,
   count: Size,
   // For each point of the noise, the finding that covers it and how far it's above the background.
   // A finding's faint tails have a rise, though they aren't covered.
@@ -98,7 +97,7 @@ spec fn Marks.covers(self, at: Int) -> Bool {
   0 <= at < @finding_at.size and @finding_at[at] is not none
 }
 
-fn Marks.new(take noise: Curve) -> Marks {
+fn Marks.new(noise: Curve) -> Marks {
   size = noise.points.size
   Marks { noise, count: 0, finding_at: List.filled(size, none), rises_db: List.filled(size, 0.0) }
 }
