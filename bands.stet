@@ -13,7 +13,8 @@ pub data Band {
   runs: List<Span>,
 }
 
-// Noise that's wider than this is the background, such as crosstalk from the neighbors' lines.
+// No finding is wider than this. A wider station is cut to this width, and any other wider noise is
+// the background, such as crosstalk from the neighbors' lines.
 pub const max_width_tones = 128
 
 // This many quiet tones on one side of a band show the background there.

@@ -21,7 +21,8 @@ pub data Answer {
   spare_tenths: Int?,
   // The same for the estimate without both.
   spare_tenths_after_repairs: Int?,
-  // Carries the plan for the least power. It's only given if the verdict is `now`.
+  // Carries the plan, and is only given if the verdict is `now`. It takes the least power unless
+  // the profile skips counts of bits, when it may have extra bits and take more.
   loading: Loading?,
 }
 

@@ -91,8 +91,11 @@ type Answer struct {
 	// shortfall is below 0. It's nil if even the lowest margin doesn't make that up.
 	SpareTenths *int
 
-	SpareTenthsAfterRepairs *int     // The same for the estimate without both.
-	Loading                 *Loading // Carries the plan for the least power. It's nil unless the verdict is Now.
+	SpareTenthsAfterRepairs *int // The same for the estimate without both.
+
+	// Loading carries the plan, and is nil unless the verdict is Now. It takes the least power unless
+	// AllowedBits skips a count, when it may have extra bits and take more.
+	Loading *Loading
 }
 
 // PlanCheck has an answer for each plan, in the order given.
