@@ -84,7 +84,7 @@ test "a station never goes unreported for being stronger, or promises more than 
     expect is_now or not was_reported
     was_reported = is_now
 
-    // That's the allowance that the notes give for a background that bends.
+    // A background that bends can put the estimate a little over, as README.md says.
     expect rate(surveyed.quiet_tones) <= 1.02 * rate(quiet)
   }
 }
