@@ -181,7 +181,7 @@ fn with_less_loss(tones: [Tone], gains: [F64]) -> List<Tone> {
   List.filled_by(tones.size, i => Tone { ..tones[i], loss_db: tones[i].loss_db - gains[i] })
 }
 
-// The loading keeps its own rules, and the rest are the sixth and seventh in NOTES.md.
+// The loading keeps its own rules, and the rest are rules 6 and 7 in NOTES.md.
 pub spec fn keeps_rules(diagnosis: Diagnosis, tones: [Tone], profile: Profile) -> Bool {
   now = diagnosis.loading.bits_per_second
 

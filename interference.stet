@@ -202,7 +202,7 @@ fn Marks.findings(self) -> List<Interference> {
   })
 }
 
-// This is the part of rule 18 in NOTES.md that doesn't depend on a station's shape.
+// This is the part of rule 16 in NOTES.md that doesn't depend on a station's shape.
 pub spec fn has_every_sharp_peak(found: [Interference], noise: Curve) -> Bool {
   if noise.is_in_order() {
     every at, point in noise.points {

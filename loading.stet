@@ -64,7 +64,7 @@ fn of_bits(take bits: List<Bits>, channels: [Channel], tones: [Tone], profile: P
   }
 }
 
-// These are rules 1 to 4 and 14 in NOTES.md, and each pilot is sent at its limit.
+// These are rules 1 to 4 in NOTES.md, and each pilot is sent at its limit.
 pub spec fn keeps_rules(loading: Loading, tones: [Tone], profile: Profile) -> Bool {
   loading.bits.size == tones.size
     and loading.femtowatts.size == tones.size
@@ -86,7 +86,7 @@ pub spec fn keeps_rules(loading: Loading, tones: [Tone], profile: Profile) -> Bo
     and loading.total_femtowatts <= power.stated_total_limit(profile)
 }
 
-// Each tone has just the power that it needs, and the fifth rule in NOTES.md holds.
+// Each tone has just the power that it needs, and rule 5 in NOTES.md holds.
 pub spec fn wastes_nothing(loading: Loading, tones: [Tone], profile: Profile) -> Bool {
   channels = power.channels(tones, profile)
   allowed = profile.allowed_bits

@@ -83,7 +83,7 @@ table first_verdict(now: Bool, no_branch: Bool, no_interference: Bool, neither: 
   _    | _    | _    | _    => :out_of_reach
 }
 
-// The diagnosis is the line's own, and each answer keeps rules 11 to 13 in NOTES.md.
+// The diagnosis is the line's own, and each answer keeps rules 11 and 12 in NOTES.md.
 pub spec fn keeps_rules(checked: PlanCheck, tones: [Tone], profile: Profile, rates: [Int]) -> Bool {
   require line.is_in_range(tones, profile)
 

@@ -3,7 +3,7 @@
 
 part of diagnosis
 
-// This is rule 15 in NOTES.md.
+// This is rule 13 in NOTES.md.
 pub proof fn pilots_change_no_finding(a: [Tone], b: [Tone], profile: Profile) {
   require differ_only_in_pilots(a, b), line.is_in_range(a, profile), line.is_in_range(b, profile)
 
@@ -19,7 +19,7 @@ pub proof fn pilots_change_no_finding(a: [Tone], b: [Tone], profile: Profile) {
   same_interference(a, b, profile)
 }
 
-// This is rule 19 in NOTES.md. A tone that wasn't measured may be forbidden, or have any other loss
+// This is rule 14 in NOTES.md. A tone that wasn't measured may be forbidden, or have any other loss
 // that wasn't.
 pub proof fn only_measured_losses_make_notches(a: [Tone], b: [Tone], profile: Profile) {
   require have_same_measured_losses(a, b)
