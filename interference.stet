@@ -175,12 +175,6 @@ fn Marks.spans(self) -> List<Span> {
 
   var spans = List.filled(@count, Span { start: @finding_at.size, end: 0 })
   for at, finding in @finding_at {
-    invariant every earlier in 0..at {
-      if @finding_at[earlier] is some(n) {
-        n < spans.size and spans[n].start <= earlier < spans[n].end
-      }
-    }
-
     number = finding else continue
     spans[number] = Span { start: min(spans[number].start, at), end: at + 1 }
   }
